@@ -1,0 +1,77 @@
+// Facts, and the keys that sort them in three ways.
+import unicode
+
+// A subject, a property or a value. It has no zero byte, since that ends a term in a key.
+pub type Term = Text where is_term(it)
+
+pub data Fact { subject: Term, property: Term, value: Term }
+pub type Part = subject | property | value
+
+// Each order is a rotation of the others, so any choice of parts leads one of them.
+pub table Order | first: Part | second: Part | third: Part {
+  spo           | :subject    | :property    | :value
+  pos           | :property   | :value       | :subject
+  osp           | :value      | :subject     | :property
+}
+
+pub fn Order.parts(self) -> [Part; 3] { [@first, @second, @third] }
+
+pub fn is_term(text: Str) -> Bool { text.size > 0 and not text.bytes.has(0) }
+
+// Makes a term of what someone wrote. Letters such as й can be typed as one character or as two,
+// and both spellings give the same term.
+pub fn term(written: Str) -> Term? {
+  trimmed = unicode.trim(written)
+  Term.of(unicode.nfc(trimmed))
+}
+
+pub fn Fact.at(self, part: Part) -> read Term {
+  match part {
+    :subject => @subject
+    :property => @property
+    :value => @value
+  }
+}
+
+// Adds a term to a key, or to the prefix that finds the keys which begin with those terms.
+pub fn add_to_key(edit key: List<u8>, term: Str) {
+  key.extend(term)
+  key.push(0)
+}
+
+pub fn Order.key(self, fact: Fact) -> List<u8> {
+  var key = List<u8>()
+  key.reserve(fact.subject.size + fact.property.size + fact.value.size + 3)
+  add_to_key(edit key, fact.at(@first))
+  add_to_key(edit key, fact.at(@second))
+  add_to_key(edit key, fact.at(@third))
+  key
+}
+
+// Returns the first term of a key, and the rest of the key.
+fn split_key(key: [u8]) -> (Term, [u8])? {
+  end = try key.find(0)
+  (try Term.of(try key[..end].utf8()), key[end + 1..])
+}
+
+// Returns none if this isn't the key of any fact.
+pub fn Order.fact(self, key: [u8]) -> Fact? {
+  (first, after_first) = try split_key(key)
+  (second, after_second) = try split_key(after_first)
+  (third, rest) = try split_key(after_second)
+  if not rest.is_empty() { return none }
+
+  match self {
+    :spo => Fact { subject: first, property: second, value: third }
+    :pos => Fact { property: first, value: second, subject: third }
+    :osp => Fact { value: first, subject: second, property: third }
+  }
+}
+
+// Returns the keys of these facts in rising order, each once.
+pub fn Order.sorted_keys(self, facts: [Fact]) -> List<List<u8>> {
+  var keys = facts.map(fact => @key(fact))
+  keys.sort_by(key => key[..])
+  keys.dedup()
+  keys
+}
