@@ -1,0 +1,180 @@
+// A sorted set of keys, as a copy-on-write B+ tree. A change writes new pages and gives a new tree,
+// and the old tree can still be read.
+import ./pages { Key, Link, Pages }
+
+pub data Tree { root: Link? = none }
+pub type Action = add | remove
+
+const page_bytes = 4096
+const link_overhead_bytes = 20
+const copy_batch_keys = 10_000
+
+pub fn Tree.size(self) -> Size { @root?.key_count else 0 }
+pub fn Tree.bytes(self) -> Size { @root?.tree_bytes else 0 }
+
+// Whether a key sorts before the end of the keys that have this prefix.
+fn is_up_to(key: [u8], prefix: [u8]) -> Bool { key.first_items(prefix.size) <= prefix }
+
+// Visits the keys that have this prefix, in rising order.
+pub fn Tree.scan<E>(self, edit pages: Pages, prefix: [u8], visit: fn([u8]) fails E) {
+  if @root is some(root) { scan_below(edit pages, root, prefix, visit) }
+}
+
+fn scan_below<E>(edit pages: Pages, link: Link, prefix: [u8], visit: fn([u8]) fails E) {
+  page = pages.get(link)
+  match page.value {
+    :leaf(keys) => for key in keys[keys.partition_point(each => each[..] < prefix)..] {
+      if not key.starts_with(prefix) { break }
+      visit(key)
+    }
+    :branch(children) => {
+      first = children[1..].partition_point(child => child.first_key[..] <= prefix)
+      for child in children[first..] {
+        if not is_up_to(child.first_key, prefix) { break }
+        scan_below(edit pages, child, prefix, visit)
+      }
+    }
+  }
+}
+
+// Counts the keys that have this prefix. It reads two paths from the root, however many there are.
+pub fn Tree.count(self, edit pages: Pages, prefix: [u8]) -> Int {
+  root = @root else return 0
+  end = count_leading(edit pages, root, key => is_up_to(key, prefix))
+  end - count_leading(edit pages, root, key => key < prefix)
+}
+
+fn count_leading(edit pages: Pages, link: Link, is_leading: fn([u8]) -> Bool) -> Int {
+  page = pages.get(link)
+  match page.value {
+    :leaf(keys) => keys.partition_point(key => is_leading(key))
+    :branch(children) => {
+      last = children[1..].partition_point(child => is_leading(child.first_key))
+      skipped = children[..last].sum(child => child.key_count)
+      skipped + count_leading(edit pages, children[last], is_leading)
+    }
+  }
+}
+
+// Adds or removes `keys`, which are in rising order. It writes only the pages that change.
+pub fn Tree.changed(self, edit pages: Pages, action: Action, keys: [Key]) -> Tree {
+  level = match (@root, action) {
+    (some(root), _) => change_below(edit pages, root, action, keys)
+    (none, :add) => write_leaves(edit pages, keys)
+    (none, :remove) => []
+  }
+
+  tree_over(edit pages, level)
+}
+
+// Returns the pages that take this one's place. A page that removals empty is dropped, and one that
+// they only thin out stays until the tree is copied.
+fn change_below(edit pages: Pages, link: Link, action: Action, keys: [Key]) -> List<Link> {
+  if keys.is_empty() { return [link] }
+
+  match pages.load(link) {
+    :leaf(held) => {
+      changed = changed_keys(held, action, keys)
+      if changed.size == held.size { [link] } else { write_leaves(edit pages, changed) }
+    }
+    :branch(children) => {
+      var changed = List<Link>(), rest = keys
+      for at, child in children {
+        end = if children.get(at + 1) is some(next) {
+          rest.partition_point(key => key < next.first_key)
+        } else {
+          rest.size
+        }
+
+        changed.append(change_below(edit pages, child, action, rest[..end]))
+        rest = rest[end..]
+      }
+
+      if changed == children { [link] } else { write_branches(edit pages, changed) }
+    }
+  }
+}
+
+fn changed_keys(held: [Key], action: Action, keys: [Key]) -> List<Key> {
+  match action {
+    :add => {
+      var all = held + keys
+      all.sort()
+      all.dedup()
+      all
+    }
+    :remove => held.filter(key => keys.get(keys.partition_point(each => each < key)) != key)
+  }
+}
+
+// Writes the same keys to another file, in full pages.
+pub fn Tree.copied(self, edit from: Pages, edit to: Pages) -> Tree {
+  var leaves = List<Link>(), batch = List<Key>()
+  @scan(edit from, [], key => {
+    batch.push(key)
+    if batch.size == copy_batch_keys {
+      leaves.append(write_leaves(edit to, batch))
+      batch.clear()
+    }
+  })
+
+  leaves.append(write_leaves(edit to, batch))
+  tree_over(edit to, leaves)
+}
+
+fn tree_over(edit pages: Pages, take level: List<Link>) -> Tree {
+  while level.size > 1 { level = write_branches(edit pages, level) }
+  Tree { root: level.pop() }
+}
+
+fn write_leaves(edit pages: Pages, keys: [Key]) -> List<Link> {
+  page_runs(keys, key => key.size).map(run => pages.add_leaf(run))
+}
+
+fn write_branches(edit pages: Pages, children: [Link]) -> List<Link> {
+  runs = page_runs(children, child => child.first_key.size + link_overhead_bytes)
+  runs.map(run => pages.add_branch(run))
+}
+
+// Shares items evenly among as few pages as hold them. A page gets at least two items, even if
+// they're huge, so that each level of a tree is smaller than the one below it.
+fn page_runs<T>(items: [T], bytes_of: fn(T) -> Int) -> List<[T]> {
+  total = items.sum(bytes_of)
+  target = total.ceil_div(total / page_bytes + 1)
+  var runs = List<[T]>(), start = 0, filled = 0
+  for at, item in items {
+    filled += bytes_of(item)
+    if at == items.size - 1 or (filled >= target and start < at < items.size - 2) {
+      runs.push(items[start..at + 1])
+      (start, filled) = (at + 1, 0)
+    }
+  }
+
+  runs
+}
+
+// Reads every page, and fails unless the keys rise and each link sums up its pages correctly.
+pub fn Tree.verify(self, pages: Pages) {
+  var previous: Key? = none
+  if @root is some(root) { verify_below(pages, root, edit previous) }
+}
+
+fn verify_below(pages: Pages, link: Link, edit previous: Key?) {
+  is_summed_up = match pages.load(link) {
+    :leaf(keys) => {
+      for key in keys {
+        if previous is some(earlier) and earlier >= key { fail link.damage("is out of order") }
+        previous = key
+      }
+
+      keys.first() == link.first_key and keys.size == link.key_count
+    }
+    :branch(children) => {
+      for child in children { verify_below(pages, child, edit previous) }
+      children[0].first_key == link.first_key
+        and children.sum(child => child.key_count) == link.key_count
+    }
+  }
+
+  if not is_summed_up { fail link.damage("doesn't hold what its link says") }
+}
