@@ -25,6 +25,10 @@ pub fn term(written: Str) -> Term? {
   Term.of(unicode.nfc(trimmed))
 }
 
+pub fn fact(subject: Str, property: Str, value: Str) -> Fact? {
+  Fact { subject: try term(subject), property: try term(property), value: try term(value) }
+}
+
 pub fn Fact.at(self, part: Part) -> read Term {
   match part {
     :subject => @subject

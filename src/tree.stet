@@ -70,12 +70,12 @@ pub fn Tree.changed(self, edit pages: Pages, action: Action, keys: [Key]) -> Tre
 // Returns the pages that take this one's place. A page that removals empty is dropped, and one that
 // they only thin out stays until the tree is copied.
 fn change_below(edit pages: Pages, link: Link, action: Action, keys: [Key]) -> List<Link> {
-  if keys.is_empty() { return [link] }
+  if keys.is_empty() { return [copy link] }
 
   match pages.load(link) {
     :leaf(held) => {
       changed = changed_keys(held, action, keys)
-      if changed.size == held.size { [link] } else { write_leaves(edit pages, changed) }
+      if changed.size == held.size { [copy link] } else { write_leaves(edit pages, changed) }
     }
     :branch(children) => {
       var changed = List<Link>(), rest = keys
@@ -90,7 +90,7 @@ fn change_below(edit pages: Pages, link: Link, action: Action, keys: [Key]) -> L
         rest = rest[end..]
       }
 
-      if changed == children { [link] } else { write_branches(edit pages, changed) }
+      if changed == children { [copy link] } else { write_branches(edit pages, changed) }
     }
   }
 }

@@ -1,0 +1,128 @@
+// A catalog's folder. The three indexes share one pages file, and a small head file names their
+// roots. A change adds pages, syncs them and then replaces the head, so all three indexes change in
+// that one step. Recovery only has to ignore what the head doesn't refer to.
+import bytes { Bytes }
+import crc
+import io
+import ./facts { Fact, Order }
+import ./pages { Damaged, Pages }
+import ./tree { Action, Tree }
+
+data Head {
+  generation: Size = 1,  // The number in the pages file's name.
+  pages_size: Size = 0,
+  indexes: [Tree; 3] = [Tree {}, Tree {}, Tree {}],  // One for each Order.
+}
+
+Head is Bytes { is_saved = true }
+
+// The catalog as it was when it was opened. Later changes by other runs don't show in it.
+pub type Store { head: Head, pages: Pages }
+
+pub data NoCatalog {}
+
+const head_magic = "catalog of facts\n"
+
+fn head_path(folder: Path) -> Path { "{folder}/catalog.head" }
+fn pages_name(generation: Int) -> Text { "catalog-{generation}.pages" }
+fn pages_path(folder: Path, generation: Int) -> Path { "{folder}/{pages_name(generation)}" }
+
+fn is_pages_name(name: Str) -> Bool {
+  name.trim_prefix("catalog-").trim_suffix(".pages").to_int() is some(generation)
+    and name == pages_name(generation)
+}
+
+fn save_head(folder: Path, head: Head) {
+  body = bytes.encode(head)
+  io.save(head_path(folder), concat([head_magic, crc.crc32c(0, body).be_bytes(), body]))
+}
+
+fn decode_head(saved: [u8]) -> Head? {
+  checked = try saved.strip_prefix(head_magic)
+  checksum = try checked.be32(0)
+  if checksum != crc.crc32c(0, checked[4..]) { return none }
+  bytes.try_decode<Head>(checked[4..])
+}
+
+fn read_head(folder: Path) -> Head {
+  saved = io.read(head_path(folder)) catch io.Error { reason: :missing, .. } { fail NoCatalog {} }
+  decode_head(saved) else fail Damaged { what: "the head file can't be read" }
+}
+
+fn lock(folder: Path, is_shared: Bool) -> io.Lock {
+  io.lock("{folder}/", shared: is_shared) catch io.Error { reason: :missing, .. } {
+    fail NoCatalog {}
+  }
+}
+
+// The caller holds the lock.
+fn open_locked(folder: Path, to_write: Bool) -> Store {
+  head = read_head(folder)
+  path = pages_path(folder, head.generation)
+  if not io.exists(path) {
+    fail Damaged { what: "{pages_name(head.generation)} is missing" }
+  }
+
+  file = if to_write { io.open_to_write(path, create: false) } else { io.open(path) }
+  if to_write and file.size() > head.pages_size { file.resize(head.pages_size) }
+  Store { pages: Pages(file, head.pages_size), head }
+}
+
+// Makes an empty catalog, unless the folder has one already.
+pub fn create(folder: Path) {
+  io.make_folders(folder)
+  _lock = lock(folder, is_shared: false)
+  if io.exists(head_path(folder)) {
+    _ = read_head(folder)
+    return io.sync(folder)  // The run that made it may have been killed before it synced.
+  }
+
+  if io.list(folder).any(entry => is_pages_name(entry.name) and entry.stat.size > 0) {
+    fail Damaged { what: "the head file is missing" }
+  }
+
+  head = Head {}
+  io.save(pages_path(folder, head.generation), [])
+  save_head(folder, head)
+}
+
+// The lock is only needed while the files are opened, since no page is ever overwritten.
+pub fn open(folder: Path) -> Store {
+  _lock = lock(folder, is_shared: true)
+  open_locked(folder, to_write: false)
+}
+
+// Adds or removes all of these facts or none. Returns by how many facts the catalog changed.
+pub fn change(folder: Path, action: Action, batch: [Fact]) -> Int {
+  _lock = lock(folder, is_shared: false)
+  var store = open_locked(folder, to_write: true)
+  size_before = store.size()
+  for order in Order.all {
+    edit index = store.head.indexes[Int(order)]
+    index = index.changed(edit store.pages, action, order.sorted_keys(batch))
+  }
+
+  // This is done even if nothing changed, since the run before may have been killed after its head
+  // was visible and before it was durable.
+  store.commit(folder)
+  (store.size() - size_before).abs()
+}
+
+fn Store.commit(edit self, folder: Path) {
+  @pages.sync()
+  @head.pages_size = @pages.size()
+  save_head(folder, @head)
+}
+
+fn Head.index(self, order: Order) -> read Tree { @indexes[Int(order)] }
+
+pub fn Store.size(self) -> Size { @head.index(:spo).size() }
+
+fn fact_of(order: Order, key: [u8]) -> Fact {
+  order.fact(key) else fail Damaged { what: "the {order.name} index has a key that isn't a fact" }
+}
+
+// Visits the facts whose keys in this order begin with `prefix`.
+pub fn Store.scan<E>(edit self, order: Order, prefix: [u8], visit: fn(Fact) fails E) {
+  @head.index(order).scan(edit @pages, prefix, key => visit(fact_of(order, key)))
+}
