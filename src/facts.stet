@@ -18,6 +18,8 @@ pub fn Order.parts(self) -> [Part; 3] { [@first, @second, @third] }
 
 pub fn is_term(text: Str) -> Bool { text.size > 0 and not text.bytes.has(0) }
 
+pub const bad_term_message = "a subject, a property or a value can't be blank or hold a zero byte"
+
 // Makes a term of what someone wrote. Letters such as й can be typed as one character or as two,
 // and both spellings give the same term.
 pub fn term(written: Str) -> Term? {

@@ -1,6 +1,8 @@
 // Facts as lines of text, with tabs between their terms.
 import ./facts { Fact }
 
+pub data BadLine { number: Int, problem: Text }
+
 // Writes a term so that it can't end its cell or its line, or give orders to a terminal.
 pub fn add_escaped(edit out: Text, term: Str) {
   for char in term.chars {
@@ -16,7 +18,8 @@ pub fn add_escaped(edit out: Text, term: Str) {
 }
 
 pub fn line_of(fact: Fact) -> Text {
-  var line = ""
+  // Or it would be a comment.
+  var line = if fact.subject.starts_with("#") { Text(`\`) } else { "" }
   add_escaped(edit line, fact.subject)
   line.push('\t')
   add_escaped(edit line, fact.property)
@@ -24,4 +27,42 @@ pub fn line_of(fact: Fact) -> Text {
   add_escaped(edit line, fact.value)
   line.push('\n')
   line
+}
+
+fn unescaped(cell: Str) -> Text? {
+  var out = "", rest = cell
+  while rest.cut('\\') is (plain, some(escape)) {
+    out.add(plain)
+    (char, size) = match try escape.get(0) {
+      '\\' => (Char('\\'), 1)
+      '#' => ('#', 1)
+      't' => ('\t', 1)
+      'n' => ('\n', 1)
+      'r' => ('\r', 1)
+      'u' => (try Char.of(u32(try (try escape.bytes.slice(1, 5)).parse_digits(16))), 5)
+      else => return none
+    }
+
+    out.push_char(char)
+    rest = escape[size..]
+  }
+
+  out + rest
+}
+
+// Returns none for a blank line or a comment.
+pub fn parse_line(line: [u8], number: Int) -> Fact? {
+  text = line.utf8() else fail BadLine { number, problem: "it isn't UTF-8" }
+  if text.is_blank() or text.starts_with("#") { return none }
+
+  cells = text.split('\t').map(cell => {
+    unescaped(cell) else fail BadLine { number, problem: `write a backslash as \\` }
+  })
+
+  [subject, property, value] = cells else fail BadLine {
+    number,
+    problem: "expected a subject, a property and a value, with tabs between",
+  }
+
+  facts.fact(subject, property, value) else fail BadLine { number, problem: facts.bad_term_message }
 }

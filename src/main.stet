@@ -5,6 +5,7 @@ import system
 import ./facts { Fact, Order }
 import ./lines
 import ./pages { Damaged }
+import ./sources
 import ./store
 import ./tree { Action }
 
@@ -12,10 +13,14 @@ import ./tree { Action }
 data Options { folder: cli.File, command: Command }
 
 type Command =
-  | init                                                // make an empty catalog
-  | add(subject: Text, property: Text, value: Text)     // add one fact
+  | init  // make an empty catalog
+  | add(subject: Text, property: Text, value: Text)  // add one fact
   | remove(subject: Text, property: Text, value: Text)  // remove one fact
-  | dump(Dump)                                          // print every fact
+  | load(files: Files)  // add the facts in .csv files, or in others with a fact on each line
+  | unload(files: Files)  // remove the facts in such files
+  | dump(Dump)  // print every fact
+
+type Files = List<cli.FileOrDash> where it.size > 0
 
 data Dump {
   index: Order = :spo,  // the index to read
@@ -36,8 +41,7 @@ fn change(folder: Path, action: Action, batch: [Fact]) {
 }
 
 fn change_one(folder: Path, action: Action, subject: Str, property: Str, value: Str) {
-  fact = facts.fact(subject, property, value)
-    else fail BadInput { message: "a subject, a property or a value can't be blank" }
+  fact = facts.fact(subject, property, value) else fail BadInput { message: facts.bad_term_message }
   change(folder, action, [fact])
 }
 
@@ -51,6 +55,8 @@ fn run(folder: Path, command: Command) {
     :init => store.create(folder)
     :add(subject, property, value) => change_one(folder, :add, subject, property, value)
     :remove(subject, property, value) => change_one(folder, :remove, subject, property, value)
+    :load(files) => change(folder, :add, sources.read_all(files))
+    :unload(files) => change(folder, :remove, sources.read_all(files))
     :dump(options) => dump(folder, options.index)
   }
 }
@@ -66,6 +72,7 @@ fn main() -> u8 {
       io.Error(e) => report(1, e.unquoted())
       store.NoCatalog(_) => report(1, "{options.folder.text()} has no catalog; init makes one")
       BadInput(e) => report(2, e.message)
+      sources.BadSource(e) => report(2, "{e.name}, line {e.line.number}: {e.line.problem}")
       Damaged(e) => report(3, "{options.folder.text()} is damaged: {e.what}")
     }
   }

@@ -44,11 +44,35 @@ test "facts are added once, removed, and listed in each order" with scenarios {
   })
 }
 
+test "files of both kinds are loaded and unloaded" with scenarios {
+  with_catalog(() => {
+    before = output_of("db dump")
+    scenarios.write_file("gift.CSV", "id,title\nb3,Physics\n")
+    typed = "# A comment\r\nb3\ttitle\tPhysics\r\nb4\ttitle\tMusic"
+    expect output_of("db load gift.CSV -", typed) == "added 2 facts\n"
+    expect output_of("db dump") == before + "b3\ttitle\tPhysics\nb4\ttitle\tMusic\n"
+    expect output_of("db unload -", typed) == "removed 2 facts\n"
+    expect output_of("db dump") == before
+  })
+}
+
+test "one bad line stops the whole load" with scenarios {
+  with_catalog(() => {
+    before = output_of("db dump")
+    scenarios.write_file("good", "a\tb\tc\n")
+    scenarios.write_file("bad", "d\te\tf\ng h i\n")
+    expect run_command("db load good bad")
+      == refusal(2, "bad, line 2: expected a subject, a property and a value, with tabs between")
+    expect run_command("db load good absent") == refusal(1, "absent: no such file or folder")
+    expect output_of("db dump") == before
+  })
+}
+
 test "mistakes are refused" with scenarios {
   with_catalog(() => {
     expect run_command("bd add a b c") == refusal(1, "bd has no catalog; init makes one")
     expect run_command("db add a ' ' c")
-      == refusal(2, "a subject, a property or a value can't be blank")
+      == refusal(2, "a subject, a property or a value can't be blank or hold a zero byte")
   })
 }
 
@@ -75,6 +99,11 @@ test "whatever fails, init makes a whole catalog or none" with scenarios {
 test "whatever fails, all three indexes have a change or none does" with scenarios {
   command = each("db add b3 title Physics", "db remove b1 topic algebra")
   with_catalog(() => check_all_or_nothing(command, reads: every_index))
+}
+
+test "whatever fails, a load of many pages is whole or absent" with scenarios {
+  many = List.filled_by(30, n => "lesson{n}\tsummary\t{"{n} ".repeat(60)}.\n").join("")
+  with_catalog(() => check_all_or_nothing("db load -", input: many, reads: every_index))
 }
 
 table Concurrent | arguments: Str {

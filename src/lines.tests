@@ -1,0 +1,27 @@
+fn reads_back(subject: Str, property: Str, value: Str) {
+  fact = facts.fact(subject, property, value) else return
+  line = line_of(fact)
+  expect line.count("\n") == 1
+  expect parse_line(line.trim_suffix("\n"), 1) == fact
+}
+
+test "any fact's line reads back" (subject: Text, property: Text, value: Text) {
+  reads_back(subject, property, value)
+}
+
+test "lines with awkward characters read back" {
+  awkward = each("#1", "a\tb\r\nc", `C:\new`, "\u{1b}[2J", "\u{feff}a", "ᠮᠣᠩᠭᠣᠯ\u{202f}ᠤᠨ")
+  reads_back(awkward, awkward, awkward)
+}
+
+test "comments and blank lines are skipped, and other lines have to be facts" {
+  expect parse_line(each("", " \t", "# a\tb\tc"), 1) is none
+  for line in [
+    "a b c", "a\tb", "a\tb\tc\td", "a\t\tc", "a\tb\t\\x", "a\tb\tc\\", "a\tb\t\\ud800",
+    "a\tb\t\\u0000",
+  ] {
+    expect parse_line(line, 7) fails BadLine { number: 7, .. }
+  }
+
+  expect parse_line([0xe0], 7) fails BadLine { problem: "it isn't UTF-8", .. }
+}
