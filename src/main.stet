@@ -19,6 +19,7 @@ type Command =
   | load(files: Files)  // add the facts in .csv files, or in others with a fact on each line
   | unload(files: Files)  // remove the facts in such files
   | dump(Dump)  // print every fact
+  | compact  // give back the space of old pages
 
 type Files = List<cli.FileOrDash> where it.size > 0
 
@@ -50,6 +51,11 @@ fn dump(folder: Path, order: Order) {
   io.with_stdout(print => catalog.scan(order, [], fact => print(lines.line_of(fact))))
 }
 
+fn compact(folder: Path) {
+  (before, after) = store.compact(folder)
+  Console.print("compacted {before.with_commas()} bytes to {after.with_commas()}")
+}
+
 fn run(folder: Path, command: Command) {
   match command {
     :init => store.create(folder)
@@ -57,6 +63,7 @@ fn run(folder: Path, command: Command) {
     :remove(subject, property, value) => change_one(folder, :remove, subject, property, value)
     :load(files) => change(folder, :add, sources.read_all(files))
     :unload(files) => change(folder, :remove, sources.read_all(files))
+    :compact => compact(folder)
     :dump(options) => dump(folder, options.index)
   }
 }

@@ -106,10 +106,47 @@ test "whatever fails, a load of many pages is whole or absent" with scenarios {
   with_catalog(() => check_all_or_nothing("db load -", input: many, reads: every_index))
 }
 
+test "compacting keeps every fact, and frees the old file" with scenarios {
+  with_catalog(() => {
+    before = every_index.map(dump => output_of(dump))
+    expect output_of("db compact") == "compacted 8,192 bytes to 4,096\n"
+    expect every_index.map(dump => output_of(dump)) == before
+    expect scenarios.read_file_bytes("db/catalog-1.pages") is none
+  })
+}
+
+test "whatever fails, compacting loses nothing" with scenarios {
+  with_catalog(() => check_all_or_nothing("db compact", reads: every_index))
+}
+
+// After this, the next change compacts the catalog.
+fn fill_with_old_pages() {
+  for n in 0..15 { _ = output_of("db add b1 copy {n}") }
+  expect scenarios.read_file_bytes("db/catalog-1.pages") is not none
+}
+
+test "a catalog that's mostly old pages compacts itself" with scenarios {
+  with_catalog(() => {
+    fill_with_old_pages()
+    before = output_of("db dump")
+    _ = output_of("db add b3 title Physics")
+    expect scenarios.read_file_bytes("db/catalog-1.pages") is none
+    expect output_of("db dump") == before + "b3\ttitle\tPhysics\n"
+  })
+}
+
+test "whatever fails, a change that also compacts is whole or absent" with scenarios {
+  with_catalog(() => {
+    fill_with_old_pages()
+    check_all_or_nothing("db add b3 title Physics", reads: every_index)
+  })
+}
+
 table Concurrent | arguments: Str {
   add            | "db add b3 title Physics"
   remove         | "db remove b1 topic algebra"
   dump           | "db dump"
+  compact        | "db compact"
 }
 
 test "two commands at once act as if one ran after the other" with scenarios {

@@ -21,6 +21,8 @@ pub type Store { head: Head, pages: Pages }
 
 pub data NoCatalog {}
 
+// Old pages are tolerated until they outweigh the live ones by this much.
+const spare_bytes = 64 << 10
 const head_magic = "catalog of facts\n"
 
 fn head_path(folder: Path) -> Path { "{folder}/catalog.head" }
@@ -64,7 +66,12 @@ fn open_locked(folder: Path, to_write: Bool) -> Store {
   }
 
   file = if to_write { io.open_to_write(path, create: false) } else { io.open(path) }
-  if to_write and file.size() > head.pages_size { file.resize(head.pages_size) }
+  if to_write {
+    // Take back the space of a change or a compaction that never finished.
+    if file.size() > head.pages_size { file.resize(head.pages_size) }
+    io.remove(pages_path(folder, head.generation + 1), durable: false)
+  }
+
   Store { pages: Pages(file, head.pages_size), head }
 }
 
@@ -102,16 +109,42 @@ pub fn change(folder: Path, action: Action, batch: [Fact]) -> Int {
     index = index.changed(edit store.pages, action, order.sorted_keys(batch))
   }
 
+  if store.is_mostly_old_pages() { store.move_to_new_file(folder) }
+
   // This is done even if nothing changed, since the run before may have been killed after its head
   // was visible and before it was durable.
   store.commit(folder)
   (store.size() - size_before).abs()
 }
 
+// Rewrites the catalog without its old pages. Returns its size in bytes before and after.
+pub fn compact(folder: Path) -> (Size, Size) {
+  _lock = lock(folder, is_shared: false)
+  var store = open_locked(folder, to_write: true)
+  size_before = store.pages.size()
+  store.move_to_new_file(folder)
+  store.commit(folder)
+  (size_before, store.pages.size())
+}
+
+fn Store.is_mostly_old_pages(self) -> Bool {
+  @pages.size() > 2 * @head.indexes.sum(index => index.bytes()) + spare_bytes
+}
+
+fn Store.move_to_new_file(edit self, folder: Path) {
+  @head.generation += 1
+  var fresh = Pages(io.open_to_write(pages_path(folder, @head.generation)), 0)
+  for edit index in @head.indexes { index = index.copied(edit @pages, edit fresh) }
+  @pages = fresh
+}
+
 fn Store.commit(edit self, folder: Path) {
   @pages.sync()
   @head.pages_size = @pages.size()
   save_head(folder, @head)
+  for name in io.list_names(folder) {
+    if is_pages_name(name) and name != pages_name(@head.generation) { io.remove("{folder}/{name}") }
+  }
 }
 
 fn Head.index(self, order: Order) -> read Tree { @indexes[Int(order)] }
