@@ -39,10 +39,16 @@ pub fn Fact.at(self, part: Part) -> read Term {
   }
 }
 
-// Adds a term to a key, or to the prefix that finds the keys which begin with those terms.
-pub fn add_to_key(edit key: List<u8>, term: Str) {
+fn add_to_key(edit key: List<u8>, term: Str) {
   key.extend(term)
   key.push(0)
+}
+
+// Returns the bytes that a key begins with if it begins with these terms.
+pub fn prefix_of(terms: [Str]) -> List<u8> {
+  var prefix = List<u8>()
+  for leading in terms { add_to_key(edit prefix, leading) }
+  prefix
 }
 
 pub fn Order.key(self, fact: Fact) -> List<u8> {

@@ -4,7 +4,7 @@ import ./facts { Fact }
 pub data BadLine { number: Int, problem: Text }
 
 // Writes a term so that it can't end its cell or its line, or give orders to a terminal.
-pub fn add_escaped(edit out: Text, term: Str) {
+fn add_escaped(edit out: Text, term: Str) {
   for char in term.chars {
     match char {
       '\\' => out.add(`\\`)
@@ -15,6 +15,12 @@ pub fn add_escaped(edit out: Text, term: Str) {
       else => out.push_char(char)
     }
   }
+}
+
+pub fn escaped(term: Str) -> Text {
+  var out = ""
+  add_escaped(edit out, term)
+  out
 }
 
 pub fn line_of(fact: Fact) -> Text {

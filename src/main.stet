@@ -19,6 +19,7 @@ type Command =
   | load(files: Files)  // add the facts in .csv files, or in others with a fact on each line
   | unload(files: Files)  // remove the facts in such files
   | dump(Dump)  // print every fact
+  | shapes  // count the sets of properties that occur together
   | compact  // give back the space of old pages
 
 type Files = List<cli.FileOrDash> where it.size > 0
@@ -51,6 +52,13 @@ fn dump(folder: Path, order: Order) {
   io.with_stdout(print => catalog.scan(order, [], fact => print(lines.line_of(fact))))
 }
 
+fn print_shapes(folder: Path) {
+  catalog = store.open(folder)
+  for (subjects, properties) in catalog.census().ranked() {
+    Console.print("{subjects}\t{properties.map(name => lines.escaped(name)).join("\t")}")
+  }
+}
+
 fn compact(folder: Path) {
   (before, after) = store.compact(folder)
   Console.print("compacted {before.with_commas()} bytes to {after.with_commas()}")
@@ -63,8 +71,9 @@ fn run(folder: Path, command: Command) {
     :remove(subject, property, value) => change_one(folder, :remove, subject, property, value)
     :load(files) => change(folder, :add, sources.read_all(files))
     :unload(files) => change(folder, :remove, sources.read_all(files))
-    :compact => compact(folder)
     :dump(options) => dump(folder, options.index)
+    :shapes => print_shapes(folder)
+    :compact => compact(folder)
   }
 }
 

@@ -1,10 +1,11 @@
 // These tests run the real main on a simulated machine.
 import server/scenarios { CommandResult, check_all_or_nothing, check_concurrent, run_command }
 
-const every_index: List<Text> = [
+const whole_state: List<Text> = [
   "db dump --index spo",
   "db dump --index pos",
   "db dump --index osp",
+  "db shapes",
 ]
 
 // Runs a command that has to succeed, and returns what it prints.
@@ -68,6 +69,16 @@ test "one bad line stops the whole load" with scenarios {
   })
 }
 
+test "the counts of shapes follow each change" with scenarios {
+  with_catalog(() => {
+    expect output_of("db shapes") == "1\ttitle\n1\ttopic\n"
+    _ = output_of("db load -", "b1\ttitle\tA\nb3\ttitle\tB\nb3\ttopic\tx\nb3\ttopic\ty\n")
+    expect output_of("db shapes") == "2\ttitle\ttopic\n1\ttitle\n"
+    _ = output_of("db remove b2 title Geometry")
+    expect output_of("db shapes") == "2\ttitle\ttopic\n"
+  })
+}
+
 test "mistakes are refused" with scenarios {
   with_catalog(() => {
     expect run_command("bd add a b c") == refusal(1, "bd has no catalog; init makes one")
@@ -92,31 +103,31 @@ test "whatever fails, init makes a whole catalog or none" with scenarios {
   scenarios.run(
     main,
     autostart: false,
-    scene: () => check_all_or_nothing("db init", reads: every_index),
+    scene: () => check_all_or_nothing("db init", reads: whole_state),
   )
 }
 
 test "whatever fails, all three indexes have a change or none does" with scenarios {
   command = each("db add b3 title Physics", "db remove b1 topic algebra")
-  with_catalog(() => check_all_or_nothing(command, reads: every_index))
+  with_catalog(() => check_all_or_nothing(command, reads: whole_state))
 }
 
 test "whatever fails, a load of many pages is whole or absent" with scenarios {
   many = List.filled_by(30, n => "lesson{n}\tsummary\t{"{n} ".repeat(60)}.\n").join("")
-  with_catalog(() => check_all_or_nothing("db load -", input: many, reads: every_index))
+  with_catalog(() => check_all_or_nothing("db load -", input: many, reads: whole_state))
 }
 
 test "compacting keeps every fact, and frees the old file" with scenarios {
   with_catalog(() => {
-    before = every_index.map(dump => output_of(dump))
+    before = whole_state.map(command => output_of(command))
     expect output_of("db compact") == "compacted 8,192 bytes to 4,096\n"
-    expect every_index.map(dump => output_of(dump)) == before
+    expect whole_state.map(command => output_of(command)) == before
     expect scenarios.read_file_bytes("db/catalog-1.pages") is none
   })
 }
 
 test "whatever fails, compacting loses nothing" with scenarios {
-  with_catalog(() => check_all_or_nothing("db compact", reads: every_index))
+  with_catalog(() => check_all_or_nothing("db compact", reads: whole_state))
 }
 
 // After this, the next change compacts the catalog.
@@ -138,7 +149,7 @@ test "a catalog that's mostly old pages compacts itself" with scenarios {
 test "whatever fails, a change that also compacts is whole or absent" with scenarios {
   with_catalog(() => {
     fill_with_old_pages()
-    check_all_or_nothing("db add b3 title Physics", reads: every_index)
+    check_all_or_nothing("db add b3 title Physics", reads: whole_state)
   })
 }
 
@@ -151,5 +162,5 @@ table Concurrent | arguments: Str {
 
 test "two commands at once act as if one ran after the other" with scenarios {
   (first, second) = (each(Concurrent.all), each(Concurrent.all))
-  with_catalog(() => check_concurrent(first.arguments, second.arguments, reads: every_index))
+  with_catalog(() => check_concurrent(first.arguments, second.arguments, reads: whole_state))
 }

@@ -4,6 +4,7 @@
 import bytes { Bytes }
 import crc
 import io
+import ./census { Census, Outline }
 import ./facts { Fact, Order }
 import ./pages { Damaged, Pages }
 import ./tree { Action, Tree }
@@ -12,6 +13,7 @@ data Head {
   generation: Size = 1,  // The number in the pages file's name.
   pages_size: Size = 0,
   indexes: [Tree; 3] = [Tree {}, Tree {}, Tree {}],  // One for each Order.
+  census: Census = Census {},
 }
 
 Head is Bytes { is_saved = true }
@@ -104,17 +106,47 @@ pub fn change(folder: Path, action: Action, batch: [Fact]) -> Int {
   _lock = lock(folder, is_shared: false)
   var store = open_locked(folder, to_write: true)
   size_before = store.size()
-  for order in Order.all {
-    edit index = store.head.indexes[Int(order)]
-    index = index.changed(edit store.pages, action, order.sorted_keys(batch))
-  }
-
+  store.apply(action, batch)
   if store.is_mostly_old_pages() { store.move_to_new_file(folder) }
 
   // This is done even if nothing changed, since the run before may have been killed after its head
   // was visible and before it was durable.
   store.commit(folder)
   (store.size() - size_before).abs()
+}
+
+fn Store.apply(edit self, action: Action, batch: [Fact]) {
+  old_index = copy @head.index(:spo)
+  for order in Order.all {
+    edit index = @head.indexes[Int(order)]
+    index = index.changed(edit @pages, action, order.sorted_keys(batch))
+  }
+
+  new_index = copy @head.index(:spo)
+  var subjects = batch.map(fact => fact.subject[..])
+  subjects.sort_by(subject => subject)
+  subjects.dedup()
+  for subject in subjects {
+    prefix = facts.prefix_of([subject])
+    each_outline(old_index, edit @pages, prefix, outline => @head.census.remove_subject(outline))
+    each_outline(new_index, edit @pages, prefix, outline => @head.census.add_subject(outline))
+  }
+}
+
+// Visits the outline of each subject that has keys with this prefix in an spo index.
+fn each_outline(index: Tree, edit pages: Pages, prefix: [u8], visit: fn(Outline)) {
+  var subject: Text? = none, outline = Outline {}
+  index.scan(edit pages, prefix, key => {
+    fact = fact_of(:spo, key)
+    if subject != fact.subject {
+      if subject is not none { visit(replace(edit outline, Outline {})) }
+      subject = fact.subject
+    }
+
+    outline.add_fact(fact.property)
+  })
+
+  if subject is not none { visit(outline) }
 }
 
 // Rewrites the catalog without its old pages. Returns its size in bytes before and after.
@@ -150,12 +182,14 @@ fn Store.commit(edit self, folder: Path) {
 fn Head.index(self, order: Order) -> read Tree { @indexes[Int(order)] }
 
 pub fn Store.size(self) -> Size { @head.index(:spo).size() }
+pub fn Store.census(self) -> read Census { @head.census }
 
 fn fact_of(order: Order, key: [u8]) -> Fact {
   order.fact(key) else fail Damaged { what: "the {order.name} index has a key that isn't a fact" }
 }
 
-// Visits the facts whose keys in this order begin with `prefix`.
-pub fn Store.scan<E>(edit self, order: Order, prefix: [u8], visit: fn(Fact) fails E) {
+// Visits the facts whose keys in this order begin with these terms.
+pub fn Store.scan<E>(edit self, order: Order, leading: [Str], visit: fn(Fact) fails E) {
+  prefix = facts.prefix_of(leading)
   @head.index(order).scan(edit @pages, prefix, key => visit(fact_of(order, key)))
 }
