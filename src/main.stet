@@ -20,6 +20,7 @@ type Command =
   | unload(files: Files)  // remove the facts in such files
   | dump(Dump)  // print every fact
   | shapes  // count the sets of properties that occur together
+  | check  // verify the pages, and that the indexes agree
   | compact  // give back the space of old pages
 
 type Files = List<cli.FileOrDash> where it.size > 0
@@ -59,6 +60,12 @@ fn print_shapes(folder: Path) {
   }
 }
 
+fn check(folder: Path) {
+  var catalog = store.open(folder)
+  catalog.check()
+  Console.print("all three indexes hold the same {catalog.size().with_noun("fact", "facts")}")
+}
+
 fn compact(folder: Path) {
   (before, after) = store.compact(folder)
   Console.print("compacted {before.with_commas()} bytes to {after.with_commas()}")
@@ -73,6 +80,7 @@ fn run(folder: Path, command: Command) {
     :unload(files) => change(folder, :remove, sources.read_all(files))
     :dump(options) => dump(folder, options.index)
     :shapes => print_shapes(folder)
+    :check => check(folder)
     :compact => compact(folder)
   }
 }

@@ -6,6 +6,7 @@ const whole_state: List<Text> = [
   "db dump --index pos",
   "db dump --index osp",
   "db shapes",
+  "db check",
 ]
 
 // Runs a command that has to succeed, and returns what it prints.
@@ -96,6 +97,26 @@ test "a lost or damaged head is never taken for an empty catalog" with scenarios
 
     scenarios.remove_file("db/catalog.head")
     expect run_command("db init") == refusal(3, "db is damaged: the head file is missing")
+  })
+}
+
+test "a damaged byte is reported, or else changes no answer" (position: u16) with scenarios {
+  with_catalog(() => {
+    before = whole_state.map(command => output_of(command))
+
+    // The live pages are at the start of the file's second block.
+    (path, start) = each(("db/catalog.head", 0), ("db/catalog-1.pages", 4096))
+    var contents = scenarios.read_file_bytes(path) else panic("the catalog has this file")
+    last = contents.find_last_where(byte => byte != 0) else panic("the file isn't all padding")
+    contents[start + Int(position) % (last + 1 - start)] ^= 4
+    scenarios.write_file(path, contents)
+
+    expect run_command("db check").exit_code == 3
+    for at, command in whole_state {
+      ran = run_command(command)
+      expect ran == CommandResult { stdout: before[at] }
+        or (ran.exit_code == 3 and ran.stdout == "")
+    }
   })
 }
 

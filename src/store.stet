@@ -193,3 +193,28 @@ pub fn Store.scan<E>(edit self, order: Order, leading: [Str], visit: fn(Fact) fa
   prefix = facts.prefix_of(leading)
   @head.index(order).scan(edit @pages, prefix, key => visit(fact_of(order, key)))
 }
+
+// Reads the whole catalog, and fails unless the indexes and the census all agree.
+pub fn Store.check(edit self) {
+  for index in @head.indexes { index.verify(@pages) }
+
+  var all = List<Fact>()
+  @scan(:spo, [], fact => all.push(fact))
+  for order in [Order.pos, Order.osp] {
+    expected = order.sorted_keys(all)
+    differs = Damaged { what: "the {order.name} and spo indexes hold different facts" }
+    if @head.index(order).size() != expected.size { fail differs }
+
+    var at = 0
+    @head.index(order).scan(edit @pages, [], key => {
+      if key != expected[at] { fail differs }
+      at += 1
+    })
+  }
+
+  var recount = Census {}
+  each_outline(@head.index(:spo), edit @pages, [], outline => recount.add_subject(outline))
+  if recount != @head.census {
+    fail Damaged { what: "the counts of shapes don't match the facts" }
+  }
+}
