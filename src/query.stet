@@ -1,0 +1,158 @@
+// The query language.
+//
+//   query   = ["select" variable+ "where"] group
+//   group   = item {"," item}
+//   item    = slot slot slot | "optional" "{" group "}"
+//   slot    = variable | ["under"] term {"|" term}
+import scan { Scanner }
+import ./facts { Term }
+
+// A position in Query.variables.
+pub type Variable = Size
+
+// `under` stands for its terms and all the topics that are narrower.
+pub type Slot = variable(Variable) | one_of(List<Term>) | under(List<Term>)
+
+// The slots are the subject, the property and the value. `text` is what the user wrote.
+pub data Pattern { slots: [Slot; 3], text: Text }
+pub data Group { patterns: List<Pattern> = [], optionals: List<Group> = [] }
+pub data Query { variables: List<Text>, selected: List<Variable>, group: Group }
+
+const word_ends = ascii_set(" \t\r\n,\{}|\"")
+const keywords: List<Text> = ["select", "where", "optional", "under"]
+
+type Parser { input: Scanner, variables: List<Text> = [] }
+
+pub fn parse(text: Str) -> Query {
+  var parser = Parser { input: scan.new(text) }, selected = List<Variable>()
+  if parser.eat_keyword("select") {
+    selected.push(parser.variable())
+    while not parser.eat_keyword("where") { selected.push(parser.variable()) }
+  }
+
+  group = parser.group()
+  parser.input.expect_end()
+  parser.check_variables(group)
+  if selected.is_empty() {
+    selected = List.filled_by(parser.variables.size, at => Size(at))
+  }
+
+  Query { variables: parser.variables, selected, group }
+}
+
+fn Parser.eat_keyword(edit self, keyword: Str) -> Bool {
+  var ahead = @input
+  _ = ahead.skip_to_token()
+  if ahead.eat_until_one_of(word_ends) != keyword { return false }
+  @input = ahead
+  true
+}
+
+fn Parser.group(edit self) -> Group {
+  max_depth 100
+
+  var group = Group {}
+  loop {
+    if @eat_keyword("optional") {
+      @input.expect_token("\{")
+      group.optionals.push(@group())
+      @input.expect_token("}")
+    } else {
+      group.patterns.push(@pattern())
+    }
+
+    if not @input.eat_token(",") { break }
+  }
+
+  if group.patterns.is_empty() { fail @input.error("expected a pattern that isn't optional") }
+  group
+}
+
+fn Parser.pattern(edit self) -> Pattern {
+  start = @input.offset()
+  slots = [@slot(), @slot(), @slot()]
+  Pattern { slots, text: @input.text_since(start).trim() }
+}
+
+fn Parser.slot(edit self) -> Slot {
+  if @input.skip_to_token() == '?' { return :variable(@variable()) }
+
+  is_under = @eat_keyword("under")
+  var terms: List<Term> = [@term()]
+  while @input.eat_token("|") { terms.push(@term()) }
+  if is_under { :under(terms) } else { :one_of(terms) }
+}
+
+fn Parser.variable(edit self) -> Variable {
+  if not @input.eat_token("?") { fail @input.error("expected variables, and then `where`") }
+  name = facts.term(@input.eat_until_one_of(word_ends))
+    else fail @input.error("expected a name after the ?")
+  if @variables.find(name) is some(known) { return known }
+
+  @variables.push(name)
+  @variables.size - 1
+}
+
+fn Parser.term(edit self) -> Term {
+  _ = @input.skip_to_token()
+  start = @input.offset()
+  is_quoted = @input.eat("\"")
+  written: Text = if is_quoted { @rest_of_quoted() } else { @input.eat_until_one_of(word_ends) }
+  if not is_quoted and (keywords.has(written) or written.starts_with("?")) {
+    fail @input.error_at(start, "expected a term; if `{written}` is one, put it in quotes")
+  }
+
+  facts.term(written) else fail @input.error_at(start, "expected a term")
+}
+
+fn Parser.rest_of_quoted(edit self) -> Text {
+  var written = ""
+  loop {
+    written.add(@input.eat_until('"'))
+    if not @input.eat("\"") { fail @input.error("a quote isn't closed") }
+    if not @input.eat("\"") { return written }
+    written.push('"')  // Two quotes stand for one, as in CSV.
+  }
+}
+
+pub fn Pattern.variables(self) -> List<Variable> {
+  @slots.filter_map(slot => if slot is :variable(variable) { some(variable) } else { none })
+}
+
+fn Group.all_variables(self) -> Set<Variable> {
+  var found = Set.of(@patterns.flat_map(pattern => pattern.variables()))
+  for optional in @optionals { found.add_all(optional.all_variables()) }
+  found
+}
+
+// Finds a variable that two optional groups would both fill in. Without one, the groups give the
+// same answer in any order.
+fn Group.contested_variable(self, take bound: Set<Variable>) -> Variable? {
+  for pattern in @patterns { bound.extend(pattern.variables()) }
+
+  var filled = Set<Variable>()
+  for optional in @optionals {
+    for variable in optional.all_variables() {
+      if not bound.has(variable) and not filled.add(variable) { return variable }
+    }
+
+    if optional.contested_variable(bound) is some(variable) { return variable }
+  }
+
+  none
+}
+
+fn Parser.check_variables(self, group: Group) {
+  if @variables.is_empty() { fail @input.error("a query needs a variable, such as ?item") }
+
+  used = group.all_variables()
+  for variable, name in @variables {
+    if not used.has(variable) {
+      fail @input.error("?{name} is selected, but is in no pattern")
+    }
+  }
+
+  if group.contested_variable(Set()) is some(variable) {
+    fail @input.error("?{@variables[variable]} is in two optional groups; put one inside the other")
+  }
+}

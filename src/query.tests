@@ -1,0 +1,55 @@
+fn problem_with(text: Str) -> Text {
+  _ = parse(text) catch scan.ParseError(e) { return e.message }
+  "none"
+}
+
+test "each kind of slot is parsed" {
+  parsed = parse(`?ном topic|сэдэв under "a ""b"", c" | "under"`)
+  expect parsed.variables == ["ном"] and parsed.selected == [0]
+  expect parsed.group.patterns[0].slots
+    == [:variable(0), :one_of(["topic", "сэдэв"]), :under([`a "b", c`, "under"])]
+}
+
+test "select chooses columns, and optional groups nest" {
+  parsed = parse(`select ?n ?b where ?b is book, optional{?b by ?a, optional { ?a name ?n }}`)
+  expect parsed.variables == ["n", "b", "a"] and parsed.selected == [0, 1]
+  expect parsed.group.optionals[0].optionals[0].patterns[0].text == "?a name ?n"
+}
+
+test "a word that only begins with a keyword is a term" {
+  expect parse("selection understands ?x").group.patterns[0].slots[1] == :one_of(["understands"])
+}
+
+test "mistakes are explained" {
+  expect problem_with(each("", "?a b", "?a b c,", `?a b ""`)) == "expected a term"
+  expect problem_with("?a b under ?c") == "expected a term; if `?c` is one, put it in quotes"
+  expect problem_with(`?a b "c`) == "a quote isn't closed"
+  expect problem_with("? b c") == "expected a name after the ?"
+  expect problem_with("a b c") == "a query needs a variable, such as ?item"
+  expect problem_with("select ?a b c") == "expected variables, and then `where`"
+  expect problem_with("select ?x where ?a b c") == "?x is selected, but is in no pattern"
+  expect problem_with("optional \{ ?a b c }") == "expected a pattern that isn't optional"
+  expect problem_with("?a b c, optional \{ ?a by ?x }, optional \{ ?x name ?n }")
+    == "?x is in two optional groups; put one inside the other"
+  expect parse("?a b c d") fails scan.ParseError { column: 8, .. }
+  expect parse("optional \{".repeat(200)) fails TooDeep {}
+}
+
+const tokens: List<Text> = [
+  "select",
+  "where",
+  "optional",
+  "under",
+  "\{",
+  "}",
+  ",",
+  "|",
+  "\"",
+  "?",
+  "я",
+  " ",
+]
+
+test "no text makes the parser panic" (picks: List<u8>) {
+  _ = parse(picks.map(pick => tokens[Int(pick) % tokens.size]).join("")) catch _ {}
+}
