@@ -127,7 +127,8 @@ fn Group.all_variables(self) -> Set<Variable> {
 
 // Finds a variable that two optional groups would both fill in. Without one, the groups give the
 // same answer in any order.
-fn Group.contested_variable(self, take bound: Set<Variable>) -> Variable? {
+fn Group.contested_variable(self, outer: Set<Variable>) -> Variable? {
+  var bound = copy outer
   for pattern in @patterns { bound.extend(pattern.variables()) }
 
   var filled = Set<Variable>()
