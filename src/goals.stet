@@ -1,0 +1,76 @@
+// A query's patterns, with each `under` replaced by the topics that it stands for.
+import arrays
+import ./facts { Part, Term }
+import ./hierarchy { Hierarchy, Reached }
+import ./query { Group, Slot, Variable }
+import ./store { Store }
+
+pub type Want = variable(Variable) | one_of(Set<Term>)
+pub data Goal { wants: [Want; 3], text: Text }
+pub data Goals { required: List<Goal>, optionals: List<Goals> }
+pub data Expansion { topics: List<Term>, reached: List<Reached> }
+
+pub fn Goal.at(self, part: Part) -> read Want { @wants[Int(part)] }
+
+pub fn Want.as_variable(self) -> Variable? {
+  if self is :variable(variable) { variable } else { none }
+}
+
+pub fn Goal.variables(self) -> List<Variable> { @wants.filter_map(want => want.as_variable()) }
+
+// Whether we can tell what terms to look for, once these variables have values.
+pub fn Want.is_known(self, bound: Set<Variable>) -> Bool {
+  match self {
+    :variable(variable) => bound.has(variable)
+    :one_of(_) => true
+  }
+}
+
+// How many lookups it takes to find a known want in an index.
+pub fn Want.choices(self) -> Size {
+  match self {
+    :variable(_) => 1
+    :one_of(terms) => terms.size
+  }
+}
+
+type Expander {
+  broader: [Term],
+  hierarchy: Hierarchy = Hierarchy(),
+  expansions: List<Expansion> = [],
+}
+
+// `broader` has the properties that lead from a topic to a broader one.
+pub fn expand(edit catalog: Store, group: Group, broader: [Term]) -> (Goals, List<Expansion>) {
+  var expander = Expander { broader }
+  expanded = expander.goals(edit catalog, group)
+  (expanded, expander.expansions)
+}
+
+fn Expander.goals(edit self, edit catalog: Store, group: Group) -> Goals {
+  required = group.patterns.map(pattern => {
+    Goal { wants: arrays.map(pattern.slots, slot => @want(edit catalog, slot)), text: pattern.text }
+  })
+
+  Goals { required, optionals: group.optionals.map(inner => @goals(edit catalog, inner)) }
+}
+
+fn Expander.want(edit self, edit catalog: Store, slot: Slot) -> Want {
+  match slot {
+    :variable(variable) => :variable(variable)
+    :one_of(terms) => :one_of(Set.of(terms))
+    :under(topics) => {
+      if @expansions.is_empty() { @read_hierarchy(edit catalog) }
+      reached = @hierarchy.expand(topics)
+      terms = Set.of(reached.map(each => copy each.topic))
+      @expansions.push(Expansion { topics, reached })
+      :one_of(terms)
+    }
+  }
+}
+
+fn Expander.read_hierarchy(edit self, edit catalog: Store) {
+  for property in @broader {
+    catalog.scan(:pos, [property], fact => @hierarchy.link(fact.subject, fact.value))
+  }
+}

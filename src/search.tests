@@ -1,0 +1,47 @@
+import system { FakeDisk }
+
+with Fs, Disk, FileInfo, FileControl = FakeDisk.new()
+
+// Saves facts of three words each, with commas between them.
+fn given(text: Str) {
+  batch = text.split(',').map(line => {
+    [subject, property, value] = line.words().list() else panic("a fact has three words")
+    facts.fact(subject, property, value) else panic("a word is a term")
+  })
+
+  store.create("db")
+  _ = store.change("db", :add, batch)
+}
+
+fn answer_to(text: Str) -> Answer { run(store.open("db"), query.parse(text), ["broader"]) }
+
+fn ask(text: Str) -> Text {
+  answer_to(text).rows
+    .map(row => row.map(cell => if cell is some(term) { term[..] } else { "-" }).join(" "))
+    .join(", ")
+}
+
+test "patterns are joined by their variables" {
+  given("b1 by ann, b2 by bat, b3 author ann, ann born 1950, bat knows bat, bat knows ann")
+  expect ask("?book by|author ?who, ?who born 1950") == "b1 ann, b3 ann"
+  expect ask("select ?how where ?x ?how ann") == "author, by, knows"
+  expect ask("?x knows ?x") == "bat"
+  expect ask("?book by nobody") == ""
+}
+
+test "a missing optional field never removes a result" {
+  given("b1 is book, b2 is book, b3 is book, b1 by ann, b1 by bat, b2 by bat, ann born 1950")
+  expect ask(`?b is book, optional { ?b unheard-of ?x }`) == "b1 -, b2 -, b3 -"
+  expect ask(`optional { ?b by ?a }, ?b is book`) == "b1 ann, b1 bat, b2 bat, b3 -"
+  expect ask(`?b is book, optional { ?b by ?a, ?a born ?y }`) == "b1 ann 1950, b2 - -, b3 - -"
+  expect ask(`?b is book, optional { ?b by ?a, optional { ?a born ?y } }`)
+    == "b1 ann 1950, b1 bat -, b2 bat -, b3 - -"
+}
+
+test "an item under several narrower topics appears once, even if they form a loop" {
+  given("algebra broader math, geometry broader math, math broader algebra, art broader art")
+  given("b1 topic algebra, b1 topic geometry, b1 topic math, b2 topic geometry, b3 topic art")
+  expect ask("?b topic under math") == "b1, b2"
+  expect ask("?b topic under algebra") == "b1, b2"
+  expect ask("?b topic under art") == "b3"
+}
