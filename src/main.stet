@@ -1,10 +1,15 @@
 // catalog FOLDER COMMAND
 import cli
 import io
+import scan
 import system
+import ./columns
 import ./facts { Fact, Order }
 import ./lines
 import ./pages { Damaged }
+import ./query
+import ./rows
+import ./search { Answer }
 import ./sources
 import ./store
 import ./tree { Action }
@@ -18,6 +23,7 @@ type Command =
   | remove(subject: Text, property: Text, value: Text)  // remove one fact
   | load(files: Files)  // add the facts in .csv files, or in others with a fact on each line
   | unload(files: Files)  // remove the facts in such files
+  | query(text: Text, Search)  // find matches, as in '?book topic under math, ?book title ?title'
   | dump(Dump)  // print every fact
   | shapes  // count the sets of properties that occur together
   | check  // verify the pages, and that the indexes agree
@@ -25,11 +31,17 @@ type Command =
 
 type Files = List<cli.FileOrDash> where it.size > 0
 
+data Search {
+  broader: List<Text>,  // a property that leads to a broader topic (default: broader)
+  tabs: Bool,           // put tabs between the columns
+}
+
 data Dump {
   index: Order = :spo,  // the index to read
 }
 
 Options is cli.Cli { folder as "FOLDER", command as "COMMAND" }
+Search is cli.Cli { broader as "--broader PROPERTY" }
 Dump is cli.Cli { index as "--index" }
 
 // A mistake in what the user gave us.
@@ -46,6 +58,38 @@ fn change(folder: Path, action: Action, batch: [Fact]) {
 fn change_one(folder: Path, action: Action, subject: Str, property: Str, value: Str) {
   fact = facts.fact(subject, property, value) else fail BadInput { message: facts.bad_term_message }
   change(folder, action, [fact])
+}
+
+fn run_query(folder: Path, text: Str, options: Search) {
+  asked = query.parse(text) catch failure {
+    fail BadInput {
+      message: match failure {
+        scan.ParseError(e) => "query, line {e.line}, column {e.column}: {e.message}"
+        TooDeep(_) => "the query's optional groups are nested too deeply"
+      },
+    }
+  }
+
+  var broader = options.broader.map(name => {
+    facts.term(name) else fail BadInput { message: "--broader can't be blank" }
+  })
+
+  if broader.is_empty() { broader.push("broader") }
+  answer = search.run(store.open(folder), asked, broader)
+  print_matches(answer, options.tabs)
+}
+
+fn print_matches(answer: Answer, uses_tabs: Bool) {
+  var cells: List<List<Text>> = [answer.columns.map(name => lines.escaped(name))]
+  for row in answer.rows {
+    cells.push(row.map(cell => lines.escaped(rows.cell_text(cell))))
+  }
+
+  if uses_tabs {
+    for row in cells { Console.print(row.join("\t")) }
+  } else {
+    columns.each_line(cells, line => Console.print(line))
+  }
 }
 
 fn dump(folder: Path, order: Order) {
@@ -78,6 +122,7 @@ fn run(folder: Path, command: Command) {
     :remove(subject, property, value) => change_one(folder, :remove, subject, property, value)
     :load(files) => change(folder, :add, sources.read_all(files))
     :unload(files) => change(folder, :remove, sources.read_all(files))
+    :query(text, options) => run_query(folder, text, options)
     :dump(options) => dump(folder, options.index)
     :shapes => print_shapes(folder)
     :check => check(folder)

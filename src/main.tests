@@ -80,6 +80,19 @@ test "the counts of shapes follow each change" with scenarios {
   })
 }
 
+test "a query prints a table" with scenarios {
+  with_catalog(() => {
+    _ = output_of("db load -", "algebra\tbroader\tmath\nb2\ttopic\tshapes\nshapes\tin\tmath\n")
+    command = `db query '?item topic under math, optional { ?item title ?title }'`
+    expect output_of(command) == "item  title\nb1\n"
+    expect output_of("{command} --broader in") == "item  title\nb2    Geometry\n"
+    expect output_of("{command} --broader in --broader broader --tabs")
+      == "item\ttitle\nb1\t\nb2\tGeometry\n"
+    expect run_command("db query '?ном нэр'")
+      == refusal(2, "query, line 1, column 9: expected a term")
+  })
+}
+
 test "mistakes are refused" with scenarios {
   with_catalog(() => {
     expect run_command("bd add a b c") == refusal(1, "bd has no catalog; init makes one")
