@@ -25,6 +25,7 @@ pub data NoCatalog {}
 
 // Old pages are tolerated until they outweigh the live ones by this much.
 const spare_bytes = 64 << 10
+const max_samples = 64
 const head_magic = "catalog of facts\n"
 
 fn head_path(folder: Path) -> Path { "{folder}/catalog.head" }
@@ -192,6 +193,30 @@ fn fact_of(order: Order, key: [u8]) -> Fact {
 pub fn Store.scan<E>(edit self, order: Order, leading: [Str], visit: fn(Fact) fails E) {
   prefix = facts.prefix_of(leading)
   @head.index(order).scan(edit @pages, prefix, key => visit(fact_of(order, key)))
+}
+
+// Counts the facts that `scan` would visit, without reading them.
+pub fn Store.count(edit self, order: Order, leading: [Str]) -> Int {
+  @head.index(order).count(edit @pages, facts.prefix_of(leading))
+}
+
+// Estimates how many different terms come next after these. Each of the n facts that share a term
+// counts for 1/n of it, so a sample of the facts gives a fair estimate.
+pub fn Store.estimate_distinct(edit self, order: Order, leading: [Str]) -> F64 {
+  require leading.size < 3
+
+  total = @count(order, leading)
+  start = @head.index(order).position_of(edit @pages, facts.prefix_of(leading))
+  samples = min(total, max_samples)
+  var distinct = 0.0
+  for sample in 0..samples {
+    position = start + (2 * sample + 1) * total / (2 * samples)
+    fact = fact_of(order, @head.index(order).key_at(edit @pages, position))
+    sharing = @count(order, leading + [fact.at(order.parts()[leading.size])[..]])
+    distinct += F64(total) / F64(samples * sharing)
+  }
+
+  distinct
 }
 
 // Reads the whole catalog, and fails unless the indexes and the census all agree.

@@ -41,7 +41,35 @@ fn scan_below<E>(edit pages: Pages, link: Link, prefix: [u8], visit: fn([u8]) fa
 pub fn Tree.count(self, edit pages: Pages, prefix: [u8]) -> Int {
   root = @root else return 0
   end = count_leading(edit pages, root, key => is_up_to(key, prefix))
-  end - count_leading(edit pages, root, key => key < prefix)
+  end - @position_of(edit pages, prefix)
+}
+
+// Counts the keys that come before those with this prefix.
+pub fn Tree.position_of(self, edit pages: Pages, prefix: [u8]) -> Int {
+  root = @root else return 0
+  count_leading(edit pages, root, key => key < prefix)
+}
+
+pub fn Tree.key_at(self, edit pages: Pages, position: Int) -> Key {
+  require 0 <= position < @size()
+
+  key_below(edit pages, @root else panic("a tree with keys has a root"), position)
+}
+
+fn key_below(edit pages: Pages, link: Link, position: Int) -> Key {
+  page = pages.get(link)
+  match page.value {
+    :leaf(keys) => keys[position]
+    :branch(children) => {
+      var at = 0, skipped = 0
+      while skipped + children[at].key_count <= position {
+        skipped += children[at].key_count
+        at += 1
+      }
+
+      key_below(edit pages, children[at], position - skipped)
+    }
+  }
 }
 
 fn count_leading(edit pages: Pages, link: Link, is_leading: fn([u8]) -> Bool) -> Int {

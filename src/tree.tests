@@ -32,6 +32,7 @@ test "a tree behaves as a sorted set" (steps: [Step; 5]) {
     tree.verify(pages)
     expected = List.filled_by(64, n => n).filter(n => is_held[n]).map(long_key)
     expect tree.size() == expected.size
+    for at, key in expected { expect tree.key_at(edit pages, at) == key }
     probe = long_key(step.from)
     for prefix in [probe[..0], probe[..1], probe[..2], probe[..]] {
       matching = expected.filter(key => key.starts_with(prefix))
