@@ -1,20 +1,83 @@
 // Chooses the order of a query's patterns, and an index for each.
 import ./access { Access, possible_accesses }
+import ./estimates { Profile, Star, Yield }
+import ./facts { Part }
 import ./goals { Goal, Goals }
 import ./query { Variable }
+import ./store { Store }
 
-pub data Step { goal: Goal, access: Access }
+pub data Step { goal: Goal, access: Access, yield: Yield }
+
+// The optional groups come after all the steps, so they never decide whether a row is kept.
 pub data Plan { steps: List<Step>, optionals: List<Plan> }
 
-// Takes the patterns as they were written, and looks up as much of each as is known.
-pub fn choose(goals: Goals, outer: Set<Variable>) -> Plan {
-  var bound = copy outer, steps = List<Step>()
-  for goal in goals.required {
-    accesses = possible_accesses(goal, bound)
-    deepest = accesses.max_by(each => each.depth) else panic("a full scan is always possible")
-    steps.push(Step { goal, access: deepest })
-    bound.extend(goal.variables())
+// Going down an index costs about as much as reading this many neighboring facts.
+const lookup_cost = 8.0
+
+// What the steps so far tell us about a row.
+data Knowledge { bound: Set<Variable> = Set(), stars: Map<Variable, Star> = Map() }
+
+pub fn choose(edit catalog: Store, goals: Goals) -> Plan {
+  choose_after(edit catalog, goals, Knowledge {})
+}
+
+// Each step is the goal that's expected to leave the fewest rows. A tie goes to the earlier one.
+fn choose_after(edit catalog: Store, goals: Goals, outer: Knowledge) -> Plan {
+  var known = copy outer, steps = List<Step>()
+  var waiting = goals.required.map(goal => Profile(edit catalog, goal))
+  while waiting.find_min_by(profile => known.yield(profile).rows) is some(best) {
+    next = waiting.remove(best)
+    steps.push(Step {
+      goal: next.goal,
+      access: known.cheapest_access(next),
+      yield: known.yield(next),
+    })
+
+    known.learn(catalog, next)
   }
 
-  Plan { steps, optionals: goals.optionals.map(inner => choose(inner, bound)) }
+  var optionals = goals.optionals.map(inner => choose_after(edit catalog, inner, known))
+  optionals.sort_by(optional => optional.rows_as_optional())
+  Plan { steps, optionals }
+}
+
+fn Knowledge.yield(self, profile: Profile) -> Yield {
+  parts = Part.all.filter(part => profile.goal.at(part).is_known(@bound))
+  match profile.goal.at(:subject) {
+    :variable(subject) => profile.yield(parts, @stars.get(subject))
+    :one_of(_) => profile.yield(parts, none)
+  }
+}
+
+// Looking up more parts isn't always better. It's quicker to read a known book's three topics than
+// to ask whether it has each of a thousand.
+fn Knowledge.cheapest_access(self, profile: Profile) -> Access {
+  accesses = possible_accesses(profile.goal, @bound)
+  accesses.min_by(way => cost(profile, way.parts())) else panic("a full scan is always possible")
+}
+
+fn cost(profile: Profile, looked_up: [Part]) -> F64 {
+  var lookups = 1.0
+  for part in looked_up { lookups *= F64(profile.goal.at(part).choices()) }
+  lookups * lookup_cost + profile.facts_matching(looked_up)
+}
+
+fn Knowledge.learn(edit self, catalog: Store, profile: Profile) {
+  @bound.extend(profile.goal.variables())
+  if profile.goal.at(:subject) is :variable(subject) {
+    edit star = @stars.get_or_insert_by(subject, () => Star(catalog.census()))
+    star = star.joined(profile)
+  }
+}
+
+// The rows that we expect an optional group to make of one row. A row with no match counts as one.
+pub fn Plan.rows_as_optional(self) -> F64 {
+  var rows = 1.0, chance = 1.0
+  for step in @steps {
+    rows *= step.yield.rows
+    chance *= step.yield.chance
+  }
+
+  for optional in @optionals { rows *= optional.rows_as_optional() }
+  rows + (1.0 - chance)
 }
