@@ -6,7 +6,11 @@ import ./query { Query }
 import ./rows { Row, extends, is_before, left_join }
 import ./store { Store }
 
-pub type Engine { catalog: Store }
+// What one step has done. An optional group's unmatched rows are counted on its first step.
+pub data Work { lookups: Int = 0, facts_read: Int = 0, rows: Int = 0, rows_kept_unmatched: Int = 0 }
+
+// `work` is keyed by a goal's id, and has no entry for a step that no row reached.
+pub type Engine { catalog: Store, pub readonly work: Map<Size, Work> = Map() }
 
 pub fn Engine.new(take catalog: Store) -> Engine { Engine { catalog } }
 
@@ -52,16 +56,21 @@ fn Engine.with_optionals(edit self, optionals: [Plan], row: Row) -> List<Row> {
   for optional in optionals {
     var matches = List<Row>()
     @each_match(optional, 0, row, found => matches.push(found))
+    if matches.is_empty() { @work_of(optional.steps[0]).rows_kept_unmatched += 1 }
     joined = left_join(joined, matches)
   }
 
   joined
 }
 
+fn Engine.work_of(edit self, step: Step) -> edit Work { @work.get_or_insert(step.goal.id, Work {}) }
+
 fn Engine.run_step(edit self, step: Step, row: Row) -> List<Row> {
-  var found = List<Row>()
+  var found = List<Row>(), lookups = 0, facts_read = 0
   each_lookup(step.goal, step.access.parts(), row, [], leading => {
+    lookups += 1
     @catalog.scan(step.access.order, leading, fact => {
+      facts_read += 1
       if matched(step.goal, fact, row) is some(extended) { found.push(extended) }
     })
   })
@@ -72,6 +81,10 @@ fn Engine.run_step(edit self, step: Step, row: Row) -> List<Row> {
     found.dedup()
   }
 
+  edit work = @work_of(step)
+  work.lookups += lookups
+  work.facts_read += facts_read
+  work.rows += found.size
   found
 }
 

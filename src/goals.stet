@@ -6,7 +6,9 @@ import ./query { Group, Slot, Variable }
 import ./store { Store }
 
 pub type Want = variable(Variable) | one_of(Set<Term>)
-pub data Goal { wants: [Want; 3], text: Text }
+
+// Each of a query's goals has its own `id`.
+pub data Goal { id: Size, wants: [Want; 3], text: Text }
 pub data Goals { required: List<Goal>, optionals: List<Goals> }
 pub data Expansion { topics: List<Term>, reached: List<Reached> }
 
@@ -38,6 +40,7 @@ type Expander {
   broader: [Term],
   hierarchy: Hierarchy = Hierarchy(),
   expansions: List<Expansion> = [],
+  goal_count: Size = 0,
 }
 
 // `broader` has the properties that lead from a topic to a broader one.
@@ -49,7 +52,9 @@ pub fn expand(edit catalog: Store, group: Group, broader: [Term]) -> (Goals, Lis
 
 fn Expander.goals(edit self, edit catalog: Store, group: Group) -> Goals {
   required = group.patterns.map(pattern => {
-    Goal { wants: arrays.map(pattern.slots, slot => @want(edit catalog, slot)), text: pattern.text }
+    @goal_count += 1
+    wants = arrays.map(pattern.slots, slot => @want(edit catalog, slot))
+    Goal { id: @goal_count, wants, text: pattern.text }
   })
 
   Goals { required, optionals: group.optionals.map(inner => @goals(edit catalog, inner)) }

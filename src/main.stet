@@ -4,6 +4,7 @@ import io
 import scan
 import system
 import ./columns
+import ./explain
 import ./facts { Fact, Order }
 import ./lines
 import ./pages { Damaged }
@@ -32,6 +33,7 @@ type Command =
 type Files = List<cli.FileOrDash> where it.size > 0
 
 data Search {
+  explain: Bool,        // also show the expansions and the indexes that were used
   broader: List<Text>,  // a property that leads to a broader topic (default: broader)
   tabs: Bool,           // put tabs between the columns
 }
@@ -77,6 +79,7 @@ fn run_query(folder: Path, text: Str, options: Search) {
   if broader.is_empty() { broader.push("broader") }
   answer = search.run(store.open(folder), asked, broader)
   print_matches(answer, options.tabs)
+  if options.explain { Console.print("\n{explain.explanation(answer).trim_end()}") }
 }
 
 fn print_matches(answer: Answer, uses_tabs: Bool) {

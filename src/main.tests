@@ -93,6 +93,31 @@ test "a query prints a table" with scenarios {
   })
 }
 
+test "an explanation shows the expansions, the indexes and the rows that were kept" with scenarios {
+  with_catalog(() => {
+    links = "algebra\tbroader\tmath\nshapes\tbroader\tmath\nmath\tbroader\tshapes\n"
+    _ = output_of("db load -", links + "b2\ttopic\tshapes\nb2\ttopic\talgebra\n")
+    expect output_of(`db query --explain '?b topic under math, optional { ?b title ?t }'`) == """
+      b   t
+      b1
+      b2  Geometry
+
+      2 matches
+
+      under math stands for 3 topics
+        math includes algebra, shapes
+        shapes includes math
+
+      step                     index  looks up           lookups  facts read  expected rows  rows
+      1. ?b topic under math   pos    property           1        3           3.0            2
+      2. optional ?b title ?t  spo    subject, property  2        1           2.0            1
+
+      1 row kept without a match for the optional group at step 2
+
+      """
+  })
+}
+
 test "mistakes are refused" with scenarios {
   with_catalog(() => {
     expect run_command("bd add a b c") == refusal(1, "bd has no catalog; init makes one")

@@ -1,19 +1,33 @@
 // Answers a query: expands its topics, plans it and runs the plan.
-import ./engine { Engine }
+import ./engine { Engine, Work }
 import ./facts { Term }
-import ./goals
-import ./plan
+import ./goals { Expansion }
+import ./plan { Plan, Step }
 import ./query { Query }
 import ./rows { Row }
 import ./store { Store }
 
-pub data Answer { columns: List<Text>, rows: List<Row> }
+pub data Answer {
+  columns: List<Text>,
+  rows: List<Row>,
+  expansions: List<Expansion>,
+  plan: Plan,
+  work: Map<Size, Work>,
+}
+
+pub fn Answer.work_of(self, step: Step) -> Work { @work.get(step.goal.id) else Work {} }
 
 // `broader` has the properties that lead from a topic to a broader one.
 pub fn run(take catalog: Store, asked: Query, broader: [Term]) -> Answer {
-  (expanded, _) = goals.expand(edit catalog, asked.group, broader)
+  (expanded, expansions) = goals.expand(edit catalog, asked.group, broader)
   chosen = plan.choose(edit catalog, expanded)
   var runner = Engine(catalog)
   found = runner.answer(asked, chosen)
-  Answer { columns: asked.selected.map(variable => copy asked.variables[variable]), rows: found }
+  Answer {
+    columns: asked.selected.map(variable => copy asked.variables[variable]),
+    rows: found,
+    expansions,
+    plan: chosen,
+    work: runner.work,
+  }
 }
