@@ -43,10 +43,13 @@ fn choose_after(edit catalog: Store, goals: Goals, outer: Knowledge) -> Plan {
 
 fn Knowledge.yield(self, profile: Profile) -> Yield {
   parts = Part.all.filter(part => profile.goal.at(part).is_known(@bound))
-  match profile.goal.at(:subject) {
+  expected = match profile.goal.at(:subject) {
     :variable(subject) => profile.yield(parts, @stars.get(subject))
     :one_of(_) => profile.yield(parts, none)
   }
+
+  // A goal with no new variable keeps a row or drops it, however many of its facts match.
+  if parts.size == Part.all.size { Yield { ..expected, rows: expected.chance } } else { expected }
 }
 
 // Looking up more parts isn't always better. It's quicker to read a known book's three topics than

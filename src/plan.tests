@@ -54,3 +54,8 @@ test "the optional group that adds the most rows goes last" {
     == ["?b duration ?d (sp)", "?b author ?a (sp)"]
   expect chosen.optionals.map(optional => optional.rows_as_optional()) == [1.0, 1.25]
 }
+
+test "a pattern that only tests a row isn't expected to multiply it" {
+  chosen = plan_for("?b isbn 3.1, ?b author|title|topic under science|3.0|3.2|3.3")
+  expect chosen.steps[1].yield.rows == 1.0
+}
