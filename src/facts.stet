@@ -51,7 +51,11 @@ pub fn prefix_of(terms: [Str]) -> List<u8> {
   prefix
 }
 
+spec fn ended(term: Term, rest: [u8]) -> [u8] { term.bytes + [0] + rest }
+
 pub fn Order.key(self, fact: Fact) -> List<u8> {
+  claim result == ended(fact.at(@first), ended(fact.at(@second), ended(fact.at(@third), [])))
+
   var key = List<u8>()
   key.reserve(fact.subject.size + fact.property.size + fact.value.size + 3)
   add_to_key(edit key, fact.at(@first))
@@ -80,8 +84,33 @@ pub fn Order.fact(self, key: [u8]) -> Fact? {
   }
 }
 
+// Every index gives back exactly the fact that it was given.
+pub proof fn key_reads_back(order: Order, given: Fact) {
+  claim order.fact(order.key(given)) == given
+
+  key = order.key(given)
+  last = ended(given.at(order.third), [])
+  last_two = ended(given.at(order.second), last)
+  splits_at_term(key, given.at(order.first), last_two)
+  splits_at_term(last_two, given.at(order.second), last)
+  splits_at_term(last, given.at(order.third), [])
+}
+
+proof fn splits_at_term(key: [u8], first: Term, rest: [u8]) {
+  require key == ended(first, rest)
+  claim key.find(0) == first.size
+  claim key[..first.size] == first.bytes and key[first.size + 1..] == rest
+}
+
 // Returns the keys of these facts in rising order, each once.
 pub fn Order.sorted_keys(self, facts: [Fact]) -> List<List<u8>> {
+  claim every given in facts { result.has(@key(given)) }
+  claim every key in result {
+    any given in facts { key == @key(given) }
+  }
+
+  claim every at in 1..result.size { result[at - 1] < result[at] }
+
   var keys = facts.map(fact => @key(fact))
   keys.sort_by(key => key[..])
   keys.dedup()

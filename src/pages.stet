@@ -59,6 +59,9 @@ pub fn Pages.get(edit self, link: Link) -> Frozen<Page> {
 
 // Reads a page without using the cache.
 pub fn Pages.load(self, link: Link) -> Page {
+  // Nothing is decoded unless it has the checksum that its link expects.
+  claim before decode(contents) { crc.crc32c(0, contents) == link.checksum }
+
   if link.size > @size() - link.at { fail link.damage("is past the end of the file") }
 
   stored = if link.at >= @written {

@@ -104,6 +104,12 @@ pub fn open(folder: Path) -> Store {
 
 // Adds or removes all of these facts or none. Returns by how many facts the catalog changed.
 pub fn change(folder: Path, action: Action, batch: [Fact]) -> Int {
+  // The head is replaced once, after every page is durable, and success means that it was.
+  claim before io.save(_, _, _) { last io.File.sync returned _ }
+  claim after io.File.sync(_) returned _ { io.File.write_at never called }
+  claim io.save.calls.size <= 1
+  claim if succeeds { io.save returned _ }
+
   _lock = lock(folder, is_shared: false)
   var store = open_locked(folder, to_write: true)
   size_before = store.size()
@@ -152,6 +158,12 @@ fn each_outline(index: Tree, edit pages: Pages, prefix: [u8], visit: fn(Outline)
 
 // Rewrites the catalog without its old pages. Returns its size in bytes before and after.
 pub fn compact(folder: Path) -> (Size, Size) {
+  // It saves in the same order as a change does.
+  claim before io.save(_, _, _) { last io.File.sync returned _ }
+  claim after io.File.sync(_) returned _ { io.File.write_at never called }
+  claim io.save.calls.size <= 1
+  claim if succeeds { io.save returned _ }
+
   _lock = lock(folder, is_shared: false)
   var store = open_locked(folder, to_write: true)
   size_before = store.pages.size()

@@ -124,6 +124,15 @@ fn change_below(edit pages: Pages, link: Link, action: Action, keys: [Key]) -> L
 }
 
 fn changed_keys(held: [Key], action: Action, keys: [Key]) -> List<Key> {
+  // A leaf gains or loses the given keys, and no others.
+  claim if action is :add {
+    every key: Key { result.has(key) == (held.has(key) or keys.has(key)) }
+  }
+
+  claim if action is :remove and keys.is_sorted() {
+    every key: Key { result.has(key) == (held.has(key) and not keys.has(key)) }
+  }
+
   match action {
     :add => {
       var all = held + keys
