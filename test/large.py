@@ -1,0 +1,44 @@
+#!/usr/bin/env python3
+"""Runs each command of $PROGRAM on a million facts, whose 20,000 topics form one long loop."""
+import os
+import subprocess
+
+ITEMS, TOPICS = 220_000, 20_000
+
+
+def run(*arguments):
+    command = [os.environ["PROGRAM"], "library", *arguments]
+    return subprocess.check_output(command, encoding="utf-8", timeout=120).splitlines()
+
+
+def author(item):
+    return f"хүн{item % 999}" if item % 5 < 3 else ""
+
+
+facts = [f"сэдэв{topic}\tbroader\tсэдэв{(topic + 1) % TOPICS}" for topic in range(TOPICS)]
+facts.append("ном0\ttext\t" + "үг" * 1_000_000)
+for item in range(ITEMS):
+    facts += [f"ном{item}\ttitle\tГарчиг {item}", f"ном{item}\tgrade\t{item % 12}"]
+    facts += [f"ном{item}\ttopic\tсэдэв{(item + step) % TOPICS}" for step in (0, 7)]
+    if author(item):
+        facts.append(f"ном{item}\tauthor\t{author(item)}")
+
+for name, lines in [("all.tsv", facts), ("half.tsv", facts[::2])]:
+    with open(name, "w", encoding="utf-8") as file:
+        file.write("\n".join(lines))
+
+run("init")
+assert run("load", "all.tsv") == [f"added {len(facts):,} facts"]
+assert run("shapes")[0] == f"{ITEMS * 3 // 5 - 1}\tauthor\tgrade\ttitle\ttopic"
+
+found = run("query", "--tabs", "?b topic under сэдэв5, optional { ?b author ?a }")
+assert found[1:] == sorted(f"ном{item}\t{author(item)}" for item in range(ITEMS))
+found = run("query", "--tabs", "?b title ?t, ?b topic under сэдэв5, ?b grade 7")
+assert found[1:] == sorted(f"ном{item}\tГарчиг {item}" for item in range(7, ITEMS, 12))
+
+run("unload", "half.tsv")
+run("compact")
+left = sorted(facts[1::2])
+assert run("check") == [f"all three indexes hold the same {len(left):,} facts"]
+for index in ["spo", "pos", "osp"]:
+    assert sorted(run("dump", "--index", index)) == left
