@@ -49,6 +49,13 @@ Dump is cli.Cli { index as "--index" }
 // A mistake in what the user gave us.
 data BadInput { message: Text }
 
+// A terminal that's set to another encoding would otherwise save nonsense, or search for it.
+fn check_encoding(argument: Str) {
+  if system.raw_name_bytes(argument).utf8() is none {
+    fail BadInput { message: "an argument isn't UTF-8" }
+  }
+}
+
 fn change(folder: Path, action: Action, batch: [Fact]) {
   changed = store.change(folder, action, batch).with_noun("fact", "facts")
   Console.print(match action {
@@ -58,11 +65,13 @@ fn change(folder: Path, action: Action, batch: [Fact]) {
 }
 
 fn change_one(folder: Path, action: Action, subject: Str, property: Str, value: Str) {
+  for argument in [subject, property, value] { check_encoding(argument) }
   fact = facts.fact(subject, property, value) else fail BadInput { message: facts.bad_term_message }
   change(folder, action, [fact])
 }
 
 fn run_query(folder: Path, text: Str, options: Search) {
+  check_encoding(text)
   asked = query.parse(text) catch failure {
     fail BadInput {
       message: match failure {
@@ -73,6 +82,7 @@ fn run_query(folder: Path, text: Str, options: Search) {
   }
 
   var broader = options.broader.map(name => {
+    check_encoding(name)
     facts.term(name) else fail BadInput { message: "--broader can't be blank" }
   })
 
