@@ -16,3 +16,20 @@
 5. A loop in the topic hierarchy never hangs a query.
 6. I get every match and nothing else, whatever order and indexes the planner chooses.
 7. A damaged file is reported, and never gives me a wrong answer.
+
+## Other rules
+- A catalog is a set: adding a fact that's there, or removing one that isn't, changes nothing. So a
+  command that failed or was cut off is safe to run again. It may already have been saved.
+- `init` leaves an existing catalog alone, and refuses a folder that has pages but has lost its head.
+- Changes take turns. A query waits for a change that's under way, and then sees no later one.
+- Terms are trimmed and put in Unicode's composed form (NFC). They can't be blank or hold a zero
+  byte. Numbers are only text, so `7` isn't `07`, and `10` sorts before `7`.
+- Input that isn't UTF-8 is refused.
+- A CSV file may be separated by commas, semicolons, tabs or bars. Each row needs as many cells as
+  the header has.
+- All the topics in a loop are under each other.
+- Two optional groups can only share a variable that the patterns around them fill in. Each group
+  needs a pattern of its own, and groups nest at most 100 deep, counting the query itself.
+- A query needs a variable. Its rows are sorted by code point, from the first column on.
+- A change compacts the catalog once old pages outweigh the live ones, and then needs room on the
+  disk for a second copy of the live ones.
