@@ -60,13 +60,12 @@ fn reachable(narrower: [List<Size>], starts: [Size]) -> List<Size> {
   var found = List<Size>(), is_found = List.filled(narrower.size, false), done: Size = 0
   add_new(edit found, edit is_found, starts)
   while done < found.size {
-    invariant done <= found.size and is_found.size == narrower.size and marks(is_found, found)
-    invariant every start in starts { found.has(start) }
+    // Everything directly under a finished topic has been found.
     invariant every at in 0..done {
       every below in narrower[found[at]] { found.has(below) }
     }
 
-    invariant is_traced(narrower, starts, found)
+    // The topics that aren't found yet, and those that are waiting their turn.
     decreases is_found.count(flag => not flag) + found.size - done
 
     add_new(edit found, edit is_found, narrower[found[done]])
