@@ -1,5 +1,4 @@
 // A query's patterns, with each `under` replaced by the topics that it stands for.
-import arrays
 import ./facts { Part, Term }
 import ./hierarchy { Hierarchy, Reached }
 import ./query { Group, Slot, Variable }
@@ -53,7 +52,12 @@ pub fn expand(edit catalog: Store, group: Group, broader: [Term]) -> (Goals, Lis
 fn Expander.goals(edit self, edit catalog: Store, group: Group) -> Goals {
   required = group.patterns.map(pattern => {
     @goal_count += 1
-    wants = arrays.map(pattern.slots, slot => @want(edit catalog, slot))
+    [subject, property, value] = pattern.slots
+    wants = [
+      @want(edit catalog, subject),
+      @want(edit catalog, property),
+      @want(edit catalog, value),
+    ]
     Goal { id: @goal_count, wants, text: pattern.text }
   })
 
