@@ -1,35 +1,45 @@
 // Compares whole answers with a slow, plain model of the spec, which uses no index and no plan.
 import random
 import system { FakeDisk }
-import ./facts { Fact }
+import ./facts { Fact, Term }
 import ./query
-import ./rows
+import ./rows { Row }
 import ./search
 import ./store
+import ./tree { Action }
 
 with Fs, Disk, FileInfo, FileControl = FakeDisk.new()
 
-type Word = a | ab | c | broader
+type Word = a | ab | c | broader | within | d
 type Triple = [Word; 3]
-type Place = variable(Text) | words(List<Word>) | under(Word)
-data Question { patterns: List<List<Place>>, optionals: List<Question> }
+type Place = variable(Text) | words(List<Word>) | under(List<Word>)
+data Group { patterns: List<List<Place>>, optionals: List<Group> }
+data Question { selected: List<Text>, group: Group, broader: List<Word> }
 type Values = Map<Text, Word>
 
-// Whether at most `links` links lead up from the topic to `top`.
-fn is_under(triples: [Triple], topic: Word, top: Word, links: Int) -> Bool {
-  if topic == top { return true }
-  links > 0 and Word.all.any(above => {
-    triples.has([topic, :broader, above]) and is_under(triples, above, top, links - 1)
-  })
+// Has a pair for each topic and each one that it's under, including itself.
+type Ancestry = Set<(Word, Word)>
+
+fn ancestry_of(triples: [Triple], broader: [Word]) -> Ancestry {
+  var pairs = Set.of(Word.all.map(word => (word, word)))
+  for _ in Word.all {
+    for [topic, _, above] in triples.filter(triple => broader.has(triple[1])) {
+      for top in Word.all {
+        if pairs.has((above, top)) { _ = pairs.add((topic, top)) }
+      }
+    }
+  }
+
+  pairs
 }
 
-fn fit(triples: [Triple], pattern: [Place], triple: Triple, before: Values) -> Values? {
+fn fit(ancestry: Ancestry, pattern: [Place], triple: Triple, before: Values) -> Values? {
   var values = copy before
   for at, word in triple {
     fits = match pattern[at] {
       :variable(name) => values.get_or_insert(name, word) == word
       :words(words) => words.has(word)
-      :under(top) => is_under(triples, word, top, Word.all.size)
+      :under(tops) => tops.any(top => ancestry.has((word, top)))
     }
 
     if not fits { return none }
@@ -38,16 +48,16 @@ fn fit(triples: [Triple], pattern: [Place], triple: Triple, before: Values) -> V
   values
 }
 
-fn solve(triples: [Triple], question: Question, start: Values) -> List<Values> {
+fn solve(triples: [Triple], ancestry: Ancestry, group: Group, start: Values) -> List<Values> {
   var found: List<Values> = [start]
-  for pattern in question.patterns {
+  for pattern in group.patterns {
     found =
-      found.flat_map(values => triples.filter_map(triple => fit(triples, pattern, triple, values)))
+      found.flat_map(values => triples.filter_map(triple => fit(ancestry, pattern, triple, values)))
   }
 
-  for optional in question.optionals {
+  for optional in group.optionals {
     found = found.flat_map(values => {
-      more = solve(triples, optional, values)
+      more = solve(triples, ancestry, optional, values)
       if more.is_empty() { [values] } else { more }
     })
   }
@@ -55,19 +65,43 @@ fn solve(triples: [Triple], question: Question, start: Values) -> List<Values> {
   found
 }
 
-fn any_word(edit rng: random.Rng) -> Word { Word.all[rng.below(Word.all.size)] }
+// Makes up changes and questions for the catalog in "db". `triples` is what that should hold.
+type Trial {
+  rng: random.Rng,
+  word_count: Int,
+  max_variables: Int,  // The model takes about `word_count` times as long for each one.
+  padding: Text = "",  // Each term begins with this, so that a few facts can fill a page.
+  triples: List<Triple> = [],
+}
+
+fn Trial.term(self, word: Word) -> Term { "{@padding}{word.name}" }
+fn Trial.any_word(edit self) -> Word { Word.all[@rng.below(@word_count)] }
+
+fn Trial.any_words(edit self) -> List<Word> {
+  List.filled_by(1 + @rng.below(@word_count / 2), _ => @any_word())
+}
+
+fn Trial.any_triples(edit self, count: Int) -> List<Triple> {
+  List.filled_by(count, _ => [@any_word(), @any_word(), @any_word()])
+}
+
+fn Trial.change(edit self, action: Action, batch: [Triple]) {
+  match action {
+    :add => for triple in batch { @triples.push_unique(triple) }
+    :remove => @triples.retain(triple => not batch.has(triple))
+  }
+
+  _ = store.change("db", action, batch.map(triple => {
+    Fact { subject: @term(triple[0]), property: @term(triple[1]), value: @term(triple[2]) }
+  }))
+}
 
 // A group uses the variables of the groups around it, and new ones, which are added to `names`.
-fn any_question(
-  edit rng: random.Rng,
-  edit names: List<Text>,
-  outer: [Text],
-  depth: Int,
-) -> Question {
+fn Trial.any_group(edit self, edit names: List<Text>, outer: [Text], depth: Int) -> Group {
   var usable = copy outer
-  patterns = List.filled_by(1 + rng.below(3 - depth), _ => List.filled_by(3, _ => {
-    kind = rng.below(8)
-    if names.is_empty() or (kind < 2 and names.size < 5) {
+  patterns = List.filled_by(1 + @rng.below(3 - depth), _ => List.filled_by(3, _ => {
+    kind = @rng.below(8)
+    if names.is_empty() or (kind < 2 and names.size < @max_variables) {
       name = "?v{names.size}"
       names.push(name)
       usable.push(name)
@@ -75,54 +109,90 @@ fn any_question(
     }
 
     match kind {
-      0..=3 => :variable(usable[rng.below(usable.size)])
-      4 => :under(any_word(edit rng))
-      else => :words(List.filled_by(1 + rng.below(2), _ => any_word(edit rng)))
+      0..=3 => :variable(usable[@rng.below(usable.size)])
+      4 => :under(@any_words())
+      else => :words(@any_words())
     }
   }))
 
-  optionals =
-    List.filled_by(rng.below(3 - depth), _ => any_question(edit rng, edit names, usable, depth + 1))
-  Question { patterns, optionals }
+  optionals = List.filled_by(@rng.below(3 - depth), _ => @any_group(edit names, usable, depth + 1))
+  Group { patterns, optionals }
 }
 
-fn Place.written(self) -> Text {
-  match self {
-    :variable(name) => name
-    :words(words) => words.map(word => word.name).join("|")
-    :under(top) => "under {top.name}"
+fn Trial.any_question(edit self) -> Question {
+  var names = List<Text>()
+  group = @any_group(edit names, [], 0)
+  @rng.shuffle(edit names)
+  names.truncate(1 + @rng.below(6))
+  Question { selected: names, group, broader: @any_words() }
+}
+
+fn Trial.written(self, group: Group) -> Text {
+  required = group.patterns.map(
+    pattern => pattern
+      .map(place => match place {
+        :variable(name) => copy name
+        :words(words) => words.map(word => @term(word)).join("|")
+        :under(tops) => "under {tops.map(top => @term(top)).join("|")}"
+      })
+      .join(" ")
+  )
+
+  (required + group.optionals.map(inner => "optional \{ {@written(inner)} }")).join(", ")
+}
+
+fn Trial.parsed(self, question: Question) -> query.Query {
+  query.parse("select {question.selected.join(" ")} where {@written(question.group)}")
+}
+
+fn Trial.expect_answer(self, question: Question, answer: [Row]) {
+  var expected = solve(@triples, ancestry_of(@triples, question.broader), question.group, Map())
+    .map(values => question.selected.map(name => Str(values.get(name)?.name else "")))
+
+  expected.sort()
+  expected.dedup()
+  expect answer
+    == expected.map(row => row.map(name => Word.from_name(name).map(word => @term(word))))
+}
+
+fn Trial.ask(edit self, count: Int) {
+  for _ in 0..count {
+    question = @any_question()
+    broader = question.broader.map(word => @term(word))
+    @expect_answer(question, search.run(store.open("db"), @parsed(question), broader).rows)
   }
 }
 
-fn Question.written(self) -> Text {
-  required = @patterns.map(pattern => pattern.map(place => place.written()).join(" "))
-  (required + @optionals.map(inner => "optional \{ {inner.written()} }")).join(", ")
+test "answers match the model's" (seed: u32) {
+  store.create("db")
+  var trial = Trial { rng: random.new(seed), word_count: 4, max_variables: 5 }
+  trial.change(:add, trial.any_triples(trial.rng.below(40)))
+  trial.ask(10)
 }
 
-test "answers match the model's" (seed: u32) {
-  var rng = random.new(seed)
-  triples: List<Triple> = List.filled_by(rng.below(40), _ => {
-    [any_word(edit rng), any_word(edit rng), any_word(edit rng)]
-  })
-
+// About five of these keys fill a page, so each index starts with three levels.
+test "answers match the model's as deep indexes grow, shrink and are compacted" (seed: u32) {
   store.create("db")
-  _ = store.change("db", :add, triples.map(triple => {
-    Fact { subject: triple[0].name, property: triple[1].name, value: triple[2].name }
-  }))
+  var trial = Trial {
+    rng: random.new(seed),
+    word_count: 6,
+    max_variables: 4,
+    padding: "x".repeat(280),
+  }
 
-  for _ in 0..10 {
-    var names = List<Text>()
-    question = any_question(edit rng, edit names, [], 0)
-    rng.shuffle(edit names)
-    names.truncate(1 + rng.below(6))
+  trial.change(:add, trial.any_triples(60))
+  for _ in 0..4 {
+    match trial.rng.below(4) {
+      0 => trial.change(:add, trial.any_triples(trial.rng.below(30)))
+      1 => trial.change(:remove, trial.any_triples(80))
+      2 => {
+        // This empties whole pages of one index.
+        (part, words) = (trial.rng.below(3), trial.any_words())
+        trial.change(:remove, trial.triples.filter(triple => words.has(triple[part])))
+      }
+      else => _ = store.compact("db")
+    }
 
-    var expected = solve(Set.of(triples).keys(), question, Map())
-      .map(values => { names.map(name => Str(values.get(name)?.name else "")) })
-
-    expected.sort()
-    expected.dedup()
-    text = "select {names.join(" ")} where {question.written()}"
-    answer = search.run(store.open("db"), query.parse(text), ["broader"])
-    expect answer.rows.map(row => row.map(cell => rows.cell_text(cell))) == expected
+    trial.ask(3)
   }
 }
