@@ -171,9 +171,20 @@ test "whatever fails, all three indexes have a change or none does" with scenari
   with_catalog(() => check_all_or_nothing(command, reads: whole_state))
 }
 
+// Returns lines to load. About 20 of these facts fill a page.
+fn summaries(count: Int) -> Text {
+  List.filled_by(count, n => "lesson{n}\tsummary\t{"{n} ".repeat(60)}.\n").join("")
+}
+
 test "whatever fails, a load of many pages is whole or absent" with scenarios {
-  many = List.filled_by(30, n => "lesson{n}\tsummary\t{"{n} ".repeat(60)}.\n").join("")
-  with_catalog(() => check_all_or_nothing("db load -", input: many, reads: whole_state))
+  with_catalog(() => check_all_or_nothing("db load -", input: summaries(30), reads: whole_state))
+}
+
+test "whatever fails, an unload that empties pages is whole or absent" with scenarios {
+  with_catalog(() => {
+    _ = output_of("db load -", summaries(50))
+    check_all_or_nothing("db unload -", input: summaries(45), reads: whole_state)
+  })
 }
 
 test "compacting keeps every fact, and frees the old file" with scenarios {
