@@ -1,8 +1,13 @@
 // Compares whole answers with a slow, plain model of the spec, which uses no index and no plan.
 import random
 import system { FakeDisk }
+import ./access { possible_accesses }
+import ./engine { Engine }
+import ./estimates { Yield }
 import ./facts { Fact, Term }
-import ./query
+import ./goals { Goals }
+import ./plan { Plan, Step }
+import ./query { Query, Variable }
 import ./rows { Row }
 import ./search
 import ./store
@@ -141,7 +146,7 @@ fn Trial.written(self, group: Group) -> Text {
   (required + group.optionals.map(inner => "optional \{ {@written(inner)} }")).join(", ")
 }
 
-fn Trial.parsed(self, question: Question) -> query.Query {
+fn Trial.parsed(self, question: Question) -> Query {
   query.parse("select {question.selected.join(" ")} where {@written(question.group)}")
 }
 
@@ -194,5 +199,33 @@ test "answers match the model's as deep indexes grow, shrink and are compacted" 
     }
 
     trial.ask(3)
+  }
+}
+
+// Takes the goals in any order, and finds each in any way that's open to the planner.
+fn Trial.any_plan(edit self, take wanted: Goals, outer: Set<Variable>) -> Plan {
+  @rng.shuffle(edit wanted.required)
+  @rng.shuffle(edit wanted.optionals)
+  var bound = copy outer
+  steps = wanted.required.map(goal => {
+    ways = possible_accesses(goal, bound)
+    bound.extend(goal.variables())
+    Step { goal, access: ways[@rng.below(ways.size)], yield: Yield { rows: 1.0, chance: 1.0 } }
+  })
+
+  Plan { steps, optionals: wanted.optionals.map(inner => @any_plan(inner, bound)) }
+}
+
+test "any order of the patterns, on any indexes, gives the model's answer" (seed: u32) {
+  store.create("db")
+  var trial = Trial { rng: random.new(seed), word_count: 4, max_variables: 4 }
+  trial.change(:add, trial.any_triples(trial.rng.below(40)))
+  for _ in 0..10 {
+    question = trial.any_question()
+    (asked, broader) = (trial.parsed(question), question.broader.map(word => trial.term(word)))
+    var catalog = store.open("db")
+    (wanted, _) = goals.expand(edit catalog, asked.group, broader)
+    var runner = Engine(catalog)
+    trial.expect_answer(question, runner.answer(asked, trial.any_plan(wanted, Set())))
   }
 }

@@ -31,6 +31,8 @@ test "mistakes are explained" {
   expect problem_with("optional \{ ?a b c }") == "expected a pattern that isn't optional"
   expect problem_with("?a b c, optional \{ ?a by ?x }, optional \{ ?x name ?n }")
     == "?x is in two optional groups; put one inside the other"
+  expect problem_with(`?a b c, optional { ?a d e, optional { ?a f ?x }, optional { ?a g ?x } }`)
+    == "?x is in two optional groups; put one inside the other"
   expect parse("?a b c d") fails scan.ParseError { column: 8, .. }
   expect parse("optional \{".repeat(200)) fails TooDeep {}
 }
