@@ -158,6 +158,44 @@ test "a damaged byte is reported, or else changes no answer" (position: u16) wit
   })
 }
 
+test "a damaged page never gives a query a wrong answer, and isn't compacted away" with scenarios {
+  with_catalog(() => {
+    _ = output_of("db load -", summaries(50) + "algebra\tbroader\tmath\nb1\ttitle\tAlgebra\n")
+    _ = output_of("db compact")
+    reads = [
+      `db query '?b topic under math, optional { ?b title ?t }'`,
+      `db query 'select ?b ?p where ?b summary ?s, optional { ?b ?p ?s }'`,
+      `db query 'select ?b where ?b ?p ?v'`,
+    ]
+
+    before = reads.map(command => output_of(command))
+    path = "db/catalog-2.pages"
+    var contents = scenarios.read_file_bytes(path) else panic("the catalog has this file")
+    last = contents.find_last_where(byte => byte != 0) else panic("the file isn't all padding")
+    contents[last * each(0..=24) / 24] ^= 4
+    scenarios.write_file(path, contents)
+
+    // Compacting mustn't give the damage a new checksum, or drop the page and go on.
+    expect run_command("db compact").exit_code == 3
+    expect run_command("db check").exit_code == 3
+    for at, command in reads {
+      ran = run_command(command)
+      expect ran == CommandResult { stdout: before[at] }
+        or (ran.exit_code == 3 and ran.stdout == "")
+    }
+  })
+}
+
+test "a pages file that's cut short or lost is reported" with scenarios {
+  with_catalog(() => {
+    command = each("db query '?a ?b ?c'", "db add a b c", "db compact")
+    scenarios.write_file("db/catalog-1.pages", "")
+    expect run_command(command) == refusal(3, "db is damaged: the pages file is cut short")
+    scenarios.remove_file("db/catalog-1.pages")
+    expect run_command(command) == refusal(3, "db is damaged: catalog-1.pages is missing")
+  })
+}
+
 test "whatever fails, init makes a whole catalog or none" with scenarios {
   scenarios.run(
     main,

@@ -42,3 +42,11 @@ test "a file that's cut short is noticed" {
   Fs.files["pages"].truncate(100)
   expect Pages(io.open("pages"), disk_block_bytes) fails Damaged { .. }
 }
+
+test "pages read back on both sides of a buffer that filled up" {
+  var pages = Pages(io.open_to_write("pages"), 0)
+  keys = List.filled_by(5, n => List.filled(buffer_bytes / 3, u8(n)))
+  links = keys.map(key => pages.add_leaf([key]))
+  expect 0 < pages.written < pages.size()
+  for at, link in links { expect pages.load(link) == :leaf([keys[at]]) }
+}

@@ -1,4 +1,5 @@
 import system { FakeDisk }
+import ./pages { Damaged }
 
 with Fs, Disk, FileInfo, FileControl = FakeDisk.new()
 
@@ -44,4 +45,20 @@ test "an item under several narrower topics appears once, even if they form a lo
   expect ask("?b topic under math") == "b1, b2"
   expect ask("?b topic under algebra") == "b1, b2"
   expect ask("?b topic under art") == "b3"
+}
+
+test "damage isn't taken for a missing optional field, or a missing link" {
+  given("b1 is book, b1 by ann, b2 by bat, book broader thing")
+  asked = query.parse(`?b is under thing, optional { ?b ?p ?v }`)
+  chosen = run(store.open("db"), asked, ["broader"]).plan
+
+  // The file begins with spo's only page, which just the optional group reads.
+  Fs.files["db/catalog-1.pages"][0] ^= 1
+  var runner = Engine(store.open("db"))
+  expect runner.answer(asked, Plan { ..chosen, optionals: [] }).size == 1
+  expect runner.answer(asked, chosen) fails Damaged { .. }
+
+  for edit byte in Fs.files["db/catalog-1.pages"] { byte = 0 }
+  var catalog = store.open("db")
+  expect goals.expand(edit catalog, asked.group, ["broader"]) fails Damaged { .. }
 }
