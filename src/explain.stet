@@ -22,7 +22,8 @@ pub fn explanation(answer: Answer) -> Text {
   out
 }
 
-fn listed(terms: [Term]) -> Text { terms.map(term => lines.escaped(term)).join(", ") }
+// Two properties may link the same topics, but each is named once.
+fn listed(terms: [Term]) -> Text { Set.of(terms).map(term => lines.escaped(term)).join(", ") }
 
 fn describe(expansion: Expansion) -> Text {
   count = expansion.reached.size.with_noun("topic", "topics")

@@ -118,6 +118,16 @@ test "an explanation shows the expansions, the indexes and the rows that were ke
   })
 }
 
+test "an explanation names a narrower topic once, however many facts link it" with scenarios {
+  with_catalog(() => {
+    _ = output_of("db load -", "algebra\tbroader\tmath\nshapes\tbroader\tmath\nalgebra\tin\tmath\n")
+    options = "--explain --broader broader --broader {each("in", "broader")}"
+    explained = output_of("db query {options} '?b topic under math'")
+    expect explained.lines().filter(line => line.contains("includes"))
+      == ["  math includes algebra, shapes"]
+  })
+}
+
 test "mistakes are refused" with scenarios {
   with_catalog(() => {
     expect run_command("bd add a b c") == refusal(1, "bd has no catalog; init makes one")
