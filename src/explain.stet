@@ -12,6 +12,9 @@ const headings: List<Text> = [
 ]
 
 pub fn explanation(answer: Answer) -> Text {
+  // It lists each topic's links without following them, so a loop can't hang it.
+  claim terminates
+
   var out = "{answer.rows.size.with_noun("match", "matches")}\n\n"
   for expansion in answer.expansions { out.add("{describe(expansion)}\n") }
 

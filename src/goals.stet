@@ -35,51 +35,52 @@ pub fn Want.choices(self) -> Size {
   }
 }
 
-type Expander {
-  broader: [Term],
-  hierarchy: Hierarchy = Hierarchy(),
-  expansions: List<Expansion> = [],
-  goal_count: Size = 0,
-}
+type Expander { hierarchy: Hierarchy, expansions: List<Expansion> = [], goal_count: Size = 0 }
 
 // `broader` has the properties that lead from a topic to a broader one.
 pub fn expand(edit catalog: Store, group: Group, broader: [Term]) -> (Goals, List<Expansion>) {
-  var expander = Expander { broader }
-  expanded = expander.goals(edit catalog, group)
+  // Links are read in one pass for each property, and never by following them.
+  claim Store.scan.calls.size <= broader.size
+
+  var links = Hierarchy()
+  if group.uses_under() {
+    for property in broader {
+      catalog.scan(:pos, [property], fact => links.link(fact.subject, fact.value))
+    }
+  }
+
+  expand_by(links, group)
+}
+
+fn expand_by(take links: Hierarchy, group: Group) -> (Goals, List<Expansion>) {
+  // No loop in the links can hang the expansion of a query.
+  claim terminates
+
+  var expander = Expander { hierarchy: links }
+  expanded = expander.goals(group)
   (expanded, expander.expansions)
 }
 
-fn Expander.goals(edit self, edit catalog: Store, group: Group) -> Goals {
+fn Expander.goals(edit self, group: Group) -> Goals {
   required = group.patterns.map(pattern => {
     @goal_count += 1
     [subject, property, value] = pattern.slots
-    wants = [
-      @want(edit catalog, subject),
-      @want(edit catalog, property),
-      @want(edit catalog, value),
-    ]
+    wants = [@want(subject), @want(property), @want(value)]
     Goal { id: @goal_count, wants, text: pattern.text }
   })
 
-  Goals { required, optionals: group.optionals.map(inner => @goals(edit catalog, inner)) }
+  Goals { required, optionals: group.optionals.map(inner => @goals(inner)) }
 }
 
-fn Expander.want(edit self, edit catalog: Store, slot: Slot) -> Want {
+fn Expander.want(edit self, slot: Slot) -> Want {
   match slot {
     :variable(variable) => :variable(variable)
     :one_of(terms) => :one_of(Set.of(terms))
     :under(topics) => {
-      if @expansions.is_empty() { @read_hierarchy(edit catalog) }
       reached = @hierarchy.expand(topics)
       terms = Set.of(reached.map(each => copy each.topic))
       @expansions.push(Expansion { topics, reached })
       :one_of(terms)
     }
-  }
-}
-
-fn Expander.read_hierarchy(edit self, edit catalog: Store) {
-  for property in @broader {
-    catalog.scan(:pos, [property], fact => @hierarchy.link(fact.subject, fact.value))
   }
 }

@@ -25,6 +25,8 @@ fn Hierarchy.number_of(edit self, topic: Term) -> Size {
 }
 
 pub fn Hierarchy.link(edit self, narrow: Term, broad: Term) {
+  claim terminates
+
   (below, above) = (@number_of(narrow), @number_of(broad))
   @narrower[above].push(below)
 }

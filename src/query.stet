@@ -119,6 +119,13 @@ pub fn Pattern.variables(self) -> List<Variable> {
   @slots.filter_map(slot => if slot is :variable(variable) { some(variable) } else { none })
 }
 
+pub fn Group.uses_under(self) -> Bool {
+  claim terminates
+
+  @patterns.any(pattern => pattern.slots.any(slot => slot is :under(_)))
+    or @optionals.any(optional => optional.uses_under())
+}
+
 fn Group.all_variables(self) -> Set<Variable> {
   var found = Set.of(@patterns.flat_map(pattern => pattern.variables()))
   for optional in @optionals { found.add_all(optional.all_variables()) }
