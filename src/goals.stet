@@ -73,6 +73,18 @@ fn Expander.goals(edit self, group: Group) -> Goals {
 }
 
 fn Expander.want(edit self, slot: Slot) -> Want {
+  // A query looks for just the topics that were reached, and its explanation lists the same ones.
+  claim if slot is :under(topics) {
+    any Hierarchy.expand(_, asked) returned reached {
+      asked == topics
+        and @expansions.last() is some(told)
+        and told.topics == topics
+        and told.reached == reached
+        and result is :one_of(terms)
+        and every term: Term { terms.has(term) == reached.any(each => each.topic == term) }
+    }
+  }
+
   match slot {
     :variable(variable) => :variable(variable)
     :one_of(terms) => :one_of(Set.of(terms))

@@ -8,13 +8,36 @@ pub type Hierarchy {
   numbers: Map<Term, Size> = Map(),
   narrower: List<List<Size>> = [],
 }
+  claim @narrower.size == @topics.size
+  claim every number, topic in @topics { @numbers.get(topic) == number }
+  claim every topic, number in @numbers { @topics.get(number) == topic }
+  claim every links in @narrower {
+    every below in links { below < @topics.size }
+  }
 
 // A topic that an expansion reached, and the topics that are directly under it.
 pub data Reached { topic: Term, narrower: List<Term> }
 
-pub fn Hierarchy.new() -> Hierarchy { Hierarchy {} }
+pub spec fn Hierarchy.has_link(self, narrow: Term, broad: Term) -> Bool {
+  @numbers.get(narrow) is some(below)
+    and @numbers.get(broad) is some(above)
+    and @narrower[above].has(below)
+}
+
+pub fn Hierarchy.new() -> Hierarchy {
+  claim every a: Term {
+    every b: Term { not result.has_link(a, b) }
+  }
+
+  Hierarchy {}
+}
 
 fn Hierarchy.number_of(edit self, topic: Term) -> Size {
+  claim @numbers.get(topic) == result and (old @topics).is_prefix_of(@topics)
+  claim every a: Term {
+    every b: Term { @has_link(a, b) == (old self).has_link(a, b) }
+  }
+
   if @numbers.get(topic) is some(known) { return known }
 
   number = @topics.size
@@ -26,6 +49,11 @@ fn Hierarchy.number_of(edit self, topic: Term) -> Size {
 
 pub fn Hierarchy.link(edit self, narrow: Term, broad: Term) {
   claim terminates
+  claim every a: Term {
+    every b: Term {
+      @has_link(a, b) == ((old self).has_link(a, b) or (a == narrow and b == broad))
+    }
+  }
 
   (below, above) = (@number_of(narrow), @number_of(broad))
   @narrower[above].push(below)
@@ -34,13 +62,59 @@ pub fn Hierarchy.link(edit self, narrow: Term, broad: Term) {
 // Returns these topics and all that are under them, nearest first. A topic that has no links is
 // added, and stands for just itself.
 pub fn Hierarchy.expand(edit self, topics: [Term]) -> List<Reached> {
-  starts = topics.map(topic => @number_of(topic))
-  reachable(@narrower, starts).map(number => {
-    Reached {
-      topic: @topics[number],
-      narrower: @narrower[number].map(below => copy @topics[below]),
+  claim every a: Term {
+    every b: Term { @has_link(a, b) == (old self).has_link(a, b) }
+  }
+
+  // No topic is given twice.
+  claim every later in 0..result.size {
+    every at in 0..later { result[at].topic != result[later].topic }
+  }
+
+  // Nothing under these topics is missed.
+  claim every topic in topics {
+    any reached in result { reached.topic == topic }
+  }
+
+  claim every reached in result {
+    every narrow: Term {
+      if @has_link(narrow, reached.topic) {
+        any other in result { other.topic == narrow }
+      }
     }
-  })
+  }
+
+  // Nothing else is included.
+  claim every at in 0..result.size {
+    topics.has(result[at].topic)
+      or any earlier in 0..at { @has_link(result[at].topic, result[earlier].topic) }
+  }
+
+  // The explanation gets exactly the links that lead to each topic.
+  claim every reached in result {
+    every narrow: Term {
+      reached.narrower.has(narrow) == @has_link(narrow, reached.topic)
+    }
+  }
+
+  var starts = List<Size>()
+  for done, topic in topics {
+    invariant starts.size == done
+    invariant every at in 0..done { @numbers.get(topics[at]) == starts[at] }
+
+    starts.push(@number_of(topic))
+  }
+
+  reachable(@narrower, starts).map(number => @reached(number))
+}
+
+fn Hierarchy.reached(self, number: Size) -> Reached {
+  claim @numbers.get(result.topic) == number
+  claim every narrow: Term {
+    result.narrower.has(narrow) == @has_link(narrow, result.topic)
+  }
+
+  Reached { topic: @topics[number], narrower: @narrower[number].map(below => copy @topics[below]) }
 }
 
 fn reachable(narrower: [List<Size>], starts: [Size]) -> List<Size> {
