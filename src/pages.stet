@@ -78,14 +78,26 @@ pub fn Link.damage(self, problem: Str) -> Damaged {
   Damaged { what: "the page at byte {@at} {problem}" }
 }
 
+pub spec fn Link.sums_up(self, keys: [Key]) -> Bool {
+  keys.size > 0 and @first_key == keys[0] and @key_count == keys.size
+}
+
+pub spec fn Link.sums_up_children(self, children: [Link]) -> Bool {
+  children.size > 0
+    and @first_key == children[0].first_key
+    and @key_count == children.sum(child => child.key_count)
+}
+
 pub fn Pages.add_leaf(edit self, keys: [Key]) -> Link {
   require keys.size > 0
+  claim if succeeds { result.sums_up(keys) }
 
   @add(:leaf(shorten(keys)), keys[0], keys.size, 0)
 }
 
 pub fn Pages.add_branch(edit self, children: [Link]) -> Link {
   require children.size > 0
+  claim if succeeds { result.sums_up_children(children) }
 
   key_count = children.sum(child => child.key_count)
   bytes_below = children.sum(child => child.tree_bytes)

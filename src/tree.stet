@@ -1,5 +1,8 @@
 // A sorted set of keys, as a copy-on-write B+ tree. A change writes new pages and gives a new tree,
 // and the old tree can still be read.
+part proofs/tree
+
+import ./contents { Contents }
 import ./pages { Key, Link, Pages }
 
 pub data Tree { root: Link? = none }
@@ -11,6 +14,14 @@ const copy_batch_keys = 10_000
 
 pub fn Tree.size(self) -> Size { @root?.key_count else 0 }
 pub fn Tree.bytes(self) -> Size { @root?.tree_bytes else 0 }
+
+pub spec fn Tree.keys_on(self, disk: Contents) -> [Key] {
+  if @root is some(root) { disk.below(root) } else { [] }
+}
+
+pub spec fn Tree.is_accurate(self, disk: Contents) -> Bool {
+  if @root is some(root) { disk.is_accurate(root) } else { true }
+}
 
 // Whether a key sorts before the end of the keys that have this prefix.
 fn is_up_to(key: [u8], prefix: [u8]) -> Bool { key.first_items(prefix.size) <= prefix }
@@ -160,26 +171,97 @@ pub fn Tree.copied(self, edit from: Pages, edit to: Pages) -> Tree {
 }
 
 fn tree_over(edit pages: Pages, take level: List<Link>) -> Tree {
-  while level.size > 1 { level = write_branches(edit pages, level) }
+  claim every disk: Contents {
+    if succeeds and disk.fits_every_page() and disk.are_accurate(old level) {
+      result.is_accurate(disk) and result.keys_on(disk) == disk.below_all(old level)
+    }
+  }
+
+  while level.size > 1 {
+    invariant every disk: Contents {
+      if disk.fits_every_page() and disk.are_accurate(old level) {
+        disk.are_accurate(level) and disk.below_all(level) == disk.below_all(old level)
+      }
+    }
+
+    level = write_branches(edit pages, level)
+  }
+
   Tree { root: level.pop() }
 }
 
 fn write_leaves(edit pages: Pages, keys: [Key]) -> List<Link> {
-  page_runs(keys, key => key.size).map(run => pages.add_leaf(run))
+  // However the keys are split, the new leaves have them all, in the same order.
+  claim every disk: Contents {
+    if succeeds and disk.fits_every_page() {
+      disk.are_accurate(result) and disk.below_all(result) == keys
+    }
+  }
+
+  runs = page_runs(keys, key => key.size)
+  var leaves = List<Link>()
+  for done, run in runs {
+    invariant every disk: Contents {
+      if disk.fits_every_page() {
+        disk.are_accurate(leaves) and disk.below_all(leaves) == runs[..done].flat_map(each => each)
+      }
+    }
+
+    leaves.push(pages.add_leaf(run))
+  }
+
+  leaves
 }
 
 fn write_branches(edit pages: Pages, children: [Link]) -> List<Link> {
+  // However the children are split, the new branches have all their keys, in the same order.
+  claim every disk: Contents {
+    if succeeds and disk.fits_every_page() and disk.are_accurate(children) {
+      disk.are_accurate(result) and disk.below_all(result) == disk.below_all(children)
+    }
+  }
+
   runs = page_runs(children, child => child.first_key.size + link_overhead_bytes)
-  runs.map(run => pages.add_branch(run))
+  var branches = List<Link>()
+  for done, run in runs {
+    invariant every disk: Contents {
+      if disk.fits_every_page() and disk.are_accurate(runs[..done].flat_map(each => each)) {
+        disk.are_accurate(branches)
+          and disk.below_all(branches) == disk.below_all(runs[..done].flat_map(each => each))
+      }
+    }
+
+    branch = pages.add_branch(run)
+    spec placed = runs[..done].flat_map(each => each)
+    prove runs[..done + 1].flat_map(each => each) == placed + run
+    prove every disk: Contents {
+      if disk.fits_branch(branch, run) and disk.are_accurate(placed + run) {
+        disk.is_accurate(branch) and disk.are_accurate(placed)
+      }
+    } by {
+      joins_links(disk, placed, run)
+      children_sum_up(disk, run)
+    }
+
+    branches.push(branch)
+  }
+
+  branches
 }
 
 // Shares items evenly among as few pages as hold them. A page gets at least two items, even if
 // they're huge, so that each level of a tree is smaller than the one below it.
 fn page_runs<T>(items: [T], bytes_of: fn(T) -> Int) -> List<[T]> {
+  claim identical(result.flat_map(run => run), items)
+  claim every run in result { run.size >= min(items.size, 2) }
+
   total = items.sum(bytes_of)
   target = total.ceil_div(total / page_bytes + 1)
   var runs = List<[T]>(), start = 0, filled = 0
   for at, item in items {
+    invariant 0 <= start <= at and identical(runs.flat_map(run => run), items[..start])
+    invariant at < items.size or start == at
+
     filled += bytes_of(item)
     if at == items.size - 1 or (filled >= target and start < at < items.size - 2) {
       runs.push(items[start..at + 1])
