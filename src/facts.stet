@@ -109,7 +109,9 @@ pub fn Order.sorted_keys(self, facts: [Fact]) -> List<List<u8>> {
     any given in facts { key == @key(given) }
   }
 
-  claim every at in 1..result.size { result[at - 1] < result[at] }
+  claim every later in 0..result.size {
+    every at in 0..later { result[at] < result[later] }
+  }
 
   var keys = facts.map(fact => @key(fact))
   keys.sort_by(key => key[..])

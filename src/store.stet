@@ -179,7 +179,7 @@ fn Store.is_mostly_old_pages(self) -> Bool {
 fn Store.move_to_new_file(edit self, folder: Path) {
   @head.generation += 1
   var fresh = Pages(io.open_to_write(pages_path(folder, @head.generation)), 0)
-  for edit index in @head.indexes { index = index.copied(edit @pages, edit fresh) }
+  for edit index in @head.indexes { index = index.copied(@pages, edit fresh) }
   @pages = fresh
 }
 

@@ -23,6 +23,24 @@ pub spec fn Tree.is_accurate(self, disk: Contents) -> Bool {
   if @root is some(root) { disk.is_accurate(root) } else { true }
 }
 
+// The tree's links are accurate and its keys rise, so a search takes the right path to each key.
+pub spec fn Tree.is_sound(self, disk: Contents) -> Bool {
+  @is_accurate(disk) and is_rising(@keys_on(disk))
+}
+
+pub spec fn is_rising(keys: [Key]) -> Bool {
+  every later in 0..keys.size {
+    every at in 0..later { keys[at] < keys[later] }
+  }
+}
+
+// `after` is `before` with `keys` added or removed, and with no other difference.
+pub spec fn is_changed(after: [Key], before: [Key], action: Action, keys: [Key]) -> Bool {
+  (every key in keys { after.has(key) == (action is :add) })
+    and (every key in before { keys.has(key) or after.has(key) })
+    and (every key in after { keys.has(key) or before.has(key) })
+}
+
 // Whether a key sorts before the end of the keys that have this prefix.
 fn is_up_to(key: [u8], prefix: [u8]) -> Bool { key.first_items(prefix.size) <= prefix }
 
@@ -97,6 +115,15 @@ fn count_leading(edit pages: Pages, link: Link, is_leading: fn([u8]) -> Bool) ->
 
 // Adds or removes `keys`, which are in rising order. It writes only the pages that change.
 pub fn Tree.changed(self, edit pages: Pages, action: Action, keys: [Key]) -> Tree {
+  proved require is_rising(keys)
+
+  // The whole tree gains or loses the given keys, and no others.
+  claim every disk: Contents {
+    if succeeds and disk.fits_every_page() and @is_sound(disk) {
+      result.is_sound(disk) and is_changed(result.keys_on(disk), @keys_on(disk), action, keys)
+    }
+  }
+
   level = match (@root, action) {
     (some(root), _) => change_below(edit pages, root, action, keys)
     (none, :add) => write_leaves(edit pages, keys)
@@ -106,32 +133,92 @@ pub fn Tree.changed(self, edit pages: Pages, action: Action, keys: [Key]) -> Tre
   tree_over(edit pages, level)
 }
 
+// `after` can take the place of the links `before`, once these keys have been added or removed.
+spec fn can_replace(
+  disk: Contents,
+  after: [Link],
+  before: [Link],
+  action: Action,
+  keys: [Key],
+) -> Bool {
+  are_sound(disk, after) and is_changed(disk.below_all(after), disk.below_all(before), action, keys)
+}
+
+spec fn are_sound(disk: Contents, links: [Link]) -> Bool {
+  disk.are_accurate(links) and is_rising(disk.below_all(links))
+}
+
 // Returns the pages that take this one's place. A page that removals empty is dropped, and one that
 // they only thin out stays until the tree is copied.
 fn change_below(edit pages: Pages, link: Link, action: Action, keys: [Key]) -> List<Link> {
+  proved require is_rising(keys)
+  claim every disk: Contents {
+    if succeeds and disk.fits_every_page() and are_sound(disk, [link]) {
+      can_replace(disk, result, [link], action, keys)
+    }
+  }
+
   if keys.is_empty() { return [copy link] }
 
   match pages.load(link) {
     :leaf(held) => {
       changed = changed_keys(held, action, keys)
-      if changed.size == held.size { [copy link] } else { write_leaves(edit pages, changed) }
+      prove is_changed(changed, held, action, keys)
+      if changed == held { [copy link] } else { write_leaves(edit pages, changed) }
     }
     :branch(children) => {
-      var changed = List<Link>(), rest = keys
-      for at, child in children {
-        end = if children.get(at + 1) is some(next) {
-          rest.partition_point(key => key < next.first_key)
-        } else {
-          rest.size
-        }
-
-        changed.append(change_below(edit pages, child, action, rest[..end]))
-        rest = rest[end..]
-      }
-
+      changed = change_children(edit pages, children, action, keys)
       if changed == children { [copy link] } else { write_branches(edit pages, changed) }
     }
   }
+}
+
+// Each child gets the keys that come before the next child's first key.
+fn change_children(edit pages: Pages, children: [Link], action: Action, keys: [Key]) -> List<Link> {
+  proved require is_rising(keys)
+  claim every disk: Contents {
+    if succeeds and disk.fits_every_page() and are_sound(disk, children) and children.size > 0 {
+      can_replace(disk, result, children, action, keys)
+    }
+  }
+
+  var changed = List<Link>(), start: Size = 0
+  for at, child in children {
+    invariant start <= keys.size
+    invariant every disk: Contents {
+      if disk.fits_every_page() and are_sound(disk, children) {
+        is_boundary(children, at, keys, start)
+          and can_replace(disk, changed, children[..at], action, keys[..start])
+      }
+    }
+
+    end = if children.get(at + 1) is some(next) {
+      start + keys[start..].partition_point(key => key < next.first_key)
+    } else {
+      keys.size
+    }
+
+    prove if children.get(at + 1) is some(next) {
+      (every key in keys[start..end] { key < next.first_key })
+        and every key in keys[end..] { key >= next.first_key }
+    }
+
+    replacements = change_below(edit pages, child, action, keys[start..end])
+    prove every disk: Contents {
+      if disk.fits_every_page() and are_sound(disk, children) {
+        is_boundary(children, at + 1, keys, end)
+          and can_replace(disk, changed + replacements, children[..at + 1], action, keys[..end])
+      }
+    } by {
+      child_is_in_order(disk, children, at)
+      replaces_next_child(disk, children, at, action, keys, start, end, changed, replacements)
+    }
+
+    changed.append(replacements)
+    start = end
+  }
+
+  changed
 }
 
 fn changed_keys(held: [Key], action: Action, keys: [Key]) -> List<Key> {
@@ -143,6 +230,8 @@ fn changed_keys(held: [Key], action: Action, keys: [Key]) -> List<Key> {
   claim if action is :remove and keys.is_sorted() {
     every key: Key { result.has(key) == (held.has(key) and not keys.has(key)) }
   }
+
+  claim if is_rising(held) { is_rising(result) }
 
   match action {
     :add => {
@@ -156,18 +245,55 @@ fn changed_keys(held: [Key], action: Action, keys: [Key]) -> List<Key> {
 }
 
 // Writes the same keys to another file, in full pages.
-pub fn Tree.copied(self, edit from: Pages, edit to: Pages) -> Tree {
-  var leaves = List<Link>(), batch = List<Key>()
-  @scan(edit from, [], key => {
-    batch.push(key)
-    if batch.size == copy_batch_keys {
-      leaves.append(write_leaves(edit to, batch))
-      batch.clear()
+pub fn Tree.copied(self, from: Pages, edit to: Pages) -> Tree {
+  claim every disk: Contents {
+    if succeeds and disk.fits_every_page() {
+      result.is_accurate(disk) and result.keys_on(disk) == @keys_on(disk)
     }
-  })
+  }
 
+  var leaves = List<Link>(), batch = List<Key>()
+  if @root is some(root) { copy_below(from, root, edit to, edit leaves, edit batch) }
   leaves.append(write_leaves(edit to, batch))
   tree_over(edit to, leaves)
+}
+
+// `batch` has the keys that have been read, and aren't in `leaves` yet.
+fn copy_below(
+  from: Pages,
+  link: Link,
+  edit to: Pages,
+  edit leaves: List<Link>,
+  edit batch: List<Key>,
+) {
+  claim every disk: Contents {
+    if succeeds and disk.fits_every_page() and disk.are_accurate(old leaves) {
+      disk.are_accurate(leaves)
+        and disk.below_all(leaves) + batch
+          == disk.below_all(old leaves) + old batch + disk.below(link)
+    }
+  }
+
+  match take from.load(link) {
+    :leaf(keys) => {
+      batch.append(keys)
+      if batch.size >= copy_batch_keys {
+        leaves.append(write_leaves(edit to, batch))
+        batch.clear()
+      }
+    }
+    :branch(children) => for at, child in children {
+      invariant every disk: Contents {
+        if disk.fits_every_page() and disk.are_accurate(old leaves) {
+          disk.are_accurate(leaves)
+            and disk.below_all(leaves) + batch
+              == disk.below_all(old leaves) + old batch + disk.below_all(children[..at])
+        }
+      }
+
+      copy_below(from, child, edit to, edit leaves, edit batch)
+    }
+  }
 }
 
 fn tree_over(edit pages: Pages, take level: List<Link>) -> Tree {

@@ -54,9 +54,9 @@ test "a change leaves the old tree readable, and one that changes nothing writes
 
 test "a copy has the same keys" {
   var from = Pages(io.open_to_write("from"), 0), to = Pages(io.open_to_write("to"), 0)
-  count = each(0, 1, copy_batch_keys, copy_batch_keys + 1)
+  count = each(0, 1, copy_batch_keys, copy_batch_keys + 1, copy_batch_keys * 5 / 2)
   keys = List.filled_by(count, number => copy u32(number).be_bytes()[..])
-  copied = Tree {}.changed(edit from, :add, keys).copied(edit from, edit to)
+  copied = Tree {}.changed(edit from, :add, keys).copied(from, edit to)
   copied.verify(to)
   expect copied.keys(edit to, []) == keys and copied.bytes() == to.size()
 }
