@@ -53,8 +53,13 @@ pub fn prefix_of(terms: [Str]) -> List<u8> {
 
 spec fn ended(term: Term, rest: [u8]) -> [u8] { term.bytes + [0] + rest }
 
+pub spec fn Order.key_for(self, fact: Fact) -> [u8] {
+  opaque
+  ended(fact.at(@first), ended(fact.at(@second), ended(fact.at(@third), [])))
+}
+
 pub fn Order.key(self, fact: Fact) -> List<u8> {
-  claim result == ended(fact.at(@first), ended(fact.at(@second), ended(fact.at(@third), [])))
+  claim result == @key_for(fact)
 
   var key = List<u8>()
   key.reserve(fact.subject.size + fact.property.size + fact.value.size + 3)
@@ -96,6 +101,30 @@ pub proof fn key_reads_back(order: Order, given: Fact) {
   splits_at_term(last, given.at(order.third), [])
 }
 
+// No two facts have the same key.
+pub proof fn keys_differ(order: Order, a: Fact, b: Fact) {
+  claim if order.key_for(a) == order.key_for(b) { a == b }
+
+  unfold order.key_for(a)
+  unfold order.key_for(b)
+  (a_last, b_last) = (ended(a.at(order.third), []), ended(b.at(order.third), []))
+  ends_differ(a.at(order.third), [], b.at(order.third), [])
+  ends_differ(a.at(order.second), a_last, b.at(order.second), b_last)
+  ends_differ(
+    a.at(order.first),
+    ended(a.at(order.second), a_last),
+    b.at(order.first),
+    ended(b.at(order.second), b_last),
+  )
+}
+
+proof fn ends_differ(a: Term, a_rest: [u8], b: Term, b_rest: [u8]) {
+  claim if ended(a, a_rest) == ended(b, b_rest) { a == b and a_rest == b_rest }
+
+  prove ended(a, a_rest)[a.size] == 0 and ended(b, b_rest)[b.size] == 0
+  prove if ended(a, a_rest) == ended(b, b_rest) { a.size == b.size }
+}
+
 proof fn splits_at_term(key: [u8], first: Term, rest: [u8]) {
   require key == ended(first, rest)
   claim key.find(0) == first.size
@@ -104,9 +133,9 @@ proof fn splits_at_term(key: [u8], first: Term, rest: [u8]) {
 
 // Returns the keys of these facts in rising order, each once.
 pub fn Order.sorted_keys(self, facts: [Fact]) -> List<List<u8>> {
-  claim every given in facts { result.has(@key(given)) }
+  claim every given in facts { result.has(@key_for(given)) }
   claim every key in result {
-    any given in facts { key == @key(given) }
+    any given in facts { key == @key_for(given) }
   }
 
   claim every later in 0..result.size {

@@ -5,6 +5,7 @@ import bytes { Bytes }
 import crc
 import io
 import ./census { Census, Outline }
+import ./contents { Contents }
 import ./facts { Fact, Order }
 import ./pages { Damaged, Pages }
 import ./tree { Action, Tree }
@@ -22,6 +23,34 @@ Head is Bytes { is_saved = true }
 pub type Store { head: Head, pages: Pages }
 
 pub data NoCatalog {}
+
+spec fn Head.holds(self, disk: Contents, order: Order, fact: Fact) -> Bool {
+  @indexes[Int(order)].keys_on(disk).has(order.key_for(fact))
+}
+
+// The tree is sound, and each of its keys is some fact's.
+spec fn is_index(disk: Contents, index: Tree, order: Order) -> Bool {
+  index.is_sound(disk) and every key in index.keys_on(disk) {
+    any fact: Fact { key == order.key_for(fact) }
+  }
+}
+
+spec fn Head.indexes_agree(self, disk: Contents) -> Bool {
+  every order: Order {
+    is_index(disk, @indexes[Int(order)], order)
+      and every fact: Fact { @holds(disk, order, fact) == @holds(disk, :spo, fact) }
+  }
+}
+
+// Each index has gained or lost the facts in the batch, and no others.
+spec fn Head.follows(self, before: Head, disk: Contents, action: Action, batch: [Fact]) -> Bool {
+  every order: Order {
+    every fact: Fact {
+      @holds(disk, order, fact)
+        == if batch.has(fact) { action is :add } else { before.holds(disk, order, fact) }
+    }
+  }
+}
 
 // Old pages are tolerated until they outweigh the live ones by this much.
 const spare_bytes = 64 << 10
@@ -104,6 +133,15 @@ pub fn open(folder: Path) -> Store {
 
 // Adds or removes all of these facts or none. Returns by how many facts the catalog changed.
 pub fn change(folder: Path, action: Action, batch: [Fact]) -> Int {
+  // In the head that's saved, all three indexes have had the same change.
+  claim before save_head(_, saved) {
+    last read_head returned found and every disk: Contents {
+      if disk.fits_every_page() and found.indexes_agree(disk) {
+        saved.indexes_agree(disk) and saved.follows(found, disk, action, batch)
+      }
+    }
+  }
+
   // The head is replaced once, after every page is durable, and success means that it was.
   claim before io.save(_, _, _) { last io.File.sync returned _ }
   claim after io.File.sync(_) returned _ { io.File.write_at never called }
@@ -124,11 +162,7 @@ pub fn change(folder: Path, action: Action, batch: [Fact]) -> Int {
 
 fn Store.apply(edit self, action: Action, batch: [Fact]) {
   old_index = copy @head.index(:spo)
-  for order in Order.all {
-    edit index = @head.indexes[Int(order)]
-    index = index.changed(edit @pages, action, order.sorted_keys(batch))
-  }
-
+  @head.change_indexes(edit @pages, action, batch)
   new_index = copy @head.index(:spo)
   var subjects = batch.map(fact => fact.subject[..])
   subjects.sort_by(subject => subject)
@@ -138,6 +172,52 @@ fn Store.apply(edit self, action: Action, batch: [Fact]) {
     each_outline(old_index, edit @pages, prefix, outline => @head.census.remove_subject(outline))
     each_outline(new_index, edit @pages, prefix, outline => @head.census.add_subject(outline))
   }
+}
+
+fn Head.change_indexes(edit self, edit pages: Pages, action: Action, batch: [Fact]) {
+  claim every disk: Contents {
+    if succeeds and disk.fits_every_page() and (old self).indexes_agree(disk) {
+      @indexes_agree(disk) and @follows(old self, disk, action, batch)
+    }
+  }
+
+  @indexes = [
+    changed_index(@index(:spo), edit pages, :spo, action, batch),
+    changed_index(@index(:pos), edit pages, :pos, action, batch),
+    changed_index(@index(:osp), edit pages, :osp, action, batch),
+  ]
+}
+
+fn changed_index(
+  index: Tree,
+  edit pages: Pages,
+  order: Order,
+  action: Action,
+  batch: [Fact],
+) -> Tree {
+  claim every disk: Contents {
+    if succeeds and disk.fits_every_page() and is_index(disk, index, order) {
+      is_index(disk, result, order) and every fact: Fact {
+        result.keys_on(disk).has(order.key_for(fact))
+          == if batch.has(fact) {
+            action is :add
+          } else {
+            index.keys_on(disk).has(order.key_for(fact))
+          }
+      }
+    }
+  }
+
+  keys = order.sorted_keys(batch)
+  prove every fact: Fact { keys.has(order.key_for(fact)) == batch.has(fact) } by {
+    prove every given in batch {
+      if order.key_for(given) == order.key_for(fact) { given == fact }
+    } by {
+      facts.keys_differ(order, given, fact)
+    }
+  }
+
+  index.changed(edit pages, action, keys)
 }
 
 // Visits the outline of each subject that has keys with this prefix in an spo index.
@@ -158,6 +238,15 @@ fn each_outline(index: Tree, edit pages: Pages, prefix: [u8], visit: fn(Outline)
 
 // Rewrites the catalog without its old pages. Returns its size in bytes before and after.
 pub fn compact(folder: Path) -> (Size, Size) {
+  // In the head that's saved, each index has the facts that it had.
+  claim before save_head(_, saved) {
+    last read_head returned found and every disk: Contents {
+      if disk.fits_every_page() and found.indexes_agree(disk) {
+        saved.indexes_agree(disk) and saved.follows(found, disk, :add, [])
+      }
+    }
+  }
+
   // It saves in the same order as a change does.
   claim before io.save(_, _, _) { last io.File.sync returned _ }
   claim after io.File.sync(_) returned _ { io.File.write_at never called }
@@ -177,9 +266,30 @@ fn Store.is_mostly_old_pages(self) -> Bool {
 }
 
 fn Store.move_to_new_file(edit self, folder: Path) {
+  claim every disk: Contents {
+    if succeeds and disk.fits_every_page() {
+      every at, index in @head.indexes {
+        index.is_accurate(disk) and index.keys_on(disk) == (old @head).indexes[at].keys_on(disk)
+      }
+    }
+  }
+
   @head.generation += 1
   var fresh = Pages(io.open_to_write(pages_path(folder, @head.generation)), 0)
-  for edit index in @head.indexes { index = index.copied(@pages, edit fresh) }
+  for done, edit index in @head.indexes {
+    invariant @head.indexes[done..] == (old @head).indexes[done..]
+    invariant every disk: Contents {
+      if disk.fits_every_page() {
+        every at in 0..done {
+          @head.indexes[at].is_accurate(disk)
+            and @head.indexes[at].keys_on(disk) == (old @head).indexes[at].keys_on(disk)
+        }
+      }
+    }
+
+    index = index.copied(@pages, edit fresh)
+  }
+
   @pages = fresh
 }
 
