@@ -4,6 +4,7 @@ import io
 import scan
 import system
 import ./columns
+import ./contents { Contents }
 import ./explain
 import ./facts { Fact, Order }
 import ./lines
@@ -46,6 +47,19 @@ Options is cli.Cli { folder as "FOLDER", command as "COMMAND" }
 Search is cli.Cli { broader as "--broader PROPERTY" }
 Dump is cli.Cli { index as "--index" }
 
+// No command saves a head whose indexes differ, unless they differed in a head that it read.
+claim before store.save_head(_, saved) {
+  every disk: Contents {
+    if disk.fits_every_page()
+        and every store.read_head(_) returned found { found.indexes_agree(disk) } {
+      saved.indexes_agree(disk)
+    }
+  }
+}
+
+// There's no other way to write to a catalog.
+claim never uses files except [files.read, store.create, store.open, store.change, store.compact]
+
 // A mistake in what the user gave us.
 data BadInput { message: Text }
 
@@ -57,6 +71,9 @@ fn check_encoding(argument: Str) {
 }
 
 fn change(folder: Path, action: Action, batch: [Fact]) {
+  // Nobody is told of a change until it's saved.
+  claim before Console.print(_) { store.change returned _ }
+
   changed = store.change(folder, action, batch).with_noun("fact", "facts")
   Console.print(match action {
     :add => "added {changed}"

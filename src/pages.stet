@@ -153,13 +153,32 @@ fn decode(stored: [u8]) -> Page? {
   }
 }
 
+// A page's bytes decode to what it was made from.
+pub proof fn pages_decode(keys: List<Key>, children: List<Link>) {
+  claim decode(bytes.encode(StoredPage.leaf(shorten(keys)))) == :leaf(keys)
+  claim if children.size > 0 {
+    decode(bytes.encode(StoredPage.branch(children))) == :branch(children)
+  }
+}
+
 fn shared_size(a: [u8], b: [u8]) -> Size {
+  claim result <= a.size and result <= b.size and a[..result] == b[..result]
+
   var size: Size = 0
   while size < a.size and size < b.size and a[size] == b[size] { size += 1 }
   size
 }
 
+spec fn is_short_for(short_keys: [ShortKey], keys: [Key]) -> Bool {
+  short_keys.size == keys.size and every at, short in short_keys {
+    previous: [u8] = if at == 0 { [] } else { keys[at - 1] }
+    short.shared <= previous.size and keys[at] == previous[..short.shared] + short.rest
+  }
+}
+
 fn shorten(keys: [Key]) -> List<ShortKey> {
+  claim is_short_for(result, keys)
+
   var short_keys = List<ShortKey>()
   for at, key in keys {
     shared = if at == 0 { 0 } else { shared_size(keys[at - 1], key) }
@@ -170,8 +189,16 @@ fn shorten(keys: [Key]) -> List<ShortKey> {
 }
 
 fn restore(short_keys: [ShortKey]) -> List<Key>? {
+  claim every original: List<Key> {
+    if is_short_for(short_keys, original) { result == original }
+  }
+
   var keys = List<Key>()
   for at, short in short_keys {
+    invariant every original: List<Key> {
+      if is_short_for(short_keys, original) { keys == original[..at] }
+    }
+
     previous: [u8] = if at == 0 { [] } else { keys[at - 1] }
     if short.shared > previous.size { return none }
     keys.push(previous[..short.shared] + short.rest)

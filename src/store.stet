@@ -35,7 +35,7 @@ spec fn is_index(disk: Contents, index: Tree, order: Order) -> Bool {
   }
 }
 
-spec fn Head.indexes_agree(self, disk: Contents) -> Bool {
+pub spec fn Head.indexes_agree(self, disk: Contents) -> Bool {
   every order: Order {
     is_index(disk, @indexes[Int(order)], order)
       and every fact: Fact { @holds(disk, order, fact) == @holds(disk, :spo, fact) }
@@ -67,8 +67,16 @@ fn is_pages_name(name: Str) -> Bool {
 }
 
 fn save_head(folder: Path, head: Head) {
+  claim before io.save(_, saved, durable) { durable and encode_head(head) returned saved }
+
+  io.save(head_path(folder), encode_head(head))
+}
+
+fn encode_head(head: Head) -> List<u8> {
+  claim decode_head(result) == head
+
   body = bytes.encode(head)
-  io.save(head_path(folder), concat([head_magic, crc.crc32c(0, body).be_bytes(), body]))
+  concat([head_magic, crc.crc32c(0, body).be_bytes(), body])
 }
 
 fn decode_head(saved: [u8]) -> Head? {
@@ -127,6 +135,8 @@ pub fn create(folder: Path) {
 
 // The lock is only needed while the files are opened, since no page is ever overwritten.
 pub fn open(folder: Path) -> Store {
+  claim io.open_to_write never called and io.remove never called and io.save never called
+
   _lock = lock(folder, is_shared: true)
   open_locked(folder, to_write: false)
 }
@@ -147,6 +157,7 @@ pub fn change(folder: Path, action: Action, batch: [Fact]) -> Int {
   claim after io.File.sync(_) returned _ { io.File.write_at never called }
   claim io.save.calls.size <= 1
   claim if succeeds { io.save returned _ }
+  claim never uses io.save except [save_head]
 
   _lock = lock(folder, is_shared: false)
   var store = open_locked(folder, to_write: true)
@@ -252,6 +263,7 @@ pub fn compact(folder: Path) -> (Size, Size) {
   claim after io.File.sync(_) returned _ { io.File.write_at never called }
   claim io.save.calls.size <= 1
   claim if succeeds { io.save returned _ }
+  claim never uses io.save except [save_head]
 
   _lock = lock(folder, is_shared: false)
   var store = open_locked(folder, to_write: true)
