@@ -22,8 +22,16 @@ pub fn cell_text(cell: Term?) -> Str {
   if cell is some(term) { term } else { "" }
 }
 
+// `joined` has `row`'s values, and `addition`'s wherever `row` has none.
+pub spec fn is_join(joined: [Term?], row: [Term?], addition: [Term?]) -> Bool {
+  extends(joined, row) and every at in 0..row.size {
+    if row[at] is none { at < addition.size and joined[at] == addition[at] }
+  }
+}
+
 fn filled(row: Row, addition: Row) -> Row {
   claim extends(result, row)
+  claim every joined: Row { is_join(joined, row, addition) == (joined == result) }
 
   List.filled_by(row.size, at => if row[at] is none { copy addition[at] } else { copy row[at] })
 }
@@ -34,6 +42,15 @@ pub fn left_join(take rows: List<Row>, matches: [Row]) -> List<Row> {
   claim result.size == (old rows).size * max(matches.size, 1)
   claim every joined in result {
     any row in old rows { extends(joined, row) }
+  }
+
+  // Each row gets the values of each match, and no others.
+  claim if not matches.is_empty() {
+    every joined: Row {
+      result.has(joined) == any row in old rows {
+        any addition in matches { is_join(joined, row, addition) }
+      }
+    }
   }
 
   if matches.is_empty() { return rows }
