@@ -1,9 +1,10 @@
 // Runs a plan. It goes depth first, so it never holds all the rows of a join at once.
 import ./facts { Fact, Part, Term }
 import ./goals { Goal }
+import ./meaning { fits, is_match, joins_optionals, meets_goal, meets_steps }
 import ./plan { Plan, Step }
 import ./query { Query }
-import ./rows { Row, extends, is_before, left_join }
+import ./rows { Collector, Row, extends, is_before, is_selection, left_join }
 import ./store { Store }
 
 // What one step has done. An optional group's unmatched rows are counted on its first step.
@@ -14,6 +15,14 @@ pub type Engine { catalog: Store, pub readonly work: Map<Size, Work> = Map() }
 
 pub fn Engine.new(take catalog: Store) -> Engine { Engine { catalog } }
 
+// Each step so far has found just the rows that these facts give. That's only tested, so the claims
+// below have it as a condition.
+pub spec fn steps_agree_with(held: [Fact]) -> Bool {
+  every Engine.run_step(_, step, row) returned found {
+    every next: Row { found.has(next) == meets_goal(held, step.goal, row, next) }
+  }
+}
+
 // Returns the selected cells of each match, in rising order.
 pub fn Engine.answer(edit self, query: Query, plan: Plan) -> List<Row> {
   // No row is given twice, however many ways lead to it.
@@ -23,25 +32,99 @@ pub fn Engine.answer(edit self, query: Query, plan: Plan) -> List<Row> {
     }
   }
 
-  var found = Set<Row>()
-  blank = List<Term?>.filled(query.variables.size, none)
-  @each_match(
-    plan,
-    0,
-    blank,
-    row => _ = found.add(query.selected.map(variable => copy row[variable])),
-  )
-  var distinct = found.keys()
-  distinct.sort_with(is_before)
-  distinct
+  // Every match is there, and nothing else is.
+  claim every held: List<Fact> {
+    if succeeds and steps_agree_with(held) {
+      (every whole: Row {
+        if is_match(held, plan, 0, blank_row(query), whole) {
+          any cells in result { is_selection(cells, whole, query.selected) }
+        }
+      })
+        and every cells in result {
+          any whole: Row {
+            is_match(held, plan, 0, blank_row(query), whole)
+              and is_selection(cells, whole, query.selected)
+          }
+        }
+    }
+  }
+
+  // Whatever meets the required patterns is there, whether or not it has the optional fields.
+  claim every held: List<Fact> {
+    every met: Row {
+      if succeeds
+          and steps_agree_with(held)
+          and meets_steps(held, plan.steps, 0, blank_row(query), met) {
+        any whole: Row {
+          extends(whole, met) and any cells in result { is_selection(cells, whole, query.selected) }
+        }
+      }
+    }
+  }
+
+  var found = Collector(query.selected)
+  @collect_matches(plan, 0, blank_row(query), edit found)
+  found.sorted()
 }
 
-// Visits each way to complete a row that has been through the first `done` steps.
-fn Engine.each_match(edit self, plan: Plan, done: Size, row: Row, visit: fn(Row)) {
+fn blank_row(query: Query) -> Row { List<Term?>.filled(query.variables.size, none) }
+
+// Collects each way to complete a row that has been through the first `done` steps.
+fn Engine.collect_matches(edit self, plan: Plan, done: Size, row: Row, edit found: Collector) {
+  claim found.columns == old found.columns
+  claim every whole in old found.given { found.given.has(whole) }
+  claim every held: List<Fact> {
+    if succeeds and steps_agree_with(held) {
+      every whole: Row {
+        found.given.has(whole)
+          == ((old found.given).has(whole) or is_match(held, plan, done, row, whole))
+      }
+    }
+  }
+
+  claim every held: List<Fact> {
+    every met: Row {
+      if succeeds and steps_agree_with(held) and meets_steps(held, plan.steps, done, row, met) {
+        any whole in found.given { extends(whole, met) }
+      }
+    }
+  }
+
   if plan.steps.get(done) is some(step) {
-    for extended in @run_step(step, row) { @each_match(plan, done + 1, extended, visit) }
+    extended = @run_step(step, row)
+    for at, next in extended {
+      invariant every whole in old found.given { found.given.has(whole) }
+      invariant every held: List<Fact> {
+        if steps_agree_with(held) {
+          every whole: Row {
+            found.given.has(whole)
+              == ((old found.given).has(whole) or any earlier in 0..at {
+                is_match(held, plan, done + 1, extended[earlier], whole)
+              })
+          }
+        }
+      }
+
+      invariant every held: List<Fact> {
+        every met: Row {
+          every earlier in 0..at {
+            if steps_agree_with(held)
+                and meets_steps(held, plan.steps, done + 1, extended[earlier], met) {
+              any whole in found.given { extends(whole, met) }
+            }
+          }
+        }
+      }
+
+      @collect_matches(plan, done + 1, next, edit found)
+    }
   } else {
-    for completed in @with_optionals(plan.optionals, row) { visit(completed) }
+    completions = @with_optionals(plan.optionals, row)
+    for at, completed in completions {
+      invariant found.given == old found.given + completions[..at]
+
+      found.add(completed)
+    }
   }
 }
 
@@ -52,12 +135,40 @@ fn Engine.with_optionals(edit self, optionals: [Plan], row: Row) -> List<Row> {
     result.size >= 1 and every completed in result { extends(completed, row) }
   }
 
+  // It gets the values of each group that matches.
+  claim every held: List<Fact> {
+    if succeeds and steps_agree_with(held) {
+      every whole: Row {
+        result.has(whole) == joins_optionals(held, optionals, optionals.size, row, whole)
+      }
+    }
+  }
+
   var joined: List<Row> = [row]
-  for optional in optionals {
-    var matches = List<Row>()
-    @each_match(optional, 0, row, found => matches.push(found))
-    if matches.is_empty() { @work_of(optional.steps[0]).rows_kept_unmatched += 1 }
-    joined = left_join(joined, matches)
+  for done, optional in optionals {
+    invariant joined.size >= 1 and every completed in joined { extends(completed, row) }
+    invariant every held: List<Fact> {
+      if steps_agree_with(held) {
+        every whole: Row {
+          joined.has(whole) == joins_optionals(held, optionals, done, row, whole)
+        }
+      }
+    }
+
+    var matches = Collector(none)
+    @collect_matches(optional, 0, row, edit matches)
+    if matches.whole.is_empty() { @work_of(optional.steps[0]).rows_kept_unmatched += 1 }
+    spec before = joined
+    joined = left_join(joined, matches.whole)
+    prove every held: List<Fact> {
+      if steps_agree_with(held) {
+        every whole: Row {
+          joined.has(whole) == joins_optionals(held, optionals, done + 1, row, whole)
+        }
+      }
+    } by {
+      meaning.joins_one_more(held, optionals, done, row, before, matches.whole)
+    }
   }
 
   joined
@@ -104,6 +215,8 @@ fn each_lookup<E>(goal: Goal, parts: [Part], row: Row, leading: [Str], visit: fn
 
 // Returns the row with this fact's values, if the fact fits both the goal and the row.
 fn matched(goal: Goal, fact: Fact, row: Row) -> Row? {
+  claim every next: Row { (result == next) == fits(goal, fact, row, next) }
+
   var extended = copy row
   for part in Part.all {
     term = fact.at(part)

@@ -62,3 +62,67 @@ pub fn left_join(take rows: List<Row>, matches: [Row]) -> List<Row> {
 
   joined
 }
+
+// `cells` has the row's cells in these columns.
+pub spec fn is_selection(cells: [Term?], row: [Term?], columns: [Size]) -> Bool {
+  cells.size == columns.size
+    and every at, column in columns { column < row.size and cells[at] == row[column] }
+}
+
+fn selection(row: Row, columns: [Size]) -> Row {
+  claim is_selection(result, row, columns)
+
+  columns.map(column => copy row[column])
+}
+
+// `shown` has these columns of each of the rows, and nothing else.
+pub spec fn shows(shown: [Row], rows: [Row], columns: [Size]) -> Bool {
+  (every row in rows {
+    any cells in shown { is_selection(cells, row, columns) }
+  })
+    and every cells in shown {
+      any row in rows { is_selection(cells, row, columns) }
+    }
+}
+
+// Gathers rows. Given `columns`, it keeps only those cells, and only once.
+pub type Collector {
+  pub readonly columns: List<Size>?,
+  pub readonly whole: List<Row> = [],
+  selected: Set<Row> = Set(),
+  pub readonly given: ProofOnly<List<Row>> = proof_only([]),
+}
+  claim if @columns is some(columns) {
+    shows(@selected.keys(), @given, columns)
+  } else {
+    @whole == @given
+  }
+  // A proof's lists may be longer than code's, but these came from code.
+  claim every row in @given {
+    any real: Row { real == row }
+  }
+
+pub fn Collector.new(take columns: List<Size>?) -> Collector { Collector { columns } }
+
+pub fn Collector.add(edit self, take row: Row) {
+  claim @given == old @given + [old row] and @columns == old @columns
+
+  @given = proof_only(@given + [row])
+  if @columns is some(columns) {
+    _ = @selected.add(selection(row, columns))
+  } else {
+    @whole.push(row)
+  }
+}
+
+// Returns the selected cells, in rising order.
+pub fn Collector.sorted(self) -> List<Row> {
+  claim if @columns is some(columns) { shows(result, @given, columns) }
+  claim every later in 0..result.size {
+    every at in 0..later { result[at] != result[later] }
+  }
+
+  var distinct = @selected.keys()
+  distinct.sort_with(is_before)
+  distinct
+}
