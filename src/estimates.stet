@@ -26,6 +26,8 @@ fn ratio(part: F64, whole: F64) -> F64 {
 }
 
 pub fn Profile.new(edit catalog: Store, goal: Goal) -> Profile {
+  claim if succeeds { identical(result.goal, goal) }
+
   var counts = [0.0; 8]
   for way in possible_accesses(goal, Set()) {
     parts = way.parts()

@@ -88,6 +88,13 @@ fn change_one(folder: Path, action: Action, subject: Str, property: Str, value: 
 }
 
 fn run_query(folder: Path, text: Str, options: Search) {
+  // What's printed is the answer that was found.
+  claim if succeeds {
+    last search.run returned found
+      and last print_matches(shown, _) returned _
+      and shown.rows == found.rows
+  }
+
   check_encoding(text)
   asked = query.parse(text) catch failure {
     fail BadInput {
@@ -110,6 +117,9 @@ fn run_query(folder: Path, text: Str, options: Search) {
 }
 
 fn print_matches(answer: Answer, uses_tabs: Bool) {
+  // Each row gets a line below the headings, even if all its cells are blank.
+  claim Console.print.calls.size == answer.rows.size + 1
+
   var cells: List<List<Text>> = [answer.columns.map(name => lines.escaped(name))]
   for row in answer.rows {
     cells.push(row.map(cell => lines.escaped(rows.cell_text(cell))))

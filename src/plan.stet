@@ -17,15 +17,38 @@ const lookup_cost = 8.0
 // What the steps so far tell us about a row.
 data Knowledge { bound: Set<Variable> = Set(), stars: Map<Variable, Star> = Map() }
 
+// The plan has the same goals in the same groups, in any order.
+pub spec fn Plan.is_for(self, goals: Goals) -> Bool {
+  has_steps_for(@steps, goals.required)
+    and (every optional in @optionals {
+      any inner in goals.optionals { optional.is_for(inner) }
+    })
+    and (every inner in goals.optionals {
+      any optional in @optionals { optional.is_for(inner) }
+    })
+}
+
+spec fn has_steps_for(steps: [Step], required: [Goal]) -> Bool {
+  is_permutation(steps.map(step => step.goal), required)
+}
+
 pub fn choose(edit catalog: Store, goals: Goals) -> Plan {
   choose_after(edit catalog, goals, Knowledge {})
 }
 
 // Each step is the goal that's expected to leave the fewest rows. A tie goes to the earlier one.
 fn choose_after(edit catalog: Store, goals: Goals, outer: Knowledge) -> Plan {
+  // Whatever the estimates say, no pattern is lost, and no optional one becomes required.
+  claim if succeeds { result.is_for(goals) }
+
   var known = copy outer, steps = List<Step>()
   var waiting = goals.required.map(goal => Profile(edit catalog, goal))
   while waiting.find_min_by(profile => known.yield(profile).rows) is some(best) {
+    invariant is_permutation(
+      steps.map(step => step.goal) + waiting.map(profile => profile.goal),
+      goals.required,
+    )
+
     next = waiting.remove(best)
     steps.push(Step {
       goal: next.goal,
@@ -36,8 +59,29 @@ fn choose_after(edit catalog: Store, goals: Goals, outer: Knowledge) -> Plan {
     known.learn(catalog, next)
   }
 
-  var optionals = goals.optionals.map(inner => choose_after(edit catalog, inner, known))
+  prove has_steps_for(steps, goals.required)
+  var optionals = List<Plan>()
+  for done, inner in goals.optionals {
+    invariant optionals.size == done
+    invariant every at in 0..done { optionals[at].is_for(goals.optionals[at]) }
+
+    optionals.push(choose_after(edit catalog, inner, known))
+  }
+
+  spec unsorted = optionals
   optionals.sort_by(optional => optional.rows_as_optional())
+  prove every optional in optionals {
+    any inner in goals.optionals { optional.is_for(inner) }
+  }
+
+  prove every at in 0..unsorted.size {
+    any optional in optionals { identical(optional, unsorted[at]) }
+  }
+
+  prove every at, inner in goals.optionals {
+    unsorted[at].is_for(inner) and any optional in optionals { optional.is_for(inner) }
+  }
+
   Plan { steps, optionals }
 }
 

@@ -19,6 +19,17 @@ pub fn Answer.work_of(self, step: Step) -> Work { @work.get(step.goal.id) else W
 
 // `broader` has the properties that lead from a topic to a broader one.
 pub fn run(take catalog: Store, asked: Query, broader: [Term]) -> Answer {
+  // The rows are the engine's, for the plan that was chosen for this query's goals.
+  claim if succeeds {
+    last goals.expand(_, group, links) returned (wanted, _)
+      and group == asked.group
+      and links == broader
+      and last Engine.answer(_, answered, chosen) returned found
+      and answered == asked
+      and chosen.is_for(wanted)
+      and result.rows == found
+  }
+
   (expanded, expansions) = goals.expand(edit catalog, asked.group, broader)
   chosen = plan.choose(edit catalog, expanded)
   var runner = Engine(catalog)
