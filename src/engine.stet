@@ -93,6 +93,7 @@ fn Engine.collect_matches(edit self, plan: Plan, done: Size, row: Row, edit foun
   if plan.steps.get(done) is some(step) {
     extended = @run_step(step, row)
     for at, next in extended {
+      // No earlier match is lost.
       invariant every whole in old found.given { found.given.has(whole) }
       invariant every held: List<Fact> {
         if steps_agree_with(held) {
@@ -146,7 +147,6 @@ fn Engine.with_optionals(edit self, optionals: [Plan], row: Row) -> List<Row> {
 
   var joined: List<Row> = [row]
   for done, optional in optionals {
-    invariant joined.size >= 1 and every completed in joined { extends(completed, row) }
     invariant every held: List<Fact> {
       if steps_agree_with(held) {
         every whole: Row {

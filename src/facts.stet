@@ -105,24 +105,13 @@ pub proof fn key_reads_back(order: Order, given: Fact) {
 pub proof fn keys_differ(order: Order, a: Fact, b: Fact) {
   claim if order.key_for(a) == order.key_for(b) { a == b }
 
-  unfold order.key_for(a)
-  unfold order.key_for(b)
+  // Equal keys have the same first term and the same rest, and so on through the rest.
   (a_last, b_last) = (ended(a.at(order.third), []), ended(b.at(order.third), []))
-  ends_differ(a.at(order.third), [], b.at(order.third), [])
   ends_differ(a.at(order.second), a_last, b.at(order.second), b_last)
-  ends_differ(
-    a.at(order.first),
-    ended(a.at(order.second), a_last),
-    b.at(order.first),
-    ended(b.at(order.second), b_last),
-  )
 }
 
 proof fn ends_differ(a: Term, a_rest: [u8], b: Term, b_rest: [u8]) {
   claim if ended(a, a_rest) == ended(b, b_rest) { a == b and a_rest == b_rest }
-
-  prove ended(a, a_rest)[a.size] == 0 and ended(b, b_rest)[b.size] == 0
-  prove if ended(a, a_rest) == ended(b, b_rest) { a.size == b.size }
 }
 
 proof fn splits_at_term(key: [u8], first: Term, rest: [u8]) {

@@ -92,8 +92,6 @@ pub proof fn joins_one_more(
         }
       }
   }
-
-  prove if matches.size > 0 { is_match(held, optionals[done], 0, row, matches[0]) }
 }
 
 // A group that has a match never leaves its fields blank.

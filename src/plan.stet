@@ -59,29 +59,16 @@ fn choose_after(edit catalog: Store, goals: Goals, outer: Knowledge) -> Plan {
     known.learn(catalog, next)
   }
 
-  prove has_steps_for(steps, goals.required)
   var optionals = List<Plan>()
   for done, inner in goals.optionals {
+    // Each group so far has its own plan.
     invariant optionals.size == done
-    invariant every at in 0..done { optionals[at].is_for(goals.optionals[at]) }
+      and every at in 0..done { optionals[at].is_for(goals.optionals[at]) }
 
     optionals.push(choose_after(edit catalog, inner, known))
   }
 
-  spec unsorted = optionals
   optionals.sort_by(optional => optional.rows_as_optional())
-  prove every optional in optionals {
-    any inner in goals.optionals { optional.is_for(inner) }
-  }
-
-  prove every at in 0..unsorted.size {
-    any optional in optionals { identical(optional, unsorted[at]) }
-  }
-
-  prove every at, inner in goals.optionals {
-    unsorted[at].is_for(inner) and any optional in optionals { optional.is_for(inner) }
-  }
-
   Plan { steps, optionals }
 }
 

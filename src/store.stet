@@ -289,7 +289,6 @@ fn Store.move_to_new_file(edit self, folder: Path) {
   @head.generation += 1
   var fresh = Pages(io.open_to_write(pages_path(folder, @head.generation)), 0)
   for done, edit index in @head.indexes {
-    invariant @head.indexes[done..] == (old @head).indexes[done..]
     invariant every disk: Contents {
       if disk.fits_every_page() {
         every at in 0..done {

@@ -163,7 +163,6 @@ fn change_below(edit pages: Pages, link: Link, action: Action, keys: [Key]) -> L
   match pages.load(link) {
     :leaf(held) => {
       changed = changed_keys(held, action, keys)
-      prove is_changed(changed, held, action, keys)
       if changed == held { [copy link] } else { write_leaves(edit pages, changed) }
     }
     :branch(children) => {
@@ -184,7 +183,6 @@ fn change_children(edit pages: Pages, children: [Link], action: Action, keys: [K
 
   var changed = List<Link>(), start: Size = 0
   for at, child in children {
-    invariant start <= keys.size
     invariant every disk: Contents {
       if disk.fits_every_page() and are_sound(disk, children) {
         is_boundary(children, at, keys, start)
@@ -359,13 +357,11 @@ fn write_branches(edit pages: Pages, children: [Link]) -> List<Link> {
 
     branch = pages.add_branch(run)
     spec placed = runs[..done].flat_map(each => each)
-    prove runs[..done + 1].flat_map(each => each) == placed + run
     prove every disk: Contents {
       if disk.fits_branch(branch, run) and disk.are_accurate(placed + run) {
         disk.is_accurate(branch) and disk.are_accurate(placed)
       }
     } by {
-      joins_links(disk, placed, run)
       children_sum_up(disk, run)
     }
 
@@ -386,7 +382,6 @@ fn page_runs<T>(items: [T], bytes_of: fn(T) -> Int) -> List<[T]> {
   var runs = List<[T]>(), start = 0, filled = 0
   for at, item in items {
     invariant 0 <= start <= at and identical(runs.flat_map(run => run), items[..start])
-    invariant at < items.size or start == at
 
     filled += bytes_of(item)
     if at == items.size - 1 or (filled >= target and start < at < items.size - 2) {

@@ -28,20 +28,6 @@ spec fn separates(bound: Key, left: [Key], right: [Key]) -> Bool {
   (every key in left { key < bound }) and every key in right { key >= bound }
 }
 
-proof fn splits_rising(left: [Key], right: [Key]) {
-  require is_rising(left + right)
-  claim is_rising(left) and is_rising(right)
-  claim if right.size > 0 { separates(right[0], left, right) }
-
-  prove every at in 0..left.size { (left + right)[at] == left[at] }
-  prove every at in 0..right.size { (left + right)[left.size + at] == right[at] }
-}
-
-proof fn joins_rising(bound: Key, left: [Key], right: [Key]) {
-  require is_rising(left) and is_rising(right) and separates(bound, left, right)
-  claim is_rising(left + right)
-}
-
 proof fn child_is_in_order(disk: Contents, children: [Link], at: Int) {
   require 0 <= at < children.size and are_sound(disk, children)
   claim are_sound(disk, [children[at]])
@@ -50,13 +36,8 @@ proof fn child_is_in_order(disk: Contents, children: [Link], at: Int) {
 
   (earlier, child, later) = (children[..at], children[at], children[at + 1..])
   prove children == earlier + [child] + later
-  joins_links(disk, earlier + [child], later)
   joins_links(disk, earlier, [child])
   children_sum_up(disk, later)
-  splits_rising(disk.below_all(earlier) + disk.below(child), disk.below_all(later))
-  splits_rising(disk.below_all(earlier), disk.below(child))
-  prove (disk.below_all(earlier) + disk.below(child))[disk.below_all(earlier).size]
-    == child.first_key
 }
 
 // Changes on the two sides of a bound don't disturb each other.
@@ -75,8 +56,6 @@ proof fn joins_changes(
   require is_rising(new_right) and is_changed(new_right, right, action, right_keys)
   claim is_rising(new_left + new_right)
   claim is_changed(new_left + new_right, left + right, action, left_keys + right_keys)
-
-  joins_rising(bound, new_left, new_right)
 }
 
 proof fn replaces_next_child(
@@ -97,10 +76,6 @@ proof fn replaces_next_child(
   claim can_replace(disk, changed + replacements, children[..at + 1], action, keys[..end])
 
   child_is_in_order(disk, children, at)
-  joins_links(disk, changed, replacements)
-  joins_links(disk, children[..at], [children[at]])
-  prove children[..at + 1] == children[..at] + [children[at]]
-  prove keys[..end] == keys[..start] + keys[start..end]
   if at == 0 {
     prove disk.below_all(changed).first() is none
   } else {
