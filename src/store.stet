@@ -305,6 +305,9 @@ fn Store.move_to_new_file(edit self, folder: Path) {
 }
 
 fn Store.commit(edit self, folder: Path) {
+  // The old pages file stays until the new head is durable.
+  claim before io.remove(_, _) { save_head returned _ }
+
   @pages.sync()
   @head.pages_size = @pages.size()
   save_head(folder, @head)
