@@ -33,3 +33,4 @@
 - A query needs a variable. Its rows are sorted by code point, from the first column on.
 - A change compacts the catalog once old pages outweigh the live ones, and then needs room on the
   disk for a second copy of the live ones.
+- An explanation lists a narrower topic once under each broader one, however many facts link them.

@@ -87,24 +87,51 @@ facts in memory.
 
 ## What's proved, and what's tested
 
-Proved:
-- The walk down the topic hierarchy ends, whatever loops there are. It reaches every topic under the
-  starting ones exactly once, and no others. Reading the links from the index is only tested.
-- Adding optional fields to a row gives at least one row, and keeps all its values. That those rows
-  reach the printed table is only tested.
-- An answer has no row twice.
+### The indexes
+
+Proved, provided that each page reads back as it was written (src/contents.stet):
+- No command saves indexes that hold different facts, unless they already differed or were damaged.
+- A change adds or removes just the given facts, in all three indexes, however their pages split or
+  empty. Each index stays in order, with the right counts. A compaction keeps exactly the same facts.
+
+Also proved:
 - A change or a compaction replaces the head at most once, only after the pages file has been
-  synced, and succeeds only if it has replaced it.
-- In each of the three orders, a fact's key reads back as that fact, and a batch's keys are exactly
-  its facts' keys. A leaf gains or loses just the sorted keys that it's given. The rest of the tree
-  is only tested.
+  synced, and succeeds only if it has replaced it. Only then is a change reported, or the old pages
+  file cleared away.
+- The bytes of a key, a page or the head decode to what they were made from.
 
 Checked at run time: the head and each page are compared with their checksums as they're read.
 
 Only tested:
-- All three indexes hold the same facts after recovery, and a change is whole or absent. A simulation
-  tries kills, power cuts and disk failures at the file operations of `init`, `add`, `remove`, `load`
-  and `compact`, and a script kills the real program as it writes.
+- Those bytes go to the right place in the right file, and come back from there.
+- After a crash, the catalog is as the last saved head describes it. A simulation tries kills, power
+  cuts and disk failures at the file operations of each command that writes, and a script kills the
+  real program at several stages of `load`, `unload`, `compact` and an `unload` that also compacts.
 - Commands that run at once act as if they took turns.
-- Queries give every match and nothing else, compared with a plain model on generated catalogs.
-- The counts of shapes, the estimates, the planner's choices, the explanation and the input formats.
+- Damage is reported, and isn't taken for a missing fact or hidden by a compaction.
+
+### Queries
+
+Proved:
+- Expanding a query's topics ends, and so does explaining its answer, whatever loops there are.
+- `under` stands for every topic under the given ones, each once, and no others, by the links that
+  were read.
+- The plan has the patterns that the planner was given, each in its own group, whatever the
+  estimates say.
+- An answer has no row twice, and a line is printed for each row.
+
+Proved, provided that each step of the plan finds just the facts that fit its pattern
+(src/meaning.stet):
+- The answer has every match of the plan, and nothing else.
+- Whatever meets the required patterns is in the answer, with or without its optional fields.
+- An optional group that has a match never leaves its fields blank.
+
+Only tested:
+- Searching an index, for a step's facts or for the links between topics.
+- Turning a query's text into patterns, the order of the rows, and the text of each printed line.
+- That parsing, searching, planning and matching end. None of them follows the topics' links.
+- That the whole answer is right, whichever plan is chosen. It's compared with a plain model's on
+  generated catalogs and random plans, and with SQLite's on about 40,000 facts. Both comparisons use
+  indexes of many pages, removals, compactions, `under a|b` and several `--broader` properties.
+- The counts of shapes, the estimates, the planner's choices, the explanation's text and the input
+  formats.
