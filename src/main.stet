@@ -60,6 +60,9 @@ claim before store.save_head(_, saved) {
 // There's no other way to write to a catalog.
 claim never uses files except [files.read, store.create, store.open, store.change, store.compact]
 
+// Files are only removed to clear away an unfinished compaction, or after a commit.
+claim never uses io.remove except [store.open_locked, store.Store.commit]
+
 // A mistake in what the user gave us.
 data BadInput { message: Text }
 
