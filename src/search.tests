@@ -1,3 +1,4 @@
+import scan
 import system { FakeDisk }
 import ./pages { Damaged }
 
@@ -37,6 +38,11 @@ test "a missing optional field never removes a result" {
   expect ask(`?b is book, optional { ?b by ?a, ?a born ?y }`) == "b1 ann 1950, b2 - -, b3 - -"
   expect ask(`?b is book, optional { ?b by ?a, optional { ?a born ?y } }`)
     == "b1 ann 1950, b1 bat -, b2 bat -, b3 - -"
+}
+
+test "a book isn't shown with another book's author" {
+  given("b1 is book, b2 is book, b1 by ann, b2 by bat, ann born 1950, bat born 1970")
+  expect ask(`?b is book, optional { ?b by ?a }, ?a born ?y`) fails scan.ParseError { .. }
 }
 
 test "an item under several narrower topics appears once, even if they form a loop" {
