@@ -1,3 +1,4 @@
+import random
 import scan
 import system { FakeDisk }
 import ./pages { Damaged }
@@ -43,6 +44,56 @@ test "a missing optional field never removes a result" {
 test "a book isn't shown with another book's author" {
   given("b1 is book, b2 is book, b1 by ann, b2 by bat, ann born 1950, bat born 1970")
   expect ask(`?b is book, optional { ?b by ?a }, ?a born ?y`) fails scan.ParseError { .. }
+}
+
+// The pattern `?parent same ?child`, in group 0 if it's required, and otherwise in an optional one.
+data Tie { parent: Int, child: Int, group: Int }
+
+fn Tie.text(self) -> Text { "?{@parent} same ?{@child}" }
+
+// Writes each group where its first pattern comes. Also returns the ties that can't be broken in a
+// row: all but the optional ones whose variables were both required already.
+fn written(ties: [Tie]) -> (Text, List<Tie>) {
+  var items = List<Text>(), binding = List<Tie>(), required = Set<Int>(), done = Set<Int>()
+  for tie in ties {
+    if tie.group == 0 {
+      items.push(tie.text())
+      binding.push(tie)
+      required.extend([tie.parent, tie.child])
+    } else if done.add(tie.group) {
+      members = ties.filter(each => each.group == tie.group)
+      items.push("optional \{ {members.map(each => each.text()).join(", ")} }")
+      binding.append(members.filter(each => not required.has_all(Set.of([
+        each.parent,
+        each.child,
+      ]))))
+    }
+  }
+
+  (items.join(", "), binding)
+}
+
+test "wherever an optional group is written, a row only pairs things that the facts do" (
+  seed: u32,
+) {
+  given("x same x, y same y")
+  var rng = random.new(seed)
+  for _ in 0..20 {
+    var ties = List.filled_by(4, at => {
+      Tie { parent: rng.below(at + 1), child: at + 1, group: max(rng.below(5) - 2, 0) }
+    })
+
+    rng.shuffle(edit ties)
+    (inner, binding) = written(ties)
+    text = if rng.chance(0.5) { inner } else { "?other same x, optional \{ {inner} }" }
+    answer = answer_to("select ?0 ?1 ?2 ?3 ?4 where {text}") catch scan.ParseError(_) { continue }
+    expect answer.rows.size >= 2
+    for row in answer.rows {
+      for tie in binding {
+        if row[tie.parent] is some(a) and row[tie.child] is some(b) { expect a == b }
+      }
+    }
+  }
 }
 
 test "an item under several narrower topics appears once, even if they form a loop" {
