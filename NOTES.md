@@ -30,6 +30,9 @@
 - All the topics in a loop are under each other.
 - Two optional groups can only share a variable that the patterns around them fill in. Each group
   needs a pattern of its own, and groups nest at most 100 deep, counting the query itself.
+- An optional group can't tie a later pattern to the rest of a query, as it would in
+  `?b title ?t, optional { ?b author ?a }, ?a born ?y`. That's refused. If the group is written last,
+  the patterns are taken to be unrelated, and each match of one is paired with each of the other.
 - A query needs a variable. Its rows are sorted by code point, from the first column on.
 - A change compacts the catalog once old pages outweigh the live ones, and then needs room on the
   disk for a second copy of the live ones.

@@ -30,7 +30,7 @@ pub fn parse(text: Str) -> Query {
     while not parser.eat_keyword("where") { selected.push(parser.variable()) }
   }
 
-  group = parser.group()
+  group = parser.group(Set())
   parser.input.expect_end()
   parser.check_variables(group)
   if selected.is_empty() {
@@ -48,24 +48,39 @@ fn Parser.eat_keyword(edit self, keyword: Str) -> Bool {
   true
 }
 
-fn Parser.group(edit self) -> Group {
+// `outer` has the variables that the groups around this one have required so far.
+fn Parser.group(edit self, outer: Set<Variable>) -> Group {
   max_depth 100
 
-  var group = Group {}
+  var group = Group {}, required = copy outer, required_before = List<Set<Variable>>()
   loop {
     if @eat_keyword("optional") {
       @input.expect_token("\{")
-      group.optionals.push(@group())
+      group.optionals.push(@group(required))
+      required_before.push(required)
       @input.expect_token("}")
     } else {
-      group.patterns.push(@pattern())
+      pattern = @pattern()
+      required.extend(pattern.variables())
+      group.patterns.push(pattern)
     }
 
     if not @input.eat_token(",") { break }
   }
 
   if group.patterns.is_empty() { fail @input.error("expected a pattern that isn't optional") }
+  for at, optional in group.optionals { @check_ties(optional, required_before[at], required) }
   group
+}
+
+// Optional groups are matched last, so one can't tie a later pattern to the rest of the query. The
+// answer would pair each match of that pattern with each match of the rest.
+fn Parser.check_ties(self, optional: Group, before: Set<Variable>, required: Set<Variable>) {
+  tied = optional.all_variables().intersection(required)
+  if tied.size > 1 and tied.difference(before).keys().last() is some(late) {
+    name = @variables[late]
+    fail @input.error("?{name} is optional and then required; move its pattern into the group")
+  }
 }
 
 fn Parser.pattern(edit self) -> Pattern {

@@ -16,6 +16,19 @@ test "select chooses columns, and optional groups nest" {
   expect parsed.group.optionals[0].optionals[0].patterns[0].text == "?a name ?n"
 }
 
+test "a pattern can follow an optional group, unless that group would have to tie it to the rest" {
+  expect problem_with(
+    each(
+      `?b is book, optional { ?b by ?a }, ?b title ?t`,
+      `?b is book, optional { ?a born ?y }, ?b by ?a`,
+      `?b is book, ?t is teacher, optional { ?t read ?b, ?t in ?c }, ?b title ?n`,
+      `?b by ?a, optional { optional { ?a edited ?b, ?a born ?y }, ?a in ?c }`,
+    )
+  ) == "none"
+  expect problem_with(`?b is book, optional { ?b by ?a, ?a born ?y }, ?a name ?n`)
+    == "?a is optional and then required; move its pattern into the group"
+}
+
 test "a word that only begins with a keyword is a term" {
   expect parse("selection understands ?x").group.patterns[0].slots[1] == :one_of(["understands"])
 }
