@@ -58,6 +58,20 @@ test "files of both kinds are loaded and unloaded" with scenarios {
   })
 }
 
+test "files with byte-order marks can be joined and loaded" with scenarios {
+  with_catalog(() => {
+    _ = output_of("db load -", "\u{feff}b3\ttitle\tMusic\r\n\u{feff}b1\ttitle\tAlgebra\r\n")
+    expect output_of("db query --tabs '?b topic algebra, ?b title ?t'") == "b\tt\nb1\tAlgebra\n"
+  })
+}
+
+test "a file whose lines end in CR alone isn't taken for one comment" with scenarios {
+  with_catalog(() => {
+    expect run_command("db load -", input: "# A gift\rb3\ttitle\tMusic\r")
+      == refusal(2, "-, line 1: a CR isn't followed by an LF")
+  })
+}
+
 test "one bad line stops the whole load" with scenarios {
   with_catalog(() => {
     before = output_of("db dump")
