@@ -72,6 +72,40 @@ test "a file whose lines end in CR alone isn't taken for one comment" with scena
   })
 }
 
+table Ending | characters: Str {
+  lf         | "\n"
+  crlf       | "\r\n"
+  cr         | "\r"
+}
+
+type Content = fact | comment | blank
+
+// Any line may have been the first of a file, before the files were joined.
+data SavedLine { has_mark: Bool, content: Content, ending: Ending }
+
+test "however lines were saved, just their facts are loaded" (saved: [SavedLine; 3])
+    with scenarios {
+  var input = "", expected = ""
+  for at, line in saved {
+    text = match line.content {
+      :fact => "c{at}\ttitle\tMusic"
+      :comment => "# A gift"
+      :blank => ""
+    }
+
+    input.add("{if line.has_mark { "\u{feff}" } else { "" }}{text}{line.ending.characters}")
+    if line.content is :fact { expected.add("{text}\n") }
+  }
+
+  with_catalog(() => {
+    before = output_of("db dump")
+    exit_code = run_command("db load -", input: input).exit_code
+    is_refused = exit_code == 2 and saved.any(line => line.ending is :cr)
+    expect is_refused or exit_code == 0
+    expect output_of("db dump") == before + if is_refused { "" } else { expected }
+  })
+}
+
 test "one bad line stops the whole load" with scenarios {
   with_catalog(() => {
     before = output_of("db dump")
