@@ -24,7 +24,8 @@
 - Changes take turns. A query waits for a change that's under way, and then sees no later one.
 - Terms are trimmed and put in Unicode's composed form (NFC). They can't be blank or hold a zero
   byte. Numbers are only text, so `7` isn't `07`, and `10` sorts before `7`.
-- Input that isn't UTF-8 is refused.
+- Input that isn't UTF-8 is refused, and so is a file whose lines end in CR alone.
+- Files with a fact on each line can be joined: a byte-order mark at the start of any line is ignored.
 - A CSV file may be separated by commas, semicolons, tabs or bars. Each row needs as many cells as
   the header has.
 - All the topics in a loop are under each other.

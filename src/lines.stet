@@ -58,7 +58,13 @@ fn unescaped(cell: Str) -> Text? {
 
 // Returns none for a blank line or a comment.
 pub fn parse_line(line: [u8], number: Int) -> Fact? {
-  text = line.utf8() else fail BadLine { number, problem: "it isn't UTF-8" }
+  whole = line.utf8() else fail BadLine { number, problem: "it isn't UTF-8" }
+  if whole.trim_end().has('\r') {
+    fail BadLine { number, problem: "a CR isn't followed by an LF" }
+  }
+
+  // Where files were joined, any line may begin with a byte-order mark.
+  text = whole.trim_prefix("\u{feff}")
   if text.is_blank() or text.starts_with("#") { return none }
 
   cells = text.split('\t').map(cell => {
