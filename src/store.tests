@@ -1,3 +1,4 @@
+import file_details
 import system { FakeDisk }
 
 with Fs, Disk, FileInfo, FileControl = FakeDisk.new()
@@ -44,6 +45,17 @@ test "a reader keeps its view while the catalog is changed and compacted" {
   _ = change("db", :remove, [fact])
   _ = compact("db")
   expect reader.facts_in(:pos) == Set.of([fact])
+}
+
+test "compacting leaves the same people able to read and change the catalog" {
+  create("db")
+  mode = each(0o600, 0o664)
+  for name in io.list_names("db") { file_details.chmod("db/{name}", mode) }
+  _ = compact("db")
+  for name in io.list_names("db") {
+    details = file_details.metadata("db/{name}", follow: true) else panic("a listed file exists")
+    expect details.mode & 0o777 == mode
+  }
 }
 
 test "check notices an index with a fact missing or replaced" {
