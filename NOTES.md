@@ -36,5 +36,5 @@
   the patterns are taken to be unrelated, and each match of one is paired with each of the other.
 - A query needs a variable. Its rows are sorted by code point, from the first column on.
 - A change compacts the catalog once old pages outweigh the live ones, and then needs room on the
-  disk for a second copy of the live ones.
+  disk for a second copy of the live ones. The files keep their permissions.
 - An explanation lists a narrower topic once under each broader one, however many facts link them.

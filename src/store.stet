@@ -136,6 +136,7 @@ pub fn create(folder: Path) {
 // The lock is only needed while the files are opened, since no page is ever overwritten.
 pub fn open(folder: Path) -> Store {
   claim io.open_to_write never called and io.remove never called and io.save never called
+  claim io.create_new never called
 
   _lock = lock(folder, is_shared: true)
   open_locked(folder, to_write: false)
@@ -286,8 +287,11 @@ fn Store.move_to_new_file(edit self, folder: Path) {
     }
   }
 
+  old_path = pages_path(folder, @head.generation)
   @head.generation += 1
-  var fresh = Pages(io.open_to_write(pages_path(folder, @head.generation)), 0)
+  new_path = pages_path(folder, @head.generation)
+  var fresh = Pages(io.create_new(new_path, replacing: old_path), 0)
+  io.sync_parent(new_path)
   for done, edit index in @head.indexes {
     invariant every disk: Contents {
       if disk.fits_every_page() {
