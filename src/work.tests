@@ -1,7 +1,7 @@
 // An answer can be right and still take minutes. These tests count a query's work on catalogs where
 // one term has a large share of the facts, which no average describes.
 import system { FakeDisk }
-import ./facts { Fact }
+import ./facts { Fact, Part }
 import ./query
 import ./search { Answer }
 import ./store
@@ -32,4 +32,42 @@ test "a collection's facts aren't all read again for each of its books" {
   answer = answer_to("?c contains ?b, optional \{ ?c {each("donor", "title|нэр")} ?n }")
   expect answer.rows.size == items
   expect total_work(answer) < 30 * items
+}
+
+table Slot | text: Str {
+  hub      | "?hub"
+  item     | "?b"
+  fresh    | "?new"
+  absent   | "donor"
+  term     | "title"
+  terms    | "title|нэр|t7"
+  topics   | "under t0"
+}
+
+test "a step reads few facts that don't fit, whichever term is crowded" (
+  crowded: Part,
+  slots: [Slot; 2],
+  hub_at: Part,
+  is_optional: Bool,
+) {
+  given(n => "hub holds b{n}, b{n} hub yes, b{n} in hub, b{n} title t{n}, t{n % 5} broader t0")
+  first = match crowded {
+    :subject => "?hub holds ?b"
+    :property => "?b ?hub yes"
+    :value => "?b in ?hub"
+  }
+
+  var words = List.filled_by(2, at => if slots[at] is :fresh { "?new{at}" } else { slots[at].text })
+  words.insert(Int(hub_at), "?hub")
+  second = words.join(" ")
+  answer = answer_to("{first}, {if is_optional { "optional \{ {second} }" } else { second }}")
+
+  var rows_before = 1
+  for step in answer.plan.steps + answer.plan.optionals.flat_map(optional => optional.steps) {
+    work = answer.work_of(step)
+    var choices = 1
+    for want in step.goal.wants { choices *= want.choices() }
+    expect work.lookups + work.facts_read <= choices * (30 * rows_before + 3 * work.rows)
+    rows_before = work.rows
+  }
 }
