@@ -1,4 +1,5 @@
 // Runs a plan. It goes depth first, so it never holds all the rows of a join at once.
+import ./access { Access }
 import ./facts { Fact, Part, Term }
 import ./goals { Goal }
 import ./meaning { fits, is_match, joins_optionals, meets_goal, meets_steps }
@@ -8,7 +9,13 @@ import ./rows { Collector, Row, extends, is_before, is_selection, left_join }
 import ./store { Store }
 
 // What one step has done. An optional group's unmatched rows are counted on its first step.
-pub data Work { lookups: Int = 0, facts_read: Int = 0, rows: Int = 0, rows_kept_unmatched: Int = 0 }
+pub data Work {
+  lookups: Int = 0,
+  facts_read: Int = 0,
+  rows: Int = 0,
+  rows_kept_unmatched: Int = 0,
+  fallbacks: Map<Access, Int> = Map(),  // How many rows each was used for.
+}
 
 // `work` is keyed by a goal's id, and has no entry for a step that no row reached.
 pub type Engine { catalog: Store, pub readonly work: Map<Size, Work> = Map() }
@@ -177,14 +184,7 @@ fn Engine.with_optionals(edit self, optionals: [Plan], row: Row) -> List<Row> {
 fn Engine.work_of(edit self, step: Step) -> edit Work { @work.get_or_insert(step.goal.id, Work {}) }
 
 fn Engine.run_step(edit self, step: Step, row: Row) -> List<Row> {
-  var found = List<Row>(), lookups = 0, facts_read = 0
-  each_lookup(step.goal, step.access.parts(), row, [], leading => {
-    lookups += 1
-    @catalog.scan(step.access.order, leading, fact => {
-      facts_read += 1
-      if matched(step.goal, fact, row) is some(extended) { found.push(extended) }
-    })
-  })
+  var found = @search(step, row, step.access, step.fallbacks)
 
   // An item that's under several of the topics goes through the later steps only once.
   if step.goal.wants.any(want => want.choices() > 1) {
@@ -192,11 +192,35 @@ fn Engine.run_step(edit self, step: Step, row: Row) -> List<Row> {
     found.dedup()
   }
 
+  @work_of(step).rows += found.size
+  found
+}
+
+type Crowded {}
+
+// The plan goes by averages, but one term may have most of the facts. So a search starts again by
+// the next fallback, once the facts that don't fit have cost more than its lookups would.
+fn Engine.search(edit self, step: Step, row: Row, way: Access, fallbacks: [Access]) -> List<Row> {
+  max_misses = fallbacks.first().map(next => next.cost_of_lookups(step.goal)) else F64.infinity()
+  var found = List<Row>(), lookups = 0, facts_read = 0, is_crowded = false
+  each_lookup(step.goal, way.parts(), row, [], leading => {
+    lookups += 1
+    @catalog.scan(way.order, leading, fact => {
+      facts_read += 1
+      if matched(step.goal, fact, row) is some(extended) { found.push(extended) }
+      if F64(facts_read - found.size) > max_misses { fail Crowded {} }
+    })
+  }) catch Crowded(_) {
+    is_crowded = true
+  }
+
   edit work = @work_of(step)
   work.lookups += lookups
   work.facts_read += facts_read
-  work.rows += found.size
-  found
+  if not is_crowded { return found }
+
+  work.fallbacks.increment(fallbacks[0])
+  @search(step, row, fallbacks[0], fallbacks[1..])
 }
 
 // Visits `leading` followed by each choice of terms for these parts.

@@ -1,4 +1,5 @@
 // Tells a teacher how an answer was found.
+import ./access { Access }
 import ./columns
 import ./engine { Work }
 import ./facts { Term }
@@ -58,7 +59,14 @@ fn add_plan(
     expected *= step.yield.rows
     label = if depth == 0 { "" } else if at == 0 { "optional " } else { "     and " }
     title = "{cells.size}. {"  ".repeat(max(depth - 1, 0))}{label}{lines.escaped(step.goal.text)}"
-    cells.push(step_cells(title, step, answer.work_of(step), expected))
+    work = answer.work_of(step)
+    for way, count in work.fallbacks {
+      rows = count.with_noun("row", "rows")
+      notes.add("step {cells.size} met many facts that didn't fit, so for {rows} it looked up ")
+      notes.add("{looked_up(way)} in {way.order.name}\n")
+    }
+
+    cells.push(step_cells(title, step, work, expected))
   }
 
   for optional in plan.optionals {
@@ -66,12 +74,15 @@ fn add_plan(
   }
 }
 
+fn looked_up(way: Access) -> Text {
+  if way.depth == 0 { "every fact" } else { way.parts().map(part => part.name).join(", ") }
+}
+
 fn step_cells(title: Str, step: Step, work: Work, rows_expected: F64) -> List<Text> {
-  parts = step.access.parts().map(part => part.name).join(", ")
   [
     title,
     step.access.order.name,
-    if parts.is_empty() { "every fact" } else { parts },
+    looked_up(step.access),
     "{work.lookups}",
     "{work.facts_read}",
     rows_expected.to_fixed(1),

@@ -176,6 +176,15 @@ test "an explanation names a narrower topic once, however many facts link it" wi
   })
 }
 
+test "an explanation tells of a step that turned to another way of searching" with scenarios {
+  with_catalog(() => {
+    _ = output_of("db load -", List.filled_by(20, n => "gift\tholds\tb{n}\n").join(""))
+    explained = output_of(`db query --explain '?c holds ?b, optional { ?c donor ?d }'`)
+    expect explained.lines().last()
+      == "step 2 met many facts that didn't fit, so for 20 rows it looked up subject, property in spo"
+  })
+}
+
 test "mistakes are refused" with scenarios {
   with_catalog(() => {
     expect run_command("bd add a b c") == refusal(1, "bd has no catalog; init makes one")

@@ -210,8 +210,10 @@ fn Trial.any_plan(edit self, take wanted: Goals, outer: Set<Variable>) -> Plan {
   var bound = copy outer
   steps = wanted.required.map(goal => {
     ways = possible_accesses(goal, bound)
+    access = ways[@rng.below(ways.size)]
+    fallbacks = access.fallbacks(goal, bound)
     bound.extend(goal.variables())
-    Step { goal, access: ways[@rng.below(ways.size)], yield: Yield { rows: 1.0, chance: 1.0 } }
+    Step { goal, access, fallbacks, yield: Yield { rows: 1.0, chance: 1.0 } }
   })
 
   Plan { steps, optionals: wanted.optionals.map(inner => @any_plan(inner, bound)) }

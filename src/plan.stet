@@ -6,13 +6,10 @@ import ./goals { Goal, Goals }
 import ./query { Variable }
 import ./store { Store }
 
-pub data Step { goal: Goal, access: Access, yield: Yield }
+pub data Step { goal: Goal, access: Access, fallbacks: List<Access>, yield: Yield }
 
 // The optional groups come after all the steps, so they never decide whether a row is kept.
 pub data Plan { steps: List<Step>, optionals: List<Plan> }
-
-// Going down an index costs about as much as reading this many neighboring facts.
-const lookup_cost = 8.0
 
 // What the steps so far tell us about a row.
 data Knowledge { bound: Set<Variable> = Set(), stars: Map<Variable, Star> = Map() }
@@ -50,9 +47,11 @@ fn choose_after(edit catalog: Store, goals: Goals, outer: Knowledge) -> Plan {
     )
 
     next = waiting.remove(best)
+    way = known.cheapest_access(next)
     steps.push(Step {
       goal: next.goal,
-      access: known.cheapest_access(next),
+      access: way,
+      fallbacks: way.fallbacks(next.goal, known.bound),
       yield: known.yield(next),
     })
 
@@ -87,13 +86,11 @@ fn Knowledge.yield(self, profile: Profile) -> Yield {
 // to ask whether it has each of a thousand.
 fn Knowledge.cheapest_access(self, profile: Profile) -> Access {
   accesses = possible_accesses(profile.goal, @bound)
-  accesses.min_by(way => cost(profile, way.parts())) else panic("a full scan is always possible")
+  accesses.min_by(way => cost(profile, way)) else panic("a full scan is always possible")
 }
 
-fn cost(profile: Profile, looked_up: [Part]) -> F64 {
-  var lookups = 1.0
-  for part in looked_up { lookups *= F64(profile.goal.at(part).choices()) }
-  lookups * lookup_cost + profile.facts_matching(looked_up)
+fn cost(profile: Profile, way: Access) -> F64 {
+  way.cost_of_lookups(profile.goal) + profile.facts_matching(way.parts())
 }
 
 fn Knowledge.learn(edit self, catalog: Store, profile: Profile) {
