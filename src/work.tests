@@ -71,3 +71,10 @@ test "a step reads few facts that don't fit, whichever term is crowded" (
     rows_before = work.rows
   }
 }
+
+test "a broad topic isn't searched again for each row, ahead of the pattern that leads to it" {
+  given(n => "b{n} title t{n}, b{n} author p{n}, p{n} field art, topic{n} broader science")
+  answer = answer_to(`?b title ?t, optional { ?b author ?a, ?a field under science }`)
+  expect answer.rows.size == items
+  expect total_work(answer) < 30 * items
+}
