@@ -1,5 +1,6 @@
 // An answer can be right and still take minutes. These tests count a query's work on catalogs where
 // one term has a large share of the facts, which no average describes.
+import random
 import system { FakeDisk }
 import ./facts { Fact, Part }
 import ./query
@@ -75,6 +76,24 @@ test "a step reads few facts that don't fit, whichever term is crowded" (
 test "a broad topic isn't searched again for each row, ahead of the pattern that leads to it" {
   given(n => "b{n} title t{n}, b{n} author p{n}, p{n} field art, topic{n} broader science")
   answer = answer_to(`?b title ?t, optional { ?b author ?a, ?a field under science }`)
+  expect answer.rows.size == items
+  expect total_work(answer) < 30 * items
+}
+
+// The patterns lead from a book to its field in one to three links, and hardly any field fits.
+test "an optional group's work follows its links, however many topics it asks for" (seed: u32) {
+  var rng = random.new(seed)
+  (links, fitting, topics) = (rng.between(1, 3), rng.below(3), rng.between(1, items))
+  given(n => {
+    field = if n < fitting { "topic0" } else { "art{n % 3}" }
+    chain = List.filled_by(links, at => "v{at}.{n} link{at} v{at + 1}.{n}").join(", ")
+    "v0.{n} is book, {chain}, v{links}.{n} field {field}, topic{n % topics} broader science"
+  })
+
+  var patterns = List.filled_by(links, at => "?v{at} link{at} ?v{at + 1}")
+  patterns.push("?v{links} field under science")
+  rng.shuffle(edit patterns)
+  answer = answer_to("?v0 is book, optional \{ {patterns.join(", ")} }")
   expect answer.rows.size == items
   expect total_work(answer) < 30 * items
 }
