@@ -77,10 +77,11 @@ change syncs its new pages and then replaces a head file that names all three ro
 change separately (src/store.stet). The head also counts each set of properties (src/census.stet).
 
 A query is parsed (src/query.stet), and its topics are expanded (src/goals.stet). The planner
-(src/plan.stet) keeps taking the pattern that should leave the fewest rows. It judges by the indexes'
-counts, and by how often a property occurs with those already matched (src/estimates.stet). Optional
-groups come last, and src/engine.stet runs the plan. If a step meets many facts that don't fit, it
-looks up more parts of its pattern, and the explanation says so.
+(src/plan.stet) keeps taking the pattern that should leave the fewest rows, unless that would
+repeat a long search for every row. It judges by the indexes' counts, and by how often a property
+occurs with those already matched (src/estimates.stet). Optional groups come last, and
+src/engine.stet runs the plan. If a step meets many facts that don't fit, it looks up more parts of
+its pattern, and the explanation says so.
 
 A million facts load in about a second, using 250 MB of memory, and take 45 MB on disk. A narrow
 query on them takes about a tenth of a second or less. A load, an answer and `check` each hold their

@@ -8,7 +8,7 @@ pub data Access { order: Order, depth: Depth }
 pub type Depth = Int where 0 <= it <= 3
 
 // Going down an index costs about as much as reading this many neighboring facts.
-const lookup_cost = 8.0
+pub const lookup_cost = 8.0
 
 pub fn Access.parts(self) -> List<Part> { copy @order.parts()[..@depth] }
 

@@ -1,5 +1,5 @@
 // Chooses the order of a query's patterns, and an index for each.
-import ./access { Access, possible_accesses }
+import ./access { Access, lookup_cost, possible_accesses }
 import ./estimates { Profile, Star, Yield }
 import ./facts { Part }
 import ./goals { Goal, Goals }
@@ -33,14 +33,14 @@ pub fn choose(edit catalog: Store, goals: Goals) -> Plan {
   choose_after(edit catalog, goals, Knowledge {})
 }
 
-// Each step is the goal that's expected to leave the fewest rows. A tie goes to the earlier one.
+// Each step is the goal with the least burden. A tie goes to the earlier one.
 fn choose_after(edit catalog: Store, goals: Goals, outer: Knowledge) -> Plan {
   // Whatever the estimates say, no pattern is lost, and no optional one becomes required.
   claim if succeeds { result.is_for(goals) }
 
   var known = copy outer, steps = List<Step>()
   var waiting = goals.required.map(goal => Profile(edit catalog, goal))
-  while waiting.find_min_by(profile => known.yield(profile).rows) is some(best) {
+  while waiting.find_min_by(profile => known.burden(profile)) is some(best) {
     invariant is_permutation(
       steps.map(step => step.goal) + waiting.map(profile => profile.goal),
       goals.required,
@@ -69,6 +69,14 @@ fn choose_after(edit catalog: Store, goals: Goals, outer: Knowledge) -> Plan {
 
   optionals.sort_by(optional => optional.rows_as_optional())
   Plan { steps, optionals }
+}
+
+// A goal is judged by the rows that it should leave. But one that shares no variable with the steps
+// before it repeats the same search for every row, so that counts too, as a row for each lookup.
+fn Knowledge.burden(self, profile: Profile) -> F64 {
+  rows = @yield(profile).rows
+  if @bound.is_empty() or @bound.has_any(Set.of(profile.goal.variables())) { return rows }
+  rows + cost(profile, @cheapest_access(profile)) / lookup_cost
 }
 
 fn Knowledge.yield(self, profile: Profile) -> Yield {
