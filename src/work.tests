@@ -97,3 +97,9 @@ test "an optional group's work follows its links, however many topics it asks fo
   expect answer.rows.size == items
   expect total_work(answer) < 30 * items
 }
+
+test "looking for a book that was given twice doesn't pair all those of unknown authors" {
+  given(n => "b{n} title t{n / 3}, b{n} author {if n % 2 == 0 { "unknown" } else { "p{n}" }}")
+  answer = answer_to("select ?a ?b where ?a author ?p, ?a title ?t, ?b author ?p, ?b title ?t")
+  expect total_work(answer) < 30 * items
+}
