@@ -103,3 +103,29 @@ test "looking for a book that was given twice doesn't pair all those of unknown 
   answer = answer_to("select ?a ?b where ?a author ?p, ?a title ?t, ?b author ?p, ?b title ?t")
   expect total_work(answer) < 30 * items
 }
+
+// Each item is in a small `set` and in one `lot`. One lot is large, and the others have one item.
+test "two items are paired by what few share, and not by what most do" (seed: u32) {
+  var rng = random.new(seed)
+  (set_size, large_lot) = (rng.between(2, 4), rng.between(items / 2, items))
+  is_subject = [rng.chance(0.5), rng.chance(0.5)]
+  given(n => {
+    lot = if n < large_lot { "lot" } else { "lot{n}" }
+    "{tie("b{n}", "set", "set{n / set_size}", is_subject[0])}, {tie("b{n}", "lot", lot, is_subject[1])}"
+  })
+
+  var patterns = List<Text>()
+  for item in ["?a", "?b"] {
+    patterns.push(tie(item, "set", "?set", is_subject[0]))
+    patterns.push(
+      tie(item, if rng.chance(0.5) { "lot" } else { "lot|бүлэг" }, "?lot", is_subject[1])
+    )
+  }
+
+  rng.shuffle(edit patterns)
+  expect total_work(answer_to(patterns.join(", "))) < 30 * items
+}
+
+fn tie(item: Str, property: Str, other: Str, is_subject: Bool) -> Text {
+  if is_subject { "{item} {property} {other}" } else { "{other} {property} {item}" }
+}
