@@ -16,6 +16,9 @@ pub type Profile {
   counts: [F64; 8],           // The facts that match its terms at each set of parts (see bit).
   distinct: [F64; 3],         // The different terms at each part, in facts with its properties.
   facts_by_shape: List<F64>,  // The facts with its properties, per subject of each shape.
+
+  // The rows that it makes of each row of a goal that it pairs with, by that goal's id.
+  pub readonly paired_rows: Map<Size, F64>,
 }
 
 fn bit(part: Part) -> Int { 1 << Int(part) }
@@ -25,7 +28,8 @@ fn ratio(part: F64, whole: F64) -> F64 {
   if whole == 0.0 { 0.0 } else { part / whole }
 }
 
-pub fn Profile.new(edit catalog: Store, goal: Goal) -> Profile {
+// `around` has the goals that could come before this one.
+pub fn Profile.new(edit catalog: Store, goal: Goal, around: [Goal]) -> Profile {
   claim if succeeds { identical(result.goal, goal) }
 
   var counts = [0.0; 8]
@@ -53,7 +57,35 @@ pub fn Profile.new(edit catalog: Store, goal: Goal) -> Profile {
     )
   }
 
-  Profile { goal, counts, distinct: [F64(subjects), properties, values], facts_by_shape }
+  Profile {
+    goal,
+    counts,
+    distinct: [F64(subjects), properties, values],
+    facts_by_shape,
+    paired_rows: paired_rows(edit catalog, goal, around, counts[bit(:property)]),
+  }
+}
+
+// `?a author ?p` and `?b author ?p` pair the books of each author. An average over the authors
+// won't do for that, since an author of many books is also in many rows.
+fn paired_rows(edit catalog: Store, goal: Goal, around: [Goal], facts: F64) -> Map<Size, F64> {
+  var rows = Map<Size, F64>()
+  :one_of(terms) = goal.at(:property) else return rows
+  for (shared, order) in [(Part.subject, Order.spo), (Part.value, Order.pos)] {
+    variable = goal.at(shared).as_variable() else continue
+    partners = around.filter(other => {
+      other.id != goal.id
+        and other.at(shared).as_variable() == variable
+        and other.at(:property) is :one_of(others)
+        and others.has_any(terms)
+    })
+
+    if partners.is_empty() { continue }
+    pairs = sampled_sum(terms, max_sampled_properties, term => catalog.estimate_pairs(order, term))
+    for partner in partners { rows[partner.id] = ratio(pairs, facts) }
+  }
+
+  rows
 }
 
 fn allows(want: Want, term: Str) -> Bool {

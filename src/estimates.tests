@@ -22,7 +22,7 @@ fn school() -> Store {
 
 fn profile_of(edit catalog: Store, pattern: Str) -> Profile {
   (expanded, _) = goals.expand(edit catalog, query.parse(pattern).group, [])
-  Profile(edit catalog, expanded.required[0])
+  Profile(edit catalog, expanded.required[0], [])
 }
 
 test "terms are counted in the indexes, and a variable divides by its different values" {

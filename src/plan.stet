@@ -12,7 +12,11 @@ pub data Step { goal: Goal, access: Access, fallbacks: List<Access>, yield: Yiel
 pub data Plan { steps: List<Step>, optionals: List<Plan> }
 
 // What the steps so far tell us about a row.
-data Knowledge { bound: Set<Variable> = Set(), stars: Map<Variable, Star> = Map() }
+data Knowledge {
+  goals: List<Goal> = [],
+  bound: Set<Variable> = Set(),
+  stars: Map<Variable, Star> = Map(),
+}
 
 // The plan has the same goals in the same groups, in any order.
 pub spec fn Plan.is_for(self, goals: Goals) -> Bool {
@@ -39,7 +43,8 @@ fn choose_after(edit catalog: Store, goals: Goals, outer: Knowledge) -> Plan {
   claim if succeeds { result.is_for(goals) }
 
   var known = copy outer, steps = List<Step>()
-  var waiting = goals.required.map(goal => Profile(edit catalog, goal))
+  around = outer.goals + goals.required
+  var waiting = goals.required.map(goal => Profile(edit catalog, goal, around))
   while waiting.find_min_by(profile => known.burden(profile)) is some(best) {
     invariant is_permutation(
       steps.map(step => step.goal) + waiting.map(profile => profile.goal),
@@ -87,7 +92,14 @@ fn Knowledge.yield(self, profile: Profile) -> Yield {
   }
 
   // A goal with no new variable keeps a row or drops it, however many of its facts match.
-  if parts.size == Part.all.size { Yield { ..expected, rows: expected.chance } } else { expected }
+  if parts.size == Part.all.size { return Yield { ..expected, rows: expected.chance } }
+
+  var rows = expected.rows
+  for earlier in @goals {
+    if profile.paired_rows.get(earlier.id) is some(paired) { rows = max(rows, paired) }
+  }
+
+  Yield { ..expected, rows }
 }
 
 // Looking up more parts isn't always better. It's quicker to read a known book's three topics than
@@ -102,6 +114,7 @@ fn cost(profile: Profile, way: Access) -> F64 {
 }
 
 fn Knowledge.learn(edit self, catalog: Store, profile: Profile) {
+  @goals.push(profile.goal)
   @bound.extend(profile.goal.variables())
   if profile.goal.at(:subject) is :variable(subject) {
     edit star = @stars.get_or_insert_by(subject, () => Star(catalog.census()))
