@@ -77,11 +77,11 @@ fn choose_after(edit catalog: Store, goals: Goals, outer: Knowledge) -> Plan {
 }
 
 // A goal is judged by the rows that it should leave. But one that shares no variable with the steps
-// before it repeats the same search for every row, so that counts too, as a row for each lookup.
+// before it repeats the same search for every row, so each lookup after the first counts as a row.
 fn Knowledge.burden(self, profile: Profile) -> F64 {
   rows = @yield(profile).rows
   if @bound.is_empty() or @bound.has_any(Set.of(profile.goal.variables())) { return rows }
-  rows + cost(profile, @cheapest_access(profile)) / lookup_cost
+  rows + cost(profile, @cheapest_access(profile)) / lookup_cost - 1.0
 }
 
 fn Knowledge.yield(self, profile: Profile) -> Yield {

@@ -48,6 +48,11 @@ test "a broad topic is looked up when it leads, and is only tested once the item
     == "?b isbn 3.1 (po), ?b topic under science (sp)"
 }
 
+test "an optional group starts with a pattern that one lookup shows to have no match" {
+  chosen = plan_for(`?b title ?t, optional { ?b topic ?k, ?k unheard-of ?x }`)
+  expect chosen.optionals[0].steps[0].goal.text == "?k unheard-of ?x"
+}
+
 test "the optional group that adds the most rows goes last" {
   chosen = plan_for(`?b title ?t, optional { ?b author ?a }, optional { ?b duration ?d }`)
   expect chosen.optionals.map(optional => optional.summary())
