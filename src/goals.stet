@@ -1,7 +1,7 @@
 // A query's patterns, with each `under` replaced by the topics that it stands for.
 import ./facts { Part, Term }
 import ./hierarchy { Hierarchy, Reached }
-import ./query { Group, Slot, Variable }
+import ./query { Group, Pattern, Slot, Variable }
 import ./store { Store }
 
 pub type Want = variable(Variable) | one_of(Set<Term>)
@@ -35,10 +35,35 @@ pub fn Want.choices(self) -> Size {
   }
 }
 
+// Each pattern has its goal, in the same group.
+pub spec fn Goals.are_for(self, group: Group) -> Bool {
+  @required.size == group.patterns.size
+    and (every at, goal in @required { goal.is_for(group.patterns[at]) })
+    and @optionals.size == group.optionals.size
+    and every at, inner in @optionals { inner.are_for(group.optionals[at]) }
+}
+
+spec fn Goal.is_for(self, pattern: Pattern) -> Bool {
+  every at in 0..3 { @wants[at].is_for(pattern.slots[at]) }
+}
+
+// Expander.want's own claim says which topics an `under` stands for.
+spec fn Want.is_for(self, slot: Slot) -> Bool {
+  match slot {
+    :variable(variable) => self == :variable(variable)
+    :one_of(given) => self is :one_of(terms)
+      and every term: Term { terms.has(term) == given.has(term) }
+    :under(_) => self is :one_of(_)
+  }
+}
+
 type Expander { hierarchy: Hierarchy, expansions: List<Expansion> = [], goal_count: Size = 0 }
 
 // `broader` has the properties that lead from a topic to a broader one.
 pub fn expand(edit catalog: Store, group: Group, broader: [Term]) -> (Goals, List<Expansion>) {
+  // No pattern is lost, and no optional one becomes required.
+  claim if succeeds { result.0.are_for(group) }
+
   // Links are read in one pass for each property, and never by following them.
   claim Store.scan.calls.size <= broader.size
 
@@ -55,6 +80,7 @@ pub fn expand(edit catalog: Store, group: Group, broader: [Term]) -> (Goals, Lis
 fn expand_by(take links: Hierarchy, group: Group) -> (Goals, List<Expansion>) {
   // No loop in the links can hang the expansion of a query.
   claim terminates
+  claim result.0.are_for(group)
 
   var expander = Expander { hierarchy: links }
   expanded = expander.goals(group)
@@ -62,6 +88,8 @@ fn expand_by(take links: Hierarchy, group: Group) -> (Goals, List<Expansion>) {
 }
 
 fn Expander.goals(edit self, group: Group) -> Goals {
+  claim result.are_for(group)
+
   required = group.patterns.map(pattern => {
     @goal_count += 1
     [subject, property, value] = pattern.slots
@@ -73,6 +101,8 @@ fn Expander.goals(edit self, group: Group) -> Goals {
 }
 
 fn Expander.want(edit self, slot: Slot) -> Want {
+  claim result.is_for(slot)
+
   // A query looks for just the topics that were reached, and its explanation lists the same ones.
   claim if slot is :under(topics) {
     any Hierarchy.expand(_, asked) returned reached {
