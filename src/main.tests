@@ -201,7 +201,9 @@ test "a lost or damaged head is never taken for an empty catalog" with scenarios
     }
 
     scenarios.remove_file("db/catalog.head")
-    expect run_command("db init") == refusal(3, "db is damaged: the head file is missing")
+    for command in ["db init", "db check"] {
+      expect run_command(command) == refusal(3, "db is damaged: the head file is missing")
+    }
   })
 }
 
