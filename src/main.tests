@@ -207,6 +207,24 @@ test "a lost or damaged head is never taken for an empty catalog" with scenarios
   })
 }
 
+test "every command reports damage if either file is lost or emptied" with scenarios {
+  with_catalog(() => {
+    path = each("db/catalog.head", "db/catalog-1.pages")
+    if each(true, false) { scenarios.remove_file(path) } else { scenarios.write_file(path, "") }
+    for command in whole_state + [
+      "db init",
+      "db add a b c",
+      "db remove a b c",
+      "db load -",
+      "db unload -",
+      "db compact",
+      "db query '?a ?b ?c'",
+    ] {
+      expect (command, run_command(command).exit_code) == (command, 3)
+    }
+  })
+}
+
 test "a damaged byte is reported, or else changes no answer" (position: u16) with scenarios {
   with_catalog(() => {
     before = whole_state.map(command => output_of(command))
