@@ -20,20 +20,21 @@
 ## Other rules
 - A catalog is a set: adding a fact that's there, or removing one that isn't, changes nothing. So a
   command that failed or was cut off is safe to run again. It may already have been saved.
-- `init` leaves an existing catalog alone, and refuses a folder that has pages but has lost its head.
+- `init` leaves an existing catalog alone. If one of a catalog's two files is lost, every command
+  reports it as damaged, `init` included.
 - Changes take turns. A query waits for a change that's under way, and then sees no later one.
 - Terms are trimmed and put in Unicode's composed form (NFC). They can't be blank or hold a zero
   byte. Numbers are only text, so `7` isn't `07`, and `10` sorts before `7`.
 - Input that isn't UTF-8 is refused, and so is a file whose lines end in CR alone.
-- Files with a fact on each line can be joined: a byte-order mark at the start of any line is ignored.
+- Files with a fact on each line can be joined, since any line may begin with a byte-order mark.
 - A CSV file may be separated by commas, semicolons, tabs or bars. Each row needs as many cells as
   the header has.
 - All the topics in a loop are under each other.
 - Two optional groups can only share a variable that the patterns around them fill in. Each group
   needs a pattern of its own, and groups nest at most 100 deep, counting the query itself.
-- An optional group can't tie a later pattern to the rest of a query, as it would in
-  `?b title ?t, optional { ?b author ?a }, ?a born ?y`. That's refused. If the group is written last,
-  the patterns are taken to be unrelated, and each match of one is paired with each of the other.
+- A query is refused if an optional group would tie a later pattern to the rest, as in
+  `?b title ?t, optional { ?b author ?a }, ?a born ?y`. If the group is written last, the required
+  patterns are taken to be unrelated, and each match of one is paired with each of the other.
 - A query needs a variable. Its rows are sorted by code point, from the first column on.
 - A change compacts the catalog once old pages outweigh the live ones, and then needs room on the
   disk for a second copy of the live ones. The files keep their permissions.

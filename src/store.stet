@@ -87,7 +87,15 @@ fn decode_head(saved: [u8]) -> Head? {
 }
 
 fn read_head(folder: Path) -> Head {
-  saved = io.read(head_path(folder)) catch io.Error { reason: :missing, .. } { fail NoCatalog {} }
+  saved = io.read(head_path(folder)) catch io.Error { reason: :missing, .. } {
+    // An `init` that was cut off leaves only an empty pages file.
+    if io.list(folder).any(entry => is_pages_name(entry.name) and entry.stat.size > 0) {
+      fail Damaged { what: "the head file is missing" }
+    }
+
+    fail NoCatalog {}
+  }
+
   decode_head(saved) else fail Damaged { what: "the head file can't be read" }
 }
 
@@ -119,18 +127,13 @@ fn open_locked(folder: Path, to_write: Bool) -> Store {
 pub fn create(folder: Path) {
   io.make_folders(folder)
   _lock = lock(folder, is_shared: false)
-  if io.exists(head_path(folder)) {
-    _ = read_head(folder)
-    return io.sync(folder)  // The run that made it may have been killed before it synced.
+  _ = open_locked(folder, to_write: false) catch NoCatalog(_) {
+    head = Head {}
+    io.save(pages_path(folder, head.generation), [])
+    return save_head(folder, head)
   }
 
-  if io.list(folder).any(entry => is_pages_name(entry.name) and entry.stat.size > 0) {
-    fail Damaged { what: "the head file is missing" }
-  }
-
-  head = Head {}
-  io.save(pages_path(folder, head.generation), [])
-  save_head(folder, head)
+  io.sync(folder)  // The run that made it may have been killed before it synced.
 }
 
 // The lock is only needed while the files are opened, since no page is ever overwritten.
