@@ -7,6 +7,14 @@
 - The spec doesn't say where a fact came from, so that isn't kept. Unloading a catalog removes its
   facts even if another catalog gave them too.
 - Should `Алгебр` and `алгебр` be one topic? For now, case counts.
+- Should a change be saved without compacting when the disk has no room for that? For now it fails,
+  even if it's an `unload`, and its unfinished file fills the disk until the next change clears it.
+- Will catalogs be kept on FAT or exFAT, as on most USB sticks? A power cut there can lose the head
+  file, and nothing rebuilds it. For now, keep a `dump` as a backup.
+- Should `load` be told a file's format? For now it goes by the name, and guesses a CSV file's
+  separator. A dump that's named `.csv`, or a file whose header and rows all split two ways, such as
+  `id,title;subtitle`, is misread without warning.
+- Can an item's name begin with `#`? For now, such a line is a comment unless it's written `\#`.
 
 ## Rules that must always hold
 1. After any crash, all three indexes hold exactly the same facts.

@@ -49,7 +49,9 @@ Each follows the name of the catalog's folder.
 | `compact` | Gives back the space of old pages. Changes also do that from time to time. |
 
 The exit code is 1 if a file can't be read or written, 2 for a mistake in the input, and 3 if the
-catalog is damaged. If just one index is damaged, `dump` another and `load` that into a new catalog.
+catalog is damaged. It's 101 if the output can't be written, or 1 for `dump`, and a change is then
+already saved. Damage in one index can stop any query. If the others are whole, `dump` one of them
+and `load` that into a new catalog. Don't give a dump a name that ends in `.csv`.
 
 In a `.csv` file, the first column has the subjects and the first row has the properties. Any other
 file has a fact on each line, with tabs between its parts. There `#` starts a comment line, and
@@ -118,8 +120,8 @@ Proved:
 - Expanding a query's topics ends, and so does explaining its answer, whatever loops there are.
 - `under` stands for every topic under the given ones, each once, and no others, by the links that
   were read.
-- The plan has the patterns that the planner was given, each in its own group, whatever the
-  estimates say.
+- The plan has each of the query's patterns, whatever the estimates say. A required one stays
+  required, and an optional one stays in its group.
 - An answer has no row twice, and a line is printed for each row.
 
 Proved, provided that each step of the plan finds just the facts that fit its pattern
@@ -129,11 +131,14 @@ Proved, provided that each step of the plan finds just the facts that fit its pa
 - An optional group that has a match never leaves its fields blank.
 
 Only tested:
-- Searching an index, for a step's facts or for the links between topics.
-- Turning a query's text into patterns, the order of the rows, and the text of each printed line.
+- Searching an index for a step's facts, and reading the links between topics the right way around.
+- Turning a query's text into patterns, and refusing one whose optional group is out of place.
+- The order of the rows, and the text of each printed line.
 - That parsing, searching, planning and matching end. None of them follows the topics' links.
 - That the whole answer is right, whichever plan is chosen. It's compared with a plain model's on
   generated catalogs and random plans, and with SQLite's on about 40,000 facts. Both comparisons use
   indexes of many pages, removals, compactions, `under a|b` and several `--broader` properties.
+- That a query stays quick when one term has most of the facts. That's tried on a few kinds of
+  query, and a bad estimate can still make another slow.
 - The counts of shapes, the estimates, the planner's choices, the explanation's text and the input
   formats.
