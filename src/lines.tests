@@ -14,6 +14,11 @@ test "lines with awkward characters read back" {
   reads_back(awkward, awkward, awkward)
 }
 
+test "a fact of invisible characters isn't taken for a blank line" {
+  invisible = each("\u{200d}", "\u{200b}", "\u{180e}")
+  reads_back(invisible, invisible, invisible)
+}
+
 test "comments and blank lines are skipped, and other lines have to be facts" {
   expect parse_line(each("", " \t", "# a\tb\tc"), 1) is none
   for line in [
