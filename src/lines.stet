@@ -1,4 +1,5 @@
 // Facts as lines of text, with tabs between their terms.
+import unicode
 import ./facts { Fact }
 
 pub data BadLine { number: Int, problem: Text }
@@ -65,7 +66,7 @@ pub fn parse_line(line: [u8], number: Int) -> Fact? {
 
   // Where files were joined, any line may begin with a byte-order mark.
   text = whole.trim_prefix("\u{feff}")
-  if text.is_blank() or text.starts_with("#") { return none }
+  if unicode.trim(text).is_empty() or text.starts_with("#") { return none }
 
   cells = text.split('\t').map(cell => {
     unescaped(cell) else fail BadLine { number, problem: `write a backslash as \\` }
