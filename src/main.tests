@@ -106,6 +106,27 @@ test "however lines were saved, just their facts are loaded" (saved: [SavedLine;
   })
 }
 
+// Runs a command that has to be refused with this advice, and to leave the catalog alone.
+fn expect_refused(command: Str, advice: Str) {
+  before = output_of("db dump")
+  ran = run_command(command)
+  expect (ran.exit_code, ran.stdout) == (2, "")
+  expect ran.stderr.contains(advice)
+  expect output_of("db dump") == before
+}
+
+const backup =
+  "29\ttopic\tалгебр\nb1\ttitle\tАлгебр\nb1\ttopic\tалгебр\nалгебр\tbroader\tматематик\n"
+
+const splits_two_ways = "id;title, full, long\n29;a, b, c\n"
+
+test "a dump that's named .csv is refused, and so is a table that splits two ways" with scenarios {
+  with_catalog(() => {
+    scenarios.write_file("gift.csv", each(backup, splits_two_ways))
+    expect_refused("db {each("load", "unload")} gift.csv", each("gift.csv", "--format"))
+  })
+}
+
 test "one bad line stops the whole load" with scenarios {
   with_catalog(() => {
     before = output_of("db dump")
