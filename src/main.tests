@@ -1,4 +1,5 @@
 // These tests run the real main on a simulated machine.
+import csv
 import server/scenarios { CommandResult, check_all_or_nothing, check_concurrent, run_command }
 
 const whole_state: List<Text> = [
@@ -124,6 +125,64 @@ test "a dump that's named .csv is refused, and so is a table that splits two way
   with_catalog(() => {
     scenarios.write_file("gift.csv", each(backup, splits_two_ways))
     expect_refused("db {each("load", "unload")} gift.csv", each("gift.csv", "--format"))
+  })
+}
+
+// Characters that mean something in one format or another.
+table Mark   | text: Str {
+  nothing    | ""
+  comma      | ","
+  semicolon  | ";"
+  tab        | "\t"
+  bar        | "|"
+  quote      | "\""
+  line_break | "\r\n"
+  hash       | "#"
+  backslash  | `\`
+  byte_order | "\u{feff}"
+}
+
+data AwkwardTerm { first: Mark, middle: Mark }
+
+fn AwkwardTerm.written(self) -> Text { "{@first.text}я{@middle.text}1".trim() }
+
+test "a dump gives back its facts or is refused, whatever it's called" (
+  dumped: [[AwkwardTerm; 3]; 2],
+) with scenarios {
+  scenarios.run(main, autostart: false, scene: () => {
+    _ = output_of("db init")
+    for terms in dumped {
+      _ = output_of("db add {terms.map(term => "'{term.written()}'").join(" ")}")
+    }
+
+    saved = output_of("db dump")
+    for at, name in ["backup.csv", "BACKUP.CSV", "backup.tsv", "backup"] {
+      scenarios.write_file(name, saved)
+      _ = output_of("new{at} init")
+      exit_code = run_command("new{at} load {name}").exit_code
+      expect (exit_code, output_of("new{at} dump")) == if at < 2 { (2, "") } else { (0, saved) }
+    }
+  })
+}
+
+test "a table is read as it was written, or is refused" (
+  header: [AwkwardTerm; 2],
+  row: [AwkwardTerm; 2],
+) with scenarios {
+  var writer = csv.Writer.for_programs(each(',', ';', '\t', '|'))
+  for cells in [header, row] { writer.write_row(cells.map(cell => cell.written())) }
+  saved = writer.take_text()
+  expected = lines.line_of(Fact {
+    subject: row[0].written(),
+    property: header[1].written(),
+    value: row[1].written(),
+  })
+
+  scenarios.run(main, autostart: false, scene: () => {
+    _ = output_of("db init")
+    scenarios.write_file("gift.csv", saved)
+    loaded = (run_command("db load gift.csv").exit_code, output_of("db dump"))
+    expect loaded == (0, expected) or loaded == (2, "")
   })
 }
 
