@@ -41,7 +41,7 @@ Each follows the name of the catalog's folder.
 |-|-|
 | `init` | Makes an empty catalog. |
 | `add S P V`, `remove S P V` | Adds or removes one fact. |
-| `load FILE...`, `unload FILE...` | Adds or removes all the files' facts, or none. `-` is standard input. |
+| `load FILE... [--format FORMAT]`, `unload FILE... [--format FORMAT]` | Adds or removes all the files' facts, or none. `-` is standard input. |
 | `query TEXT [--explain] [--tabs] [--broader PROPERTY]...` | Prints the matches. |
 | `dump [--index spo\|pos\|osp]` | Prints every fact, as `load` reads them. |
 | `shapes` | Counts the subjects that have each set of properties. |
@@ -51,11 +51,21 @@ Each follows the name of the catalog's folder.
 The exit code is 1 if a file can't be read or written, 2 for a mistake in the input, and 3 if the
 catalog is damaged. It's 101 if the output can't be written, or 1 for `dump`, and a change is then
 already saved. Damage in one index can stop any query. If the others are whole, `dump` one of them
-and `load` that into a new catalog. Don't give a dump a name that ends in `.csv`.
+and `load --format facts` that into a new catalog.
 
-In a `.csv` file, the first column has the subjects and the first row has the properties. Any other
-file has a fact on each line, with tabs between its parts. There `#` starts a comment line, and
-`\\`, `\#`, `\t`, `\n`, `\r` and `\u001b` are escapes.
+## Loading
+
+`--format` applies to all of the command's files, `-` included, whatever their names.
+
+| Format | What a file holds |
+|-|-|
+| `facts` | A fact on each line, with tabs between its parts, as `dump` prints them. |
+| `commas`, `semicolons`, `tabs`, `bars` | A CSV table with that separator. The first column has the subjects, and the first row has the properties. |
+
+Without it, a `.csv` file is a table. Any other file has a fact on each line.
+
+In a file of facts, `#` starts a comment line, and `\\`, `\#`, `\t`, `\n`, `\r` and `\u001b` are
+escapes.
 
 ## Queries
 

@@ -23,8 +23,8 @@ type Command =
   | init  // make an empty catalog
   | add(subject: Text, property: Text, value: Text)  // add one fact
   | remove(subject: Text, property: Text, value: Text)  // remove one fact
-  | load(files: Files)  // add the facts in .csv files, or in others with a fact on each line
-  | unload(files: Files)  // remove the facts in such files
+  | load(files: Files, Input)  // add the facts in .csv files, or in others with a fact on each line
+  | unload(files: Files, Input)  // remove the facts in such files
   | query(text: Text, Search)  // find matches, as in '?book topic under math, ?book title ?title'
   | dump(Dump)  // print every fact
   | shapes  // count the sets of properties that occur together
@@ -32,6 +32,11 @@ type Command =
   | compact  // give back the space of old pages
 
 type Files = List<cli.FileOrDash> where it.size > 0
+
+data Input {
+  // read every file as a fact on each line, or a table with this separator
+  format: sources.Format?,
+}
 
 data Search {
   explain: Bool,        // also show the expansions and the indexes that were used
@@ -44,6 +49,7 @@ data Dump {
 }
 
 Options is cli.Cli { folder as "FOLDER", command as "COMMAND" }
+Input is cli.Cli { format as "--format" }
 Search is cli.Cli { broader as "--broader PROPERTY" }
 Dump is cli.Cli { index as "--index" }
 
@@ -163,8 +169,8 @@ fn run(folder: Path, command: Command) {
     :init => store.create(folder)
     :add(subject, property, value) => change_one(folder, :add, subject, property, value)
     :remove(subject, property, value) => change_one(folder, :remove, subject, property, value)
-    :load(files) => change(folder, :add, sources.read_all(files))
-    :unload(files) => change(folder, :remove, sources.read_all(files))
+    :load(files, input) => change(folder, :add, sources.read_all(files, input.format))
+    :unload(files, input) => change(folder, :remove, sources.read_all(files, input.format))
     :query(text, options) => run_query(folder, text, options)
     :dump(options) => dump(folder, options.index)
     :shapes => print_shapes(folder)

@@ -128,6 +128,28 @@ test "a dump that's named .csv is refused, and so is a table that splits two way
   })
 }
 
+test "--format applies to all of a command's files, whatever they're called" with scenarios {
+  (format, contents) = each(
+    ("facts", "ITEM\ta,b;c|d\tMusic\n"),
+    ("commas", "id,\"a,b;c|d\"\nITEM,Music\n"),
+    ("semicolons", "i,d;\"a,b;c|d\"\nITEM;Music\n"),
+    ("tabs", "id\ta,b;c|d\nITEM\tMusic\n"),
+    ("bars", "i;d|\"a,b;c|d\"\nITEM|Music\n"),
+  )
+
+  with_catalog(() => {
+    before = output_of("db dump")
+    scenarios.write_file("gift.csv", contents.replace("ITEM", "c1"))
+    scenarios.write_file("gift.txt", contents.replace("ITEM", "c2"))
+    (arguments, typed) = ("gift.csv --format {format} gift.txt -", contents.replace("ITEM", "c3"))
+    expect output_of("db load {arguments}", typed) == "added 3 facts\n"
+    expect output_of("db dump") == before + [1, 2, 3].map(n => "c{n}\ta,b;c|d\tMusic\n").join("")
+    expect output_of("db unload {arguments}", typed) == "removed 3 facts\n"
+    expect output_of("db dump") == before
+    expect_refused("db load --format csv gift.csv", "semicolons")
+  })
+}
+
 // Characters that mean something in one format or another.
 table Mark   | text: Str {
   nothing    | ""
@@ -161,6 +183,9 @@ test "a dump gives back its facts or is refused, whatever it's called" (
       _ = output_of("new{at} init")
       exit_code = run_command("new{at} load {name}").exit_code
       expect (exit_code, output_of("new{at} dump")) == if at < 2 { (2, "") } else { (0, saved) }
+
+      _ = output_of("new{at} load --format facts {name}")
+      expect output_of("new{at} dump") == saved
     }
   })
 }

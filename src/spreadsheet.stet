@@ -5,20 +5,20 @@ import unicode
 import ./facts { Fact }
 import ./lines { BadLine }
 
-pub fn parse(contents: [u8]) -> List<Fact> {
+pub fn parse(contents: [u8], separator: csv.Separator? = none) -> List<Fact> {
   text = contents.utf8() else {
     valid_lines = contents.split('\n').list().find_where(line => line.utf8() is none)
       else panic("invalid text has an invalid line")
     fail BadLine { number: valid_lines + 1, problem: "it isn't UTF-8" }
   }
 
-  parse_text(text) catch csv.ParseError(e) {
+  parse_text(text, separator else csv.guess_separator(text)) catch csv.ParseError(e) {
     fail BadLine { number: e.line, problem: "{e.kind.message()}" }
   }
 }
 
-fn parse_text(text: Str) -> List<Fact> {
-  var reader = csv.reader(text, csv.guess_separator(text)), found = List<Fact>()
+fn parse_text(text: Str, separator: csv.Separator) -> List<Fact> {
+  var reader = csv.reader(text, separator), found = List<Fact>()
   if not reader.next() { return found }
 
   header = copy reader.row
