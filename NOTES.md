@@ -11,9 +11,6 @@
   even if it's an `unload`, and its unfinished file fills the disk until the next change clears it.
 - Will catalogs be kept on FAT or exFAT, as on most USB sticks? A power cut there can lose the head
   file, and nothing rebuilds it. For now, keep a `dump` as a backup.
-- Should `load` be told a file's format? For now it goes by the name, and guesses a CSV file's
-  separator. A dump that's named `.csv`, or a file whose header and rows all split two ways, such as
-  `id,title;subtitle`, is misread without warning.
 - Can an item's name begin with `#`? For now, such a line is a comment unless it's written `\#`.
 
 ## Rules that must always hold
@@ -24,6 +21,9 @@
 5. A loop in the topic hierarchy never hangs a query.
 6. I get every match and nothing else, whatever order and indexes the planner chooses.
 7. A damaged file is reported, and never gives me a wrong answer.
+8. Loading a dump into an empty catalog gives exactly the dumped facts or is refused, whatever the
+   file is called. With `--format facts` it always gives them. Only naming a table's format
+   overrides this.
 
 ## Other rules
 - A catalog is a set: adding a fact that's there, or removing one that isn't, changes nothing. So a
@@ -35,8 +35,9 @@
   byte. Numbers are only text, so `7` isn't `07`, and `10` sorts before `7`.
 - Input that isn't UTF-8 is refused, and so is a file whose lines end in CR alone.
 - Files with a fact on each line can be joined, since any line may begin with a byte-order mark.
-- A CSV file may be separated by commas, semicolons, tabs or bars. Each row needs as many cells as
-  the header has.
+- A table's empty lines are skipped, even before its first row. It needs at least two columns, and
+  each row needs as many cells as the first has.
+- A tab in a `.csv` file's first row calls for `--format` even if it's inside quotes.
 - All the topics in a loop are under each other.
 - Two optional groups can only share a variable that the patterns around them fill in. Each group
   needs a pattern of its own, and groups nest at most 100 deep, counting the query itself.

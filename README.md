@@ -62,7 +62,13 @@ and `load --format facts` that into a new catalog.
 | `facts` | A fact on each line, with tabs between its parts, as `dump` prints them. |
 | `commas`, `semicolons`, `tabs`, `bars` | A CSV table with that separator. The first column has the subjects, and the first row has the properties. |
 
-Without it, a `.csv` file is a table. Any other file has a fact on each line.
+Without it, a `.csv` file is a table, and its first row alone decides the separator. If that row
+holds a tab, or more than one kind of separator outside double quotes, the file is refused until you
+give `--format`. Any other file has a fact on each line.
+
+Take care:
+- **A three-column table under another name is taken for facts,** header and all, if it has tabs
+  between its cells. Load it with `--format tabs`.
 
 In a file of facts, `#` starts a comment line, and `\\`, `\#`, `\t`, `\n`, `\r` and `\u001b` are
 escapes.

@@ -128,6 +128,15 @@ test "a dump that's named .csv is refused, and so is a table that splits two way
   })
 }
 
+test "--format settles how such files are read" with scenarios {
+  with_catalog(() => {
+    scenarios.write_file("backup.csv", backup)
+    expect output_of("db load --format facts backup.csv") == "added 4 facts\n"
+    expect output_of("db load --format semicolons -", splits_two_ways) == "added 1 fact\n"
+    expect output_of("db dump").lines().has("29\ttitle, full, long\ta, b, c")
+  })
+}
+
 test "--format applies to all of a command's files, whatever they're called" with scenarios {
   (format, contents) = each(
     ("facts", "ITEM\ta,b;c|d\tMusic\n"),
