@@ -462,6 +462,48 @@ test "whatever fails, a change that also compacts is whole or absent" with scena
   })
 }
 
+fn set_room(bytes: Int) {
+  scenarios.main_host().edit_disk(disk => { disk.free_bytes = bytes })
+}
+
+fn catalog_files() -> List<Text> {
+  paths = scenarios.main_host().edit_disk(disk => disk.files.keys())
+  paths.filter(path => path.starts_with("db/")).sorted()
+}
+
+// Returns a fact's line. Unloading it takes under 20,000 bytes, and then compacting takes more.
+fn load_bulky_fact() -> Text {
+  bulky = "zine\ttext\t{"z".repeat(50_000)}\n"
+  _ = output_of("db load -", summaries(100) + bulky)
+  bulky
+}
+
+test "with no room to compact, a change is saved, and a later one compacts" with scenarios {
+  with_catalog(() => {
+    bulky = load_bulky_fact()
+    set_room(20_000)
+    expect output_of("db unload -", bulky) == "removed 1 fact\n"
+    expect catalog_files() == ["db/catalog-1.pages", "db/catalog.head"]
+
+    set_room(1_000_000)
+    expect output_of("db add b3 title Physics") == "added 1 fact\n"
+    expect catalog_files() == ["db/catalog-2.pages", "db/catalog.head"]
+    expect output_of("db check") == "all three indexes hold the same 103 facts\n"
+  })
+}
+
+test "a change or a compaction that doesn't fit leaves no unfinished copy" with scenarios {
+  with_catalog(() => {
+    bulky = load_bulky_fact()
+    before = output_of("db dump")
+    set_room(2_000)
+    ran = run_command(each("db unload -", "db compact"), input: bulky)
+    expect (ran.exit_code, ran.stdout) == (1, "")
+    expect catalog_files() == ["db/catalog-1.pages", "db/catalog.head"]
+    expect output_of("db dump") == before
+  })
+}
+
 table Concurrent | arguments: Str {
   add            | "db add b3 title Physics"
   remove         | "db remove b1 topic algebra"
