@@ -1,4 +1,5 @@
 import file_details
+import sim
 import system { FakeDisk }
 
 with Fs, Disk, FileInfo, FileControl = FakeDisk.new()
@@ -56,6 +57,91 @@ test "compacting leaves the same people able to read and change the catalog" {
     details = file_details.metadata("db/{name}", follow: true) else panic("a listed file exists")
     expect details.mode & 0o777 == mode
   }
+}
+
+fn long_fact(subject: facts.Term, size: Size) -> Fact {
+  Fact { subject, property: "text", value: subject + "z".repeat(size) }
+}
+
+// Makes a catalog and its twin, and returns the facts to keep and those to remove. Removing them
+// rewrites some of the others' pages, and leaves enough old ones to call for a compaction.
+fn catalog_to_thin_out(fact_bytes: Size) -> (List<Fact>, List<Fact>) {
+  kept = [fact_from((:a, :a, :a))] + List.filled_by(8, n => long_fact("book{n}", fact_bytes))
+  unwanted: List<Fact> = [long_fact("book1a", 1), long_fact("zine", 8 * fact_bytes + 30_000)]
+  for folder in ["db", "twin"] {
+    create("./{folder}")
+    _ = change("./{folder}", :add, kept + unwanted)
+  }
+
+  (kept, unwanted)
+}
+
+// Returns the bytes that a removal's own pages take, and those of a copy, by trying it on the twin.
+fn room_to_remove(batch: [Fact]) -> (Int, Int) {
+  var store = open_locked("twin", to_write: true)
+  store.apply(:remove, batch)
+  store.pages.sync()
+  own_bytes = store.pages.size() - store.head.pages_size
+  store.move_to_new_file("twin")
+  store.pages.sync()
+  (own_bytes, store.pages.size())
+}
+
+fn saved_facts() -> Set<Fact> {
+  var store = open("db")
+  store.check()
+  store.facts_in(:spo)
+}
+
+fn expect_nothing_unfinished() {
+  head = read_head("db")
+  expect io.list_names("db") == [pages_name(head.generation), "catalog.head"]
+  expect io.open(pages_path("db", head.generation)).size() == head.pages_size
+}
+
+test "a change is saved if its own pages fit, and compacts if the copy does" {
+  // The larger facts fill the pages' buffer, so the disk can also fill up before a commit.
+  (kept, unwanted) = catalog_to_thin_out(each(2_000, 150_000))
+  (own_bytes, copy_bytes) = room_to_remove(unwanted)
+  expect 0 < own_bytes < copy_bytes
+
+  // Where the pages fit exactly, the head doesn't.
+  room = each(own_bytes / 2, own_bytes, (own_bytes + copy_bytes) / 2, copy_bytes) + each(0, 1000)
+  Fs.free_bytes = room
+  if room > own_bytes {
+    expect change("db", :remove, unwanted) == 2
+  } else {
+    expect change("db", :remove, unwanted) fails io.Error { reason: :full, .. }
+  }
+
+  expect_nothing_unfinished()
+  expect read_head("db").generation == if room > copy_bytes { 2 } else { 1 }
+  Disk.restart(0)
+  expect saved_facts() == Set.of(if room > own_bytes { kept } else { kept + unwanted })
+}
+
+// Removes facts with just this much more room than a copy's pages take, and with other faults too.
+fn check_removal_under_faults(spare_room: Int, replay: Str = "") {
+  (kept, unwanted) = catalog_to_thin_out(1_000)
+  Fs.free_bytes = room_to_remove(unwanted).1 + spare_room
+  removed: Int? =
+    simulate(replay: replay, () => some(change("db", :remove, unwanted)) catch _ { none })
+  expect removed is none | some(2)
+
+  for loses_power in [false, true] {
+    if loses_power { Disk.restart(Sim.below(9)) }
+    found = saved_facts()
+    expect found == Set.of(kept) or (removed is none and found == Set.of(kept + unwanted))
+  }
+}
+
+test "whatever else fails when a copy fills the disk, a change is whole, and lasts if it succeeded" {
+  check_removal_under_faults(spare_room: 0)
+}
+
+test "a disk that only says it's full at a sync loses nothing, even if the head was replaced" {
+  replay = "error(Disk.sync_yielding, {each(1..=5)}, failed(full))"
+  check_removal_under_faults(spare_room: 1000, replay: replay)
 }
 
 test "check notices an index with a fact missing or replaced" {
