@@ -7,8 +7,6 @@
 - The spec doesn't say where a fact came from, so that isn't kept. Unloading a catalog removes its
   facts even if another catalog gave them too.
 - Should `Алгебр` and `алгебр` be one topic? For now, case counts.
-- Should a change be saved without compacting when the disk has no room for that? For now it fails,
-  even if it's an `unload`, and its unfinished file fills the disk until the next change clears it.
 - Will catalogs be kept on FAT or exFAT, as on most USB sticks? A power cut there can lose the head
   file, and nothing rebuilds it. For now, keep a `dump` as a backup.
 - Can an item's name begin with `#`? For now, such a line is a comment unless it's written `\#`.
@@ -24,6 +22,8 @@
 8. Loading a dump into an empty catalog gives exactly the dumped facts or is refused, whatever the
    file is called. With `--format facts` it always gives them. Only naming a table's format
    overrides this.
+9. Wherever the disk fills up, a change is saved whole or not at all, all three indexes hold the
+   same facts, and a change that I'm told of stays saved.
 
 ## Other rules
 - A catalog is a set: adding a fact that's there, or removing one that isn't, changes nothing. So a
@@ -47,4 +47,6 @@
 - A query needs a variable. Its rows are sorted by code point, from the first column on.
 - A change compacts the catalog once old pages outweigh the live ones, and then needs room on the
   disk for a second copy of the live ones. The files keep their permissions.
+- Even a removal needs room for the pages that it rewrites, and for a new head.
+- A change that meets damage while compacting exits 3, and isn't saved.
 - An explanation lists a narrower topic once under each broader one, however many facts link them.

@@ -53,6 +53,10 @@ catalog is damaged. It's 101 if the output can't be written, or 1 for `dump`, an
 already saved. Damage in one index can stop any query. If the others are whole, `dump` one of them
 and `load --format facts` that into a new catalog.
 
+If the disk has room for a change but not for compacting, the change is saved and reported as usual,
+and a later one compacts once there's room. If the change itself doesn't fit, or `compact` has no
+room, the exit code is 1. In each case the unfinished copy is gone when the command ends.
+
 ## Loading
 
 `--format` applies to all of the command's files, `-` included, whatever their names.
@@ -115,9 +119,9 @@ Proved, provided that each page reads back as it was written (src/contents.stet)
   empty. Each index stays in order, with the right counts. A compaction keeps exactly the same facts.
 
 Also proved:
-- A change or a compaction replaces the head at most once, only after the pages file has been
-  synced, and succeeds only if it has replaced it. Only then is a change reported, or the old pages
-  file cleared away.
+- A change or a compaction replaces the head only after the pages file has been synced, and succeeds
+  only if it has replaced it. Only then is a change reported, or the old pages file cleared away.
+  Each tries that just once, except that a change may start again if the disk fills up.
 - The bytes of a key, a page or the head decode to what they were made from.
 
 Checked at run time: the head and each page are compared with their checksums as they're read.
@@ -127,6 +131,8 @@ Only tested:
 - After a crash, the catalog is as the last saved head describes it. A simulation tries kills, power
   cuts and disk failures at the file operations of each command that writes, and a script kills the
   real program at several stages of `load`, `unload`, `compact` and an `unload` that also compacts.
+- A change is saved if its own pages fit, and a full disk leaves no unfinished copy. That's tried on
+  a simulated disk, with amounts of room on both sides of what each step needs.
 - Commands that run at once act as if they took turns.
 - Damage is reported, and isn't taken for a missing fact or hidden by a compaction.
 

@@ -504,6 +504,29 @@ test "a change or a compaction that doesn't fit leaves no unfinished copy" with 
   })
 }
 
+test "damage that a change only meets while compacting is reported" with scenarios {
+  with_catalog(() => {
+    bulky = load_bulky_fact()
+    path = "db/catalog-1.pages"
+    var contents = scenarios.read_file_bytes(path) else panic("the catalog has this file")
+    contents[contents.find_bytes("50 50") else panic("lesson50 has a summary")] ^= 4
+    scenarios.write_file(path, contents)
+    before = output_of("db dump --index pos")
+
+    expect run_command("db unload -", input: bulky).exit_code == 3
+    expect catalog_files() == ["db/catalog-1.pages", "db/catalog.head"]
+    expect output_of("db dump --index pos") == before
+  })
+}
+
+test "whatever fails, a change with no room to compact is whole or absent" with scenarios {
+  with_catalog(() => {
+    bulky = load_bulky_fact()
+    set_room(40_000)
+    check_all_or_nothing("db unload -", input: bulky, reads: whole_state)
+  })
+}
+
 table Concurrent | arguments: Str {
   add            | "db add b3 title Physics"
   remove         | "db remove b1 topic algebra"

@@ -115,12 +115,19 @@ fn open_locked(folder: Path, to_write: Bool) -> Store {
 
   file = if to_write { io.open_to_write(path, create: false) } else { io.open(path) }
   if to_write {
-    // Take back the space of a change or a compaction that never finished.
-    if file.size() > head.pages_size { file.resize(head.pages_size) }
+    // Take back the space of a compaction or a change that never finished. The removal comes first,
+    // since some disks need room even to shorten a file.
     io.remove(pages_path(folder, head.generation + 1), durable: false)
+    if file.size() > head.pages_size { file.resize(head.pages_size) }
   }
 
   Store { pages: Pages(file, head.pages_size), head }
+}
+
+// Gives back the space that a failed run took. If that fails too, the first failure is the one to
+// report, and the next change tries again.
+fn clear_unfinished(folder: Path) {
+  _ = open_locked(folder, to_write: true) catch _ {}
 }
 
 // Makes an empty catalog, unless the folder has one already.
@@ -156,23 +163,50 @@ pub fn change(folder: Path, action: Action, batch: [Fact]) -> Int {
     }
   }
 
-  // The head is replaced once, after every page is durable, and success means that it was.
+  // The head is replaced after every page is durable, and success means that it was.
   claim before io.save(_, _, _) { last io.File.sync returned _ }
-  claim after io.File.sync(_) returned _ { io.File.write_at never called }
-  claim io.save.calls.size <= 1
-  claim if succeeds { io.save returned _ }
+  claim before io.save(_, _, _) {
+    after io.File.write_at(_, _, _) returned _ { io.File.sync returned _ }
+  }
+
+  claim if succeeds { last io.save returned _ }
   claim never uses io.save except [save_head]
 
+  // It only starts again if the disk filled up.
+  claim before io.save(_, _, _) { io.save never called or ran_out_of_room() }
+  claim before io.File.write_at(_, _, _) { io.File.sync never called or ran_out_of_room() }
+
   _lock = lock(folder, is_shared: false)
+  change_locked(folder, action, batch) catch failure {
+    clear_unfinished(folder)
+    fail failure
+  }
+}
+
+spec fn ran_out_of_room() -> Bool { Store.commit failed io.Error { reason: :full, .. } }
+
+fn change_locked(folder: Path, action: Action, batch: [Fact]) -> Int {
   var store = open_locked(folder, to_write: true)
   size_before = store.size()
   store.apply(action, batch)
-  if store.is_mostly_old_pages() { store.move_to_new_file(folder) }
+  changed = (store.size() - size_before).abs()
+  if store.is_mostly_old_pages() {
+    {
+      store.move_to_new_file(folder)
+      store.commit(folder)
+      return changed
+    } catch io.Error { reason: :full, .. } {
+      // The head may or may not have been replaced, so start again from the one that's there. That
+      // removes the copy unless the head names it, and a change that's made twice does no harm.
+      store = open_locked(folder, to_write: true)
+      store.apply(action, batch)
+    }
+  }
 
   // This is done even if nothing changed, since the run before may have been killed after its head
   // was visible and before it was durable.
   store.commit(folder)
-  (store.size() - size_before).abs()
+  changed
 }
 
 fn Store.apply(edit self, action: Action, batch: [Fact]) {
@@ -262,7 +296,7 @@ pub fn compact(folder: Path) -> (Size, Size) {
     }
   }
 
-  // It saves in the same order as a change does.
+  // The head is replaced once, after every page is durable, and success means that it was.
   claim before io.save(_, _, _) { last io.File.sync returned _ }
   claim after io.File.sync(_) returned _ { io.File.write_at never called }
   claim io.save.calls.size <= 1
@@ -272,8 +306,14 @@ pub fn compact(folder: Path) -> (Size, Size) {
   _lock = lock(folder, is_shared: false)
   var store = open_locked(folder, to_write: true)
   size_before = store.pages.size()
-  store.move_to_new_file(folder)
-  store.commit(folder)
+  {
+    store.move_to_new_file(folder)
+    store.commit(folder)
+  } catch failure {
+    clear_unfinished(folder)
+    fail failure
+  }
+
   (size_before, store.pages.size())
 }
 

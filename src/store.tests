@@ -76,15 +76,17 @@ fn catalog_to_thin_out(fact_bytes: Size) -> (List<Fact>, List<Fact>) {
   (kept, unwanted)
 }
 
-// Returns the bytes that a removal's own pages take, and those of a copy, by trying it on the twin.
+// Returns the room that a removal's own pages need, and the room that a copy needs, by trying it on
+// the twin. A large change has written some of its own pages before the copy begins.
 fn room_to_remove(batch: [Fact]) -> (Int, Int) {
   var store = open_locked("twin", to_write: true)
   store.apply(:remove, batch)
+  written_early = io.open(pages_path("twin", 1)).size() - store.head.pages_size
   store.pages.sync()
   own_bytes = store.pages.size() - store.head.pages_size
   store.move_to_new_file("twin")
   store.pages.sync()
-  (own_bytes, store.pages.size())
+  (own_bytes, written_early + store.pages.size())
 }
 
 fn saved_facts() -> Set<Fact> {
