@@ -255,6 +255,20 @@ test "a query prints a table" with scenarios {
   })
 }
 
+test "a pasted query may have no-break spaces between its words" with scenarios {
+  with_catalog(() => {
+    _ = output_of("db load -", backup)
+    _ = output_of("db load --format semicolons -", splits_two_ways)
+    pasted = "?b topic under\u{a0}математик, optional \{ ?b \"title, full, long\" \u{a0}?t }"
+    expect output_of("db query --tabs '{pasted}'") == "b\tt\n29\ta, b, c\nb1\t\n"
+  })
+}
+
+test "a term in curly quotes is refused" with scenarios {
+  pasted = each("?b topic “алгебр”", "?b topic under «математик»")
+  with_catalog(() => expect_refused("db query '{pasted}'", `"straight" double quotes`))
+}
+
 test "an explanation shows the expansions, the indexes and the rows that were kept" with scenarios {
   with_catalog(() => {
     links = "algebra\tbroader\tmath\nshapes\tbroader\tmath\nmath\tbroader\tshapes\n"
