@@ -33,6 +33,51 @@ test "a word that only begins with a keyword is a term" {
   expect parse("selection understands ?x").group.patterns[0].slots[1] == :one_of(["understands"])
 }
 
+// Unicode has no white space past U+3000.
+fn trimmed_from_terms() -> List<Char> {
+  List
+    .filled_by(0x3000, code => Char.of(u32(code + 1)) else panic("no surrogate is this low"))
+    .filter(char => facts.term("{char}a") == "a")
+}
+
+test "whatever is trimmed from terms separates words as a space does, except inside quotes" {
+  spaced = ` select ?b ?t where ?b topic | "сэдэв" under "a""b" | c , optional { ?b title ?t } `
+  spaces = trimmed_from_terms()
+  expect spaces.size == 25
+  for space in spaces {
+    var parsed = parse(spaced.replace(" ", "{space}"))
+    for edit pattern in parsed.group.patterns {
+      pattern.text = pattern.text.replace("{space}", " ")
+    }
+
+    for edit pattern in parsed.group.optionals[0].patterns {
+      pattern.text = pattern.text.replace("{space}", " ")
+    }
+
+    expect parsed == parse(spaced)
+    title = facts.term("a\"{space}b") else panic("it isn't blank")
+    expect parse("?b title \"a\"\"{space}b\"").group.patterns[0].slots[2] == :one_of([title])
+  }
+}
+
+test "a term can only begin with a curly quote inside straight ones, wherever it stands" {
+  quote = each("“", "”", "„", "«", "»", "‘", "’")
+  form = each(
+    "TERM ?p ?v",
+    "?s TERM ?v",
+    "?s ?p\u{a0}TERM",
+    "?s ?p a|TERM",
+    "?s ?p under TERM",
+    `?s ?p ?v, optional {TERM ?p ?o}`,
+  )
+
+  expect problem_with(form.replace("TERM", "{quote}a b{quote}"))
+    .contains(`"straight" double quotes`)
+  expect problem_with(form.replace("TERM", "a{quote}")) == "none"
+  expect problem_with(form.replace("TERM", "\"{quote}a\"")) == "none"
+  expect parse("?s ?p \"{quote}a\"").group.patterns[0].slots[2] == :one_of(["{quote}a"])
+}
+
 test "mistakes are explained" {
   expect problem_with(each("", "?a b", "?a b c,", `?a b ""`)) == "expected a term"
   expect problem_with("?a b under ?c") == "expected a term; if `?c` is one, put it in quotes"
