@@ -44,6 +44,8 @@
 - A query is refused if an optional group would tie a later pattern to the rest, as in
   `?b title ?t, optional { ?b author ?a }, ?a born ?y`. If the group is written last, the required
   patterns are taken to be unrelated, and each match of one is paired with each of the other.
+- The narrow no-break space before a suffix in Mongolian script separates a query's words too, so a
+  term that has one needs quotes.
 - A query needs a variable. Its rows are sorted by code point, from the first column on.
 - A change compacts the catalog once old pages outweigh the live ones, and then needs room on the
   disk for a second copy of the live ones. The files keep their permissions.

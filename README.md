@@ -90,6 +90,9 @@ A query is a list of patterns with commas between them. Each has a subject, a pr
 | `optional { … }` | Patterns that fill in their variables if they all match, and otherwise leave them blank. These can nest. |
 | `select ?a ?b where …` | Only these columns. |
 
+Outside "straight" double quotes, any white space separates words, even a no-break space, and a term
+can't begin with one of `“ ” „ « » ‘ ’`. Inside them, these are all ordinary characters.
+
 No row is printed twice. A book with two authors has a row for each, if you ask for its author.
 
 ## How it works

@@ -20,11 +20,13 @@ pub data Query { variables: List<Text>, selected: List<Variable>, group: Group }
 
 const word_ends = ascii_set(" \t\r\n,\{}|\"")
 const keywords: List<Text> = ["select", "where", "optional", "under"]
+const curly_quotes: List<Text> = ["“", "”", "„", "«", "»", "‘", "’"]
 
 type Parser { input: Scanner, variables: List<Text> = [] }
 
 pub fn parse(text: Str) -> Query {
-  var parser = Parser { input: scan.new(text) }, selected = List<Variable>()
+  plain = with_plain_spaces(text)
+  var parser = Parser { input: scan.new(plain) }, selected = List<Variable>()
   if parser.eat_keyword("select") {
     selected.push(parser.variable())
     while not parser.eat_keyword("where") { selected.push(parser.variable()) }
@@ -38,6 +40,19 @@ pub fn parse(text: Str) -> Query {
   }
 
   Query { variables: parser.variables, selected, group }
+}
+
+// Puts a space for white space that the parser wouldn't know, such as a no-break space, unless it's
+// in quotes. Each character keeps its line and column.
+fn with_plain_spaces(text: Str) -> Text {
+  var plain = "", is_quoted = false
+  for char in text.chars {
+    if char == '"' { is_quoted = not is_quoted }
+    is_other_space = char.is_space() and char is not '\t' | '\r' | '\n'
+    plain.push_char(if is_other_space and not is_quoted { ' ' } else { char })
+  }
+
+  plain
 }
 
 fn Parser.eat_keyword(edit self, keyword: Str) -> Bool {
@@ -115,6 +130,10 @@ fn Parser.term(edit self) -> Term {
   written: Text = if is_quoted { @rest_of_quoted() } else { @input.eat_until_one_of(word_ends) }
   if not is_quoted and (keywords.has(written) or written.starts_with("?")) {
     fail @input.error_at(start, "expected a term; if `{written}` is one, put it in quotes")
+  }
+
+  if not is_quoted and curly_quotes.any(quote => written.starts_with(quote)) {
+    fail @input.error_at(start, `use "straight" double quotes around a term`)
   }
 
   facts.term(written) else fail @input.error_at(start, "expected a term")
