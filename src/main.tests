@@ -220,6 +220,17 @@ test "a table is read as it was written, or is refused" (
   })
 }
 
+test "a book numbered #17 isn't skipped as a comment" with scenarios {
+  with_catalog(() => {
+    scenarios.write_file(
+      "numbered.tsv",
+      "# b3\ttopic\tалгебр\nb2\ttopic\tалгебр\n#17\ttopic\tалгебр\n",
+    )
+    advice = each("numbered.tsv, line 3: ", "`\\#` for a fact", "`# ` for a comment")
+    expect_refused("db {each("load", "unload")} numbered.tsv", advice)
+  })
+}
+
 test "one bad line stops the whole load" with scenarios {
   with_catalog(() => {
     before = output_of("db dump")
