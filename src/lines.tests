@@ -30,3 +30,19 @@ test "comments and blank lines are skipped, and other lines have to be facts" {
 
   expect parse_line([0xe0], 7) fails BadLine { problem: "it isn't UTF-8", .. }
 }
+
+test "a # line that would otherwise be a fact is refused, unless white space follows the #" {
+  is_spaced = each(false, true)
+  after_hash = if is_spaced { each("", " 17", "\u{a0}17") } else { each("17", "#", `\x`) }
+  are_blank = List.filled_by(each(0..=3), _ => each(false, true))
+  var line = "{each("", "\u{feff}")}#{after_hash}"
+  for is_blank in are_blank {
+    line.add("\t{if is_blank { each("", " \u{a0}") } else { each("я", "\u{200b}") }}")
+  }
+
+  if not is_spaced and are_blank == [false, false] {
+    expect parse_line(line, 7) fails BadLine { number: 7, .. }
+  } else {
+    expect parse_line(line, 7) is none
+  }
+}
