@@ -9,7 +9,6 @@
 - Should `Алгебр` and `алгебр` be one topic? For now, case counts.
 - Will catalogs be kept on FAT or exFAT, as on most USB sticks? A power cut there can lose the head
   file, and nothing rebuilds it. For now, keep a `dump` as a backup.
-- Can an item's name begin with `#`? For now, such a line is a comment unless it's written `\#`.
 
 ## Rules that must always hold
 1. After any crash, all three indexes hold exactly the same facts.

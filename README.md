@@ -75,7 +75,8 @@ Take care:
   between its cells. Load it with `--format tabs`.
 
 In a file of facts, `#` starts a comment line, and `\\`, `\#`, `\t`, `\n`, `\r` and `\u001b` are
-escapes.
+escapes. A line that begins like `#17`, with no white space after the `#`, is refused if it has just
+three parts and none is blank. Write `\#` for a fact, or `# ` for a comment.
 
 ## Queries
 

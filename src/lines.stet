@@ -57,6 +57,16 @@ fn unescaped(cell: Str) -> Text? {
   out + rest
 }
 
+// Whether this could be a comment, and could as well be a fact about an item such as #17.
+fn is_ambiguous(line: Str) -> Bool {
+  rest = line.strip_prefix("#") else return false
+  parts = line.split('\t').list()
+  rest.chars.first() is some(next)
+    and not next.is_space()
+    and parts.size == 3
+    and parts.all(part => not unicode.trim(part).is_empty())
+}
+
 // Returns none for a blank line or a comment.
 pub fn parse_line(line: [u8], number: Int) -> Fact? {
   whole = line.utf8() else fail BadLine { number, problem: "it isn't UTF-8" }
@@ -66,6 +76,10 @@ pub fn parse_line(line: [u8], number: Int) -> Fact? {
 
   // Where files were joined, any line may begin with a byte-order mark.
   text = whole.trim_prefix("\u{feff}")
+  if is_ambiguous(text) {
+    fail BadLine { number, problem: "write `\\#` for a fact, or `# ` for a comment" }
+  }
+
   if unicode.trim(text).is_empty() or text.starts_with("#") { return none }
 
   cells = text.split('\t').map(cell => {
