@@ -1,14 +1,7 @@
 # Notes
 
 ## Open questions
-- Two donated catalogs may use the same name, such as `17`, for different books. The spec doesn't
-  say how to tell them apart. For now one name is one subject, so give each catalog's items names of
-  their own before loading it.
-- The spec doesn't say where a fact came from, so that isn't kept. Unloading a catalog removes its
-  facts even if another catalog gave them too.
-- Should `Алгебр` and `алгебр` be one topic? For now, case counts.
-- Will catalogs be kept on FAT or exFAT, as on most USB sticks? A power cut there can lose the head
-  file, and nothing rebuilds it. For now, keep a `dump` as a backup.
+None.
 
 ## Rules that must always hold
 1. After any crash, all three indexes hold exactly the same facts.
@@ -24,6 +17,8 @@
 9. Wherever the disk fills up, a change is saved whole or not at all, all three indexes hold the
    same facts, and a change that I'm told of stays saved.
 
+Surviving a power cut isn't promised on FAT or exFAT.
+
 ## Other rules
 - A catalog is a set: adding a fact that's there, or removing one that isn't, changes nothing. So a
   command that failed or was cut off is safe to run again. It may already have been saved.
@@ -32,6 +27,7 @@
 - Changes take turns. A query waits for a change that's under way, and then sees no later one.
 - Terms are trimmed and put in Unicode's composed form (NFC). They can't be blank or hold a zero
   byte. Numbers are only text, so `7` isn't `07`, and `10` sorts before `7`.
+- Case counts in terms, so `Алгебр` isn't `алгебр`.
 - Input that isn't UTF-8 is refused, and so is a file whose lines end in CR alone.
 - Files with a fact on each line can be joined, since any line may begin with a byte-order mark.
 - A table's empty lines are skipped, even before its first row. It needs at least two columns, and

@@ -57,6 +57,9 @@ If the disk has room for a change but not for compacting, the change is saved an
 and a later one compacts once there's room. If the change itself doesn't fit, or `compact` has no
 room, the exit code is 1. In each case the unfinished copy is gone when the command ends.
 
+**Surviving a power cut isn't promised on FAT or exFAT,** which most USB sticks use. Don't keep the
+catalog on a stick. Carry a dump on it instead, and read that with `load --format facts`.
+
 ## Loading
 
 `--format` applies to all of the command's files, `-` included, whatever their names.
@@ -73,6 +76,10 @@ give `--format`. Any other file has a fact on each line.
 Take care:
 - **A three-column table under another name is taken for facts,** header and all, if it has tabs
   between its cells. Load it with `--format tabs`.
+- **One name is one subject.** If two donors both have an item `17`, those become one item with the
+  titles and authors of both. Give each donor's items names of their own before you load them.
+- **`unload` removes a fact whoever else gave it,** since the catalog doesn't record where a fact
+  came from. Load the other donors' files again to bring theirs back.
 
 In a file of facts, `#` starts a comment line, and `\\`, `\#`, `\t`, `\n`, `\r` and `\u001b` are
 escapes. A line that begins like `#17`, with no white space after the `#`, is refused if it has just
@@ -166,5 +173,12 @@ Only tested:
   indexes of many pages, removals, compactions, `under a|b` and several `--broader` properties.
 - That a query stays quick when one term has most of the facts. That's tried on a few kinds of
   query, and a bad estimate can still make another slow.
-- The counts of shapes, the estimates, the planner's choices, the explanation's text and the input
-  formats.
+- The counts of shapes, the estimates, the planner's choices and the explanation's text.
+
+### Loading
+
+Proved: unless it's told the separator, the reader of tables refuses any file with a tab on its first
+line, such as a dump.
+
+Only tested: choosing the reader by a file's name or `--format`, the formats' other rules, and that
+a dump loads back as the same facts.
