@@ -177,7 +177,7 @@ test "answers match the model's" (seed: u32) {
 
 // About five of these keys fill a page, so each index starts with three levels.
 test "answers match the model's as deep indexes grow, shrink and are compacted" (seed: u32) {
-  set_time_limit(120s)  // The model is slow on patterns that share no variable.
+  set_time_limit(480s)  // The model is slow on patterns that share no variable.
   store.create("db")
   var trial = Trial {
     rng: random.new(seed),
