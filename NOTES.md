@@ -12,16 +12,31 @@ None.
 6. I get every match and nothing else, whatever order and indexes the planner chooses.
 7. A damaged file is reported, and never gives me a wrong answer.
 8. Loading a dump into an empty catalog gives exactly the dumped facts or is refused, whatever the
-   file is called. With `--format facts` it always gives them. Only naming a table's format
-   overrides this.
+   file is called. With `--format facts` a plain dump always gives them. Only naming a table's
+   format, or a `--donor` that renames them, overrides this.
 9. Wherever the disk fills up, a change is saved whole or not at all, all three indexes hold the
    same facts, and a change that I'm told of stays saved.
+10. A fact is in the catalog exactly when some donor gives it, even after a crash or a full disk.
+11. Taking back or replacing one donor's gifts never changes another's.
+12. Items that were renamed for different donors never become one.
+13. Loading `dump --donors` into an empty catalog with `--format donors` gives exactly the same
+    facts, from the same donors.
 
 Surviving a power cut isn't promised on FAT or exFAT.
 
 ## Other rules
-- A catalog is a set: adding a fact that's there, or removing one that isn't, changes nothing. So a
-  command that failed or was cut off is safe to run again. It may already have been saved.
+- A catalog is a set of gifts: giving a fact that the same donor already gives, or taking back one
+  that they don't, changes nothing. So a command that failed or was cut off is safe to run again. It
+  may already have been saved.
+- `school` is a donor like any other. It can be withdrawn or replaced, and `--donor school` renames
+  `17` to `school/17`.
+- A command names one donor. A second `--donor` is refused, since it would otherwise put two donors'
+  items under one name.
+- `--link` gives way to the other options: it renames nothing with `--shared-names`, or in a fact
+  that leads to a broader topic.
+- `--replace` is refused if its files hold no fact between them. One empty file among others is fine.
+- With `--format donors`, a line that begins like `#17` is refused if it has just four parts and none
+  is blank.
 - `init` leaves an existing catalog alone. If one of a catalog's two files is lost, every command
   reports it as damaged, `init` included.
 - Changes take turns. A query waits for a change that's under way, and then sees no later one.
