@@ -3,6 +3,7 @@ import cli
 import io
 import scan
 import system
+import ./changes { Change }
 import ./columns
 import ./contents { Contents }
 import ./explain
@@ -14,7 +15,6 @@ import ./rows
 import ./search { Answer }
 import ./sources
 import ./store
-import ./tree { Action }
 
 // Keeps a catalog of facts in FOLDER. Each fact has a subject, a property and a value.
 data Options { folder: cli.File, command: Command }
@@ -79,21 +79,20 @@ fn check_encoding(argument: Str) {
   }
 }
 
-fn change(folder: Path, action: Action, batch: [Fact]) {
+fn change(folder: Path, wanted: Change) {
   // Nobody is told of a change until it's saved.
   claim before Console.print(_) { store.change returned _ }
 
-  changed = store.change(folder, action, batch).with_noun("fact", "facts")
-  Console.print(match action {
-    :add => "added {changed}"
-    :remove => "removed {changed}"
+  counts = store.change(folder, wanted)
+  Console.print(match wanted {
+    :add(_) => "added {counts.gained.with_noun("fact", "facts")}"
+    :remove(_) => "removed {counts.lost.with_noun("fact", "facts")}"
   })
 }
 
-fn change_one(folder: Path, action: Action, subject: Str, property: Str, value: Str) {
+fn read_fact(subject: Str, property: Str, value: Str) -> Fact {
   for argument in [subject, property, value] { check_encoding(argument) }
-  fact = facts.fact(subject, property, value) else fail BadInput { message: facts.bad_term_message }
-  change(folder, action, [fact])
+  facts.fact(subject, property, value) else fail BadInput { message: facts.bad_term_message }
 }
 
 fn run_query(folder: Path, text: Str, options: Search) {
@@ -167,10 +166,11 @@ fn compact(folder: Path) {
 fn run(folder: Path, command: Command) {
   match command {
     :init => store.create(folder)
-    :add(subject, property, value) => change_one(folder, :add, subject, property, value)
-    :remove(subject, property, value) => change_one(folder, :remove, subject, property, value)
-    :load(files, input) => change(folder, :add, sources.read_all(files, input.format))
-    :unload(files, input) => change(folder, :remove, sources.read_all(files, input.format))
+    :add(subject, property, value) => change(folder, :add([read_fact(subject, property, value)]))
+    :remove(subject, property, value) =>
+      change(folder, :remove([read_fact(subject, property, value)]))
+    :load(files, input) => change(folder, :add(sources.read_all(files, input.format)))
+    :unload(files, input) => change(folder, :remove(sources.read_all(files, input.format)))
     :query(text, options) => run_query(folder, text, options)
     :dump(options) => dump(folder, options.index)
     :shapes => print_shapes(folder)

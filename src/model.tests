@@ -96,9 +96,11 @@ fn Trial.change(edit self, action: Action, batch: [Triple]) {
     :remove => @triples.retain(triple => not batch.has(triple))
   }
 
-  _ = store.change("db", action, batch.map(triple => {
+  changed = batch.map(triple => {
     Fact { subject: @term(triple[0]), property: @term(triple[1]), value: @term(triple[2]) }
-  }))
+  })
+
+  _ = store.change("db", if action is :add { :add(changed) } else { :remove(changed) })
 }
 
 // A group uses the variables of the groups around it, and new ones, which are added to `names`.

@@ -5,6 +5,7 @@ import bytes { Bytes }
 import crc
 import io
 import ./census { Census, Outline }
+import ./changes { Change, Counts }
 import ./contents { Contents }
 import ./facts { Fact, Order }
 import ./pages { Damaged, Pages }
@@ -152,13 +153,16 @@ pub fn open(folder: Path) -> Store {
   open_locked(folder, to_write: false)
 }
 
-// Adds or removes all of these facts or none. Returns by how many facts the catalog changed.
-pub fn change(folder: Path, action: Action, batch: [Fact]) -> Int {
+// Makes all of this change or none of it.
+pub fn change(folder: Path, wanted: Change) -> Counts {
   // In the head that's saved, all three indexes have had the same change.
   claim before save_head(_, saved) {
     last read_head returned found and every disk: Contents {
       if disk.fits_every_page() and found.indexes_agree(disk) {
-        saved.indexes_agree(disk) and saved.follows(found, disk, action, batch)
+        saved.indexes_agree(disk) and match wanted {
+          :add(batch) => saved.follows(found, disk, :add, batch)
+          :remove(batch) => saved.follows(found, disk, :remove, batch)
+        }
       }
     }
   }
@@ -177,7 +181,7 @@ pub fn change(folder: Path, action: Action, batch: [Fact]) -> Int {
   claim before io.File.write_at(_, _, _) { io.File.sync never called or ran_out_of_room() }
 
   _lock = lock(folder, is_shared: false)
-  change_locked(folder, action, batch) catch failure {
+  change_locked(folder, wanted) catch failure {
     clear_unfinished(folder)
     fail failure
   }
@@ -185,31 +189,37 @@ pub fn change(folder: Path, action: Action, batch: [Fact]) -> Int {
 
 spec fn ran_out_of_room() -> Bool { Store.commit failed io.Error { reason: :full, .. } }
 
-fn change_locked(folder: Path, action: Action, batch: [Fact]) -> Int {
+fn change_locked(folder: Path, wanted: Change) -> Counts {
   var store = open_locked(folder, to_write: true)
-  size_before = store.size()
-  store.apply(action, batch)
-  changed = (store.size() - size_before).abs()
+  counts = store.apply(wanted)
   if store.is_mostly_old_pages() {
     {
       store.move_to_new_file(folder)
       store.commit(folder)
-      return changed
+      return counts
     } catch io.Error { reason: :full, .. } {
       // The head may or may not have been replaced, so start again from the one that's there. That
       // removes the copy unless the head names it, and a change that's made twice does no harm.
       store = open_locked(folder, to_write: true)
-      store.apply(action, batch)
+      _ = store.apply(wanted)
     }
   }
 
   // This is done even if nothing changed, since the run before may have been killed after its head
   // was visible and before it was durable.
   store.commit(folder)
-  changed
+  counts
 }
 
-fn Store.apply(edit self, action: Action, batch: [Fact]) {
+fn Store.apply(edit self, wanted: Change) -> Counts {
+  match wanted {
+    :add(batch) => Counts { gained: @change_facts(:add, batch) }
+    :remove(batch) => Counts { lost: @change_facts(:remove, batch) }
+  }
+}
+
+// Changes the indexes and the census. Returns by how many facts the catalog changed.
+fn Store.change_facts(edit self, action: Action, batch: [Fact]) -> Int {
   old_index = copy @head.index(:spo)
   @head.change_indexes(edit @pages, action, batch)
   new_index = copy @head.index(:spo)
@@ -221,6 +231,8 @@ fn Store.apply(edit self, action: Action, batch: [Fact]) {
     each_outline(old_index, edit @pages, prefix, outline => @head.census.remove_subject(outline))
     each_outline(new_index, edit @pages, prefix, outline => @head.census.add_subject(outline))
   }
+
+  (new_index.size() - old_index.size()).abs()
 }
 
 fn Head.change_indexes(edit self, edit pages: Pages, action: Action, batch: [Fact]) {

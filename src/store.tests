@@ -6,7 +6,7 @@ with Fs, Disk, FileInfo, FileControl = FakeDisk.new()
 
 // Few terms, so that changes overlap. One is a prefix of another.
 type Word = a | ab | b
-data Change { action: Action, batch: List<(Word, Word, Word)>, compacts: Bool }
+data Step { action: Action, batch: List<(Word, Word, Word)>, compacts: Bool }
 
 fn fact_from(words: (Word, Word, Word)) -> Fact {
   Fact { subject: words.0.name, property: words.1.name, value: words.2.name }
@@ -18,7 +18,7 @@ fn Store.facts_in(edit self, order: Order) -> Set<Fact> {
   found
 }
 
-test "after any changes, each index holds what a plain set does" (changes: [Change; 4]) {
+test "after any changes, each index holds what a plain set does" (changes: [Step; 4]) {
   create("db")
   var expected = Set<Fact>()
   for step in changes {
@@ -30,7 +30,9 @@ test "after any changes, each index holds what a plain set does" (changes: [Chan
       expected.retain(held => not batch.has(held))
     }
 
-    expect change("db", step.action, batch) == (expected.size - size_before).abs()
+    growth = expected.size - size_before
+    expect change("db", if step.action is :add { :add(batch) } else { :remove(batch) })
+      == Counts { gained: max(growth, 0), lost: max(-growth, 0) }
     if step.compacts { _ = compact("db") }
     var store = open("db")
     store.check()
@@ -41,9 +43,9 @@ test "after any changes, each index holds what a plain set does" (changes: [Chan
 test "a reader keeps its view while the catalog is changed and compacted" {
   create("db")
   fact = fact_from((:a, :b, :ab))
-  _ = change("db", :add, [fact])
+  _ = change("db", :add([fact]))
   var reader = open("db")
-  _ = change("db", :remove, [fact])
+  _ = change("db", :remove([fact]))
   _ = compact("db")
   expect reader.facts_in(:pos) == Set.of([fact])
 }
@@ -70,7 +72,7 @@ fn catalog_to_thin_out(fact_bytes: Size) -> (List<Fact>, List<Fact>) {
   unwanted: List<Fact> = [long_fact("book1a", 1), long_fact("zine", 8 * fact_bytes + 30_000)]
   for folder in ["db", "twin"] {
     create("./{folder}")
-    _ = change("./{folder}", :add, kept + unwanted)
+    _ = change("./{folder}", :add(kept + unwanted))
   }
 
   (kept, unwanted)
@@ -80,7 +82,7 @@ fn catalog_to_thin_out(fact_bytes: Size) -> (List<Fact>, List<Fact>) {
 // the twin. A large change has written some of its own pages before the copy begins.
 fn room_to_remove(batch: [Fact]) -> (Int, Int) {
   var store = open_locked("twin", to_write: true)
-  store.apply(:remove, batch)
+  _ = store.apply(:remove(batch))
   written_early = io.open(pages_path("twin", 1)).size() - store.head.pages_size
   store.pages.sync()
   own_bytes = store.pages.size() - store.head.pages_size
@@ -111,9 +113,9 @@ test "a change is saved if its own pages fit, and compacts if the copy does" {
   room = each(own_bytes / 2, own_bytes, (own_bytes + copy_bytes) / 2, copy_bytes) + each(0, 1000)
   Fs.free_bytes = room
   if room > own_bytes {
-    expect change("db", :remove, unwanted) == 2
+    expect change("db", :remove(unwanted)) == Counts { lost: 2 }
   } else {
-    expect change("db", :remove, unwanted) fails io.Error { reason: :full, .. }
+    expect change("db", :remove(unwanted)) fails io.Error { reason: :full, .. }
   }
 
   expect_nothing_unfinished()
@@ -127,7 +129,7 @@ fn check_removal_under_faults(spare_room: Int, replay: Str = "") {
   (kept, unwanted) = catalog_to_thin_out(1_000)
   Fs.free_bytes = room_to_remove(unwanted).1 + spare_room
   removed: Int? =
-    simulate(replay: replay, () => some(change("db", :remove, unwanted)) catch _ { none })
+    simulate(replay: replay, () => some(change("db", :remove(unwanted)).lost) catch _ { none })
   expect removed is none | some(2)
 
   for loses_power in [false, true] {
@@ -149,7 +151,7 @@ test "a disk that only says it's full at a sync loses nothing, even if the head 
 test "check notices an index with a fact missing or replaced" {
   create("db")
   fact = fact_from((:a, :b, :ab))
-  _ = change("db", :add, [fact])
+  _ = change("db", :add([fact]))
   var store = open_locked("db", to_write: true)
   order = each(Order.all)
   others = [fact_from((:a, :b, :b))].first_items(each(0, 1))
@@ -160,7 +162,7 @@ test "check notices an index with a fact missing or replaced" {
 
 test "check notices a wrong census" {
   create("db")
-  _ = change("db", :add, [fact_from((:a, :b, :ab))])
+  _ = change("db", :add([fact_from((:a, :b, :ab))]))
   var store = open("db")
   store.head.census = Census {}
   expect store.check() fails Damaged { what: "the counts of shapes don't match the facts" }
