@@ -1,7 +1,11 @@
 // What a command can do to a catalog.
 import ./facts { Fact }
+import ./gifts { Gift }
 
-pub type Change = add(List<Fact>) | remove(List<Fact>)
+pub type Change =
+  | add(List<Fact>)     // The school gives these.
+  | remove(List<Fact>)  // Nobody gives these any more.
+  | give(List<Gift>)
 
 // How many facts a change brought into the catalog, and how many it took out.
 pub data Counts { gained: Int = 0, lost: Int = 0 }

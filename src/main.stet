@@ -85,7 +85,7 @@ fn change(folder: Path, wanted: Change) {
 
   counts = store.change(folder, wanted)
   Console.print(match wanted {
-    :add(_) => "added {counts.gained.with_noun("fact", "facts")}"
+    :add(_) | :give(_) => "added {counts.gained.with_noun("fact", "facts")}"
     :remove(_) => "removed {counts.lost.with_noun("fact", "facts")}"
   })
 }

@@ -1,6 +1,6 @@
-// A catalog's folder. The three indexes share one pages file, and a small head file names their
-// roots. A change adds pages, syncs them and then replaces the head, so all three indexes change in
-// that one step. Recovery only has to ignore what the head doesn't refer to.
+// A catalog's folder. The three indexes and the ledger of donors share one pages file, and a small
+// head file names their roots. A change adds pages, syncs them and then replaces the head, so they
+// all change in that one step. Recovery only has to ignore what the head doesn't refer to.
 import bytes { Bytes }
 import crc
 import io
@@ -8,6 +8,8 @@ import ./census { Census, Outline }
 import ./changes { Change, Counts }
 import ./contents { Contents }
 import ./facts { Fact, Order }
+import ./gifts { Donor, Gift, school }
+import ./ledger { Ledger }
 import ./pages { Damaged, Pages }
 import ./tree { Action, Tree }
 
@@ -16,6 +18,7 @@ data Head {
   pages_size: Size = 0,
   indexes: [Tree; 3] = [Tree {}, Tree {}, Tree {}],  // One for each Order.
   census: Census = Census {},
+  ledger: Ledger = Ledger {},
 }
 
 Head is Bytes { is_saved = true }
@@ -162,6 +165,7 @@ pub fn change(folder: Path, wanted: Change) -> Counts {
         saved.indexes_agree(disk) and match wanted {
           :add(batch) => saved.follows(found, disk, :add, batch)
           :remove(batch) => saved.follows(found, disk, :remove, batch)
+          :give(batch) => saved.follows(found, disk, :add, batch.map(gift => gift.fact))
         }
       }
     }
@@ -213,9 +217,21 @@ fn change_locked(folder: Path, wanted: Change) -> Counts {
 
 fn Store.apply(edit self, wanted: Change) -> Counts {
   match wanted {
-    :add(batch) => Counts { gained: @change_facts(:add, batch) }
-    :remove(batch) => Counts { lost: @change_facts(:remove, batch) }
+    :add(batch) => {
+      @head.ledger.add(edit @pages, batch)
+      Counts { gained: @change_facts(:add, batch) }
+    }
+    :remove(batch) => {
+      @head.ledger.remove(edit @pages, batch)
+      Counts { lost: @change_facts(:remove, batch) }
+    }
+    :give(batch) => Counts { gained: @give(batch) }
   }
+}
+
+fn Store.give(edit self, batch: [Gift]) -> Int {
+  @head.ledger.give(edit @pages, @head.indexes[Int(Order.spo)], batch)
+  @change_facts(:add, batch.map(gift => copy gift.fact))
 }
 
 // Changes the indexes and the census. Returns by how many facts the catalog changed.
@@ -330,7 +346,8 @@ pub fn compact(folder: Path) -> (Size, Size) {
 }
 
 fn Store.is_mostly_old_pages(self) -> Bool {
-  @pages.size() > 2 * @head.indexes.sum(index => index.bytes()) + spare_bytes
+  live_bytes = @head.indexes.sum(index => index.bytes()) + @head.ledger.tree.bytes()
+  @pages.size() > 2 * live_bytes + spare_bytes
 }
 
 fn Store.move_to_new_file(edit self, folder: Path) {
@@ -360,6 +377,7 @@ fn Store.move_to_new_file(edit self, folder: Path) {
     index = index.copied(@pages, edit fresh)
   }
 
+  @head.ledger.tree = @head.ledger.tree.copied(@pages, edit fresh)
   @pages = fresh
 }
 
@@ -388,6 +406,14 @@ fn fact_of(order: Order, key: [u8]) -> Fact {
 pub fn Store.scan<E>(edit self, order: Order, leading: [Str], visit: fn(Fact) fails E) {
   prefix = facts.prefix_of(leading)
   @head.index(order).scan(edit @pages, prefix, key => visit(fact_of(order, key)))
+}
+
+// Visits every fact in this order, with its donors in rising order. It reads no other index.
+pub fn Store.scan_donors<E>(edit self, order: Order, visit: fn(Fact, [Donor]) fails E) {
+  recorded = @head.ledger.read_all(edit @pages)
+  @scan(order, [], fact => {
+    if recorded.get(fact) is some(donors) { visit(fact, donors) } else { visit(fact, [school]) }
+  })
 }
 
 // Counts the facts that `scan` would visit, without reading them.
@@ -434,9 +460,10 @@ pub fn Store.estimate_pairs(edit self, order: Order, property: Str) -> F64 {
   pairs
 }
 
-// Reads the whole catalog, and fails unless the indexes and the census all agree.
+// Reads the whole catalog, and fails unless the indexes, the ledger and the census all agree.
 pub fn Store.check(edit self) {
   for index in @head.indexes { index.verify(@pages) }
+  @head.ledger.check(edit @pages, @head.index(:spo))
 
   var all = List<Fact>()
   @scan(:spo, [], fact => all.push(fact))

@@ -167,3 +167,13 @@ test "check notices a wrong census" {
   store.head.census = Census {}
   expect store.check() fails Damaged { what: "the counts of shapes don't match the facts" }
 }
+
+test "check notices a gift whose fact is missing, and a key that isn't a gift" {
+  create("db")
+  _ = change("db", :give([Gift { fact: fact_from((:a, :b, :ab)), donor: "nom" }]))
+  var store = open_locked("db", to_write: true)
+  missing = Gift { fact: fact_from((:a, :b, :a)), donor: "nom" }
+  key = each(missing.key(), Order.spo.key(fact_from((:a, :b, :ab))))
+  store.head.ledger.tree = store.head.ledger.tree.changed(edit store.pages, :add, [key])
+  expect store.check() fails Damaged { .. }
+}
