@@ -78,6 +78,21 @@ pub fn Ledger.give(edit self, edit pages: Pages, index: Tree, batch: [Gift]) {
   @change(edit pages, :add, batch)
 }
 
+// Forgets these gifts. Returns those of their facts that nobody gives any more.
+pub fn Ledger.take_back(edit self, edit pages: Pages, batch: [Gift]) -> List<Fact> {
+  before = copy self
+  @change(edit pages, :remove, batch)
+  var unwanted = List<Fact>()
+  for gift in batch {
+    if @mentions(edit pages, gift.fact) { continue }
+
+    // A fact that was never mentioned is the school's, and only the school can take it back.
+    if gift.donor == school or before.mentions(edit pages, gift.fact) { unwanted.push(gift.fact) }
+  }
+
+  unwanted
+}
+
 // Reads every gift, and fails unless its fact is in the index.
 pub fn Ledger.check(self, edit pages: Pages, index: Tree) {
   @tree.verify(pages)

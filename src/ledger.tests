@@ -28,9 +28,12 @@ fn Trial.any_gifts(edit self) -> List<Gift> {
 }
 
 fn Trial.any_change(edit self) -> Change {
-  match @rng.below(3) {
+  match @rng.below(8) {
     0 => :add(@any_facts())
     1 => :remove(@any_facts())
+    2 | 3 => :take_back(@any_gifts() + @given.keys().filter(_ => @rng.chance(0.2)))
+    4 => :withdraw(@any_donor())
+    5 => :replace(@any_donor(), @any_facts())
     else => :give(@any_gifts())
   }
 }
@@ -43,6 +46,12 @@ fn Trial.apply(edit self, change: Change) -> Counts {
     :add(batch) => @given.extend(batch.map(fact => Gift { fact, donor: "school" }))
     :remove(batch) => @given.retain(gift => not batch.has(gift.fact))
     :give(batch) => @given.extend(batch)
+    :take_back(batch) => @given.retain(gift => not batch.has(gift))
+    :withdraw(donor) => @given.retain(gift => gift.donor != donor)
+    :replace(donor, batch) => {
+      @given.retain(gift => gift.donor != donor)
+      @given.extend(batch.map(fact => Gift { fact, donor }))
+    }
   }
 
   Counts { gained: @facts().difference(before).size, lost: before.difference(@facts()).size }
@@ -66,6 +75,9 @@ test "after any changes, the catalog has just the model's gifts, in order" (seed
   for _ in 0..8 {
     change = trial.any_change()
     expect store.change("db", change) == trial.apply(change)
+
+    // A change that fills the disk while compacting may be made twice.
+    if trial.rng.chance(0.2) { expect store.change("db", change) == Counts {} }
     if trial.rng.chance(0.2) { _ = store.compact("db") }
     order = Order.all[trial.rng.below(3)]
     expect saved_gifts(order) == trial.given.keys().sorted_by(gift => {
@@ -104,6 +116,8 @@ test "the school gives all the facts in a catalog from before there were donors"
 
   expect store.change("db", :give([Gift { ..b1, donor: "nom" }])) == Counts {}
   expect saved_gifts(:spo) == [Gift { ..b1, donor: "nom" }, b1, b2]
+  expect store.change("db", :withdraw("school")) == Counts { lost: 1 }
+  expect saved_gifts(:spo) == [Gift { ..b1, donor: "nom" }]
 }
 
 test "the ledger's pages don't count as old ones" {

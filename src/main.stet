@@ -84,9 +84,12 @@ fn change(folder: Path, wanted: Change) {
   claim before Console.print(_) { store.change returned _ }
 
   counts = store.change(folder, wanted)
+  added = "added {counts.gained.with_noun("fact", "facts")}"
+  removed = "removed {counts.lost.with_noun("fact", "facts")}"
   Console.print(match wanted {
-    :add(_) | :give(_) => "added {counts.gained.with_noun("fact", "facts")}"
-    :remove(_) => "removed {counts.lost.with_noun("fact", "facts")}"
+    :add(_) | :give(_) => added
+    :remove(_) | :take_back(_) | :withdraw(_) => removed
+    :replace(_, _) => "{added}\n{removed}"
   })
 }
 

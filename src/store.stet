@@ -166,6 +166,7 @@ pub fn change(folder: Path, wanted: Change) -> Counts {
           :add(batch) => saved.follows(found, disk, :add, batch)
           :remove(batch) => saved.follows(found, disk, :remove, batch)
           :give(batch) => saved.follows(found, disk, :add, batch.map(gift => gift.fact))
+          :take_back(_) | :withdraw(_) | :replace(_, _) => true
         }
       }
     }
@@ -226,12 +227,34 @@ fn Store.apply(edit self, wanted: Change) -> Counts {
       Counts { lost: @change_facts(:remove, batch) }
     }
     :give(batch) => Counts { gained: @give(batch) }
+    :take_back(batch) => Counts { lost: @take_back(batch) }
+    :withdraw(donor) => Counts { lost: @take_back(@gifts_outside(donor, [])) }
+    :replace(donor, edition) => {
+      lost = @take_back(@gifts_outside(donor, edition))
+      Counts { lost, gained: @give(edition.map(fact => Gift { fact, donor })) }
+    }
   }
 }
 
 fn Store.give(edit self, batch: [Gift]) -> Int {
   @head.ledger.give(edit @pages, @head.indexes[Int(Order.spo)], batch)
   @change_facts(:add, batch.map(gift => copy gift.fact))
+}
+
+fn Store.take_back(edit self, batch: [Gift]) -> Int {
+  unwanted = @head.ledger.take_back(edit @pages, batch)
+  @change_facts(:remove, unwanted)
+}
+
+// Returns the donor's gifts of any facts but these.
+fn Store.gifts_outside(edit self, donor: Donor, edition: [Fact]) -> List<Gift> {
+  kept = Set.of(edition)
+  var found = List<Gift>()
+  @scan_donors(:spo, (fact, donors) => {
+    if donors.has(donor) and not kept.has(fact) { found.push(Gift { fact, donor }) }
+  })
+
+  found
 }
 
 // Changes the indexes and the census. Returns by how many facts the catalog changed.
