@@ -3,6 +3,11 @@ fn reads_back(subject: Str, property: Str, value: Str) {
   line = line_of(fact)
   expect line.count("\n") == 1
   expect parse_line(line.trim_suffix("\n"), 1) == fact
+
+  gift = Gift { fact, donor: gifts.donor(value.replace("/", "")) else return }
+  gift_line = line_of_gift(gift)
+  expect gift_line.count("\n") == 1
+  expect parse_gift_line(gift_line.trim_suffix("\n"), 1) == gift
 }
 
 test "any fact's line reads back" (subject: Text, property: Text, value: Text) {
@@ -45,4 +50,19 @@ test "a # line that would otherwise be a fact is refused, unless white space fol
   } else {
     expect parse_line(line, 7) is none
   }
+}
+
+test "a gift's line needs a fact and a donor, and isn't taken for a comment" {
+  expect parse_gift_line(each("", " \t", "# a\tb\tc\tnom"), 1) is none
+  line = each(
+    "a\tb\tc",
+    "a\tb\tc\t",
+    "a\tb\tc\tno/m",
+    "a\tb\tc\tno\\u002fm",
+    "a\t\tc\tnom",
+    "a\tb\tc\tnom\tx",
+    "#17\tb\tc\tnom",
+  )
+
+  expect parse_gift_line(line, 7) fails BadLine { number: 7, .. }
 }

@@ -8,6 +8,7 @@ import ./columns
 import ./contents { Contents }
 import ./explain
 import ./facts { Fact, Order }
+import ./gifts { Gift }
 import ./lines
 import ./pages { Damaged }
 import ./query
@@ -27,6 +28,7 @@ type Command =
   | unload(files: Files, Input)  // remove the facts in such files
   | query(text: Text, Search)  // find matches, as in '?book topic under math, ?book title ?title'
   | dump(Dump)  // print every fact
+  | donors  // count the facts that each donor gives, and those that nobody else does
   | shapes  // count the sets of properties that occur together
   | check  // verify the pages, and that the indexes agree
   | compact  // give back the space of old pages
@@ -34,7 +36,8 @@ type Command =
 type Files = List<cli.FileOrDash> where it.size > 0
 
 data Input {
-  // read every file as a fact on each line, or a table with this separator
+  // read every file as a fact on each line, as `dump --donors` prints, or as a table with this
+  // separator
   format: sources.Format?,
 }
 
@@ -46,6 +49,7 @@ data Search {
 
 data Dump {
   index: Order = :spo,  // the index to read
+  donors: Bool,         // print a line for each of a fact's donors, with the donor as a fourth part
 }
 
 Options is cli.Cli { folder as "FOLDER", command as "COMMAND" }
@@ -98,6 +102,16 @@ fn read_fact(subject: Str, property: Str, value: Str) -> Fact {
   facts.fact(subject, property, value) else fail BadInput { message: facts.bad_term_message }
 }
 
+fn loading(files: Files, input: Input) -> Change {
+  if input.format is some(:donors) { return :give(sources.read_gifts(files)) }
+  :add(sources.read_all(files, input.format))
+}
+
+fn unloading(files: Files, input: Input) -> Change {
+  if input.format is some(:donors) { return :take_back(sources.read_gifts(files)) }
+  :remove(sources.read_all(files, input.format))
+}
+
 fn run_query(folder: Path, text: Str, options: Search) {
   // What's printed is the answer that was found.
   claim if succeeds {
@@ -148,6 +162,32 @@ fn dump(folder: Path, order: Order) {
   io.with_stdout(print => catalog.scan(order, [], fact => print(lines.line_of(fact))))
 }
 
+fn dump_donors(folder: Path, order: Order) {
+  var catalog = store.open(folder)
+  io.with_stdout(print => catalog.scan_donors(order, (fact, donors) => {
+    for donor in donors { print(lines.line_of_gift(Gift { fact, donor })) }
+  }))
+}
+
+// How many facts a donor gives, and how many of those nobody else gives.
+data Share { given: Int = 0, alone: Int = 0 }
+
+fn print_donors(folder: Path) {
+  var catalog = store.open(folder), shares = Map<Text, Share>()
+  catalog.scan_donors(
+    :spo,
+    (_, donors) => for donor in donors {
+      edit share = shares.get_or_insert(donor, Share {})
+      share.given += 1
+      if donors.size == 1 { share.alone += 1 }
+    },
+  )
+
+  for entry in shares.entry_list().sorted_by(entry => entry.key[..]) {
+    Console.print("{lines.escaped(entry.key)}\t{entry.value.given}\t{entry.value.alone}")
+  }
+}
+
 fn print_shapes(folder: Path) {
   catalog = store.open(folder)
   for (subjects, properties) in catalog.census().ranked() {
@@ -172,10 +212,12 @@ fn run(folder: Path, command: Command) {
     :add(subject, property, value) => change(folder, :add([read_fact(subject, property, value)]))
     :remove(subject, property, value) =>
       change(folder, :remove([read_fact(subject, property, value)]))
-    :load(files, input) => change(folder, :add(sources.read_all(files, input.format)))
-    :unload(files, input) => change(folder, :remove(sources.read_all(files, input.format)))
+    :load(files, input) => change(folder, loading(files, input))
+    :unload(files, input) => change(folder, unloading(files, input))
     :query(text, options) => run_query(folder, text, options)
+    :dump(options) if options.donors => dump_donors(folder, options.index)
     :dump(options) => dump(folder, options.index)
+    :donors => print_donors(folder)
     :shapes => print_shapes(folder)
     :check => check(folder)
     :compact => compact(folder)

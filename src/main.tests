@@ -6,6 +6,7 @@ const whole_state: List<Text> = [
   "db dump --index spo",
   "db dump --index pos",
   "db dump --index osp",
+  "db dump --donors",
   "db shapes",
   "db check",
 ]
@@ -562,4 +563,74 @@ table Concurrent | arguments: Str {
 test "two commands at once act as if one ran after the other" with scenarios {
   (first, second) = (each(Concurrent.all), each(Concurrent.all))
   with_catalog(() => check_concurrent(first.arguments, second.arguments, reads: whole_state))
+}
+
+test "--format donors gives and takes back just the gifts that it lists" with scenarios {
+  with_catalog(() => {
+    (b1, b2, b3) = ("b1\ttopic\talgebra", "b2\ttitle\tGeometry", "b3\tauthor\tZaya")
+    listed = "{b3}\tnom\n{b1}\tnom\n{b3}\tgerel\n"
+    expect output_of("db load --format donors -", listed) == "added 1 fact\n"
+    expect output_of("db dump") == "{b1}\n{b2}\n{b3}\n"
+    lines_of = ["{b1}\tnom\n{b1}\tschool\n", "{b2}\tschool\n", "{b3}\tgerel\n{b3}\tnom\n"]
+    expect output_of("db dump --donors") == lines_of.join("")
+    expect output_of("db dump --donors --index pos") == lines_of.reversed().join("")
+    expect output_of("db donors") == "gerel\t1\t0\nnom\t2\t0\nschool\t2\t1\n"
+
+    listed_again = "{b1}\tschool\n{b2}\tnom\n{b3}\tgerel\n{b3}\tnom\n"
+    expect output_of("db unload --format donors -", listed_again) == "removed 1 fact\n"
+    expect output_of("db dump --donors") == "{b1}\tnom\n{b2}\tschool\n"
+  })
+}
+
+test "a fact that's removed loses all its donors, and one that's added is the school's"
+    with scenarios {
+  with_catalog(() => {
+    _ = output_of("db load --format donors -", "b1\ttopic\talgebra\tnom\nb3\tgrade\t7\tnom\n")
+    removal = each("db remove b1 topic algebra", "db unload -")
+    expect output_of(removal, "b1\ttopic\talgebra\n") == "removed 1 fact\n"
+    expect output_of("db add b1 topic algebra") == "added 1 fact\n"
+    expect output_of("db add b3 grade 7") == "added 0 facts\n"
+    expect output_of("db donors") == "nom\t1\t0\nschool\t3\t2\n"
+  })
+}
+
+test "donors are listed by code point, with escaped names and plain digits" with scenarios {
+  scenarios.run(main, autostart: false, scene: () => {
+    _ = output_of("db init")
+    expect output_of("db donors") == ""
+    names = ["😀", "ｚ", "я", `a\tb`, "a b", "Z"]
+    listed =
+      names.map(name => "b1\tgrade\t7\t{name}\n") + List.filled_by(1000, n => "{n}\tgrade\t7\ta\n")
+    _ = output_of("db load --format donors -", listed.join(""))
+    expect output_of("db donors")
+      == "Z\t1\t0\na\t1000\t1000\na\\tb\t1\t0\na b\t1\t0\nя\t1\t0\nｚ\t1\t0\n😀\t1\t0\n"
+  })
+}
+
+test "a dump with donors gives back the same gifts, and isn't read as anything else" (
+  dumped: [[AwkwardTerm; 3]; 2],
+  donors: [AwkwardTerm; 2],
+) with scenarios {
+  with_catalog(() => {
+    for at, terms in dumped {
+      [subject, property, value] =
+        terms.map(term => term.written()) else panic("a fact has three terms")
+      for donor in donors[at..] {
+        gift = Gift { fact: Fact { subject, property, value }, donor: donor.written() }
+        _ = output_of("db load --format donors -", lines.line_of_gift(gift))
+      }
+    }
+
+    saved = output_of("db dump --donors --index {each(Order.all).name}")
+    _ = output_of("new init")
+    for name in ["backup.csv", "backup.tsv"] {
+      scenarios.write_file(name, saved)
+      expect run_command("new load {name}").exit_code == 2
+    }
+
+    _ = output_of("new load --format donors backup.csv")
+    for command in ["dump --donors", "dump", "donors"] {
+      expect output_of("new {command}") == output_of("db {command}")
+    }
+  })
 }

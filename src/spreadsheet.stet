@@ -33,7 +33,7 @@ fn separator_of(text: Str) -> csv.Separator {
   first_row_separator(rows) else fail BadLine {
     number: text[..text.size - rows.size].count("\n") + 1,
     problem: "the first row has a tab, or more than one kind of separator; "
-      + "say how to read the file with --format facts, commas, semicolons, tabs or bars",
+      + "say how to read the file with --format facts, donors, commas, semicolons, tabs or bars",
   }
 }
 
