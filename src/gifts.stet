@@ -14,6 +14,10 @@ pub const bad_donor_message = "a donor's name can't be blank, or hold a / or a z
 // Makes a donor's name of what someone wrote.
 pub fn donor(written: Str) -> Donor? { Donor.of(try facts.term(written)) }
 
+pub fn given_by(donor: Donor, batch: [Fact]) -> List<Gift> {
+  batch.map(fact => Gift { fact, donor })
+}
+
 // A fact's gifts have keys that begin with its own spo key, and sort by their donors.
 pub fn Gift.key(self) -> List<u8> {
   var key = Order.spo.key(@fact)

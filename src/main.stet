@@ -7,9 +7,10 @@ import ./changes { Change }
 import ./columns
 import ./contents { Contents }
 import ./explain
-import ./facts { Fact, Order }
-import ./gifts { Gift }
+import ./facts { Fact, Order, Term }
+import ./gifts { Donor, Gift }
 import ./lines
+import ./naming { Naming }
 import ./pages { Damaged }
 import ./query
 import ./rows
@@ -21,11 +22,13 @@ import ./store
 data Options { folder: cli.File, command: Command }
 
 type Command =
-  | init  // make an empty catalog
-  | add(subject: Text, property: Text, value: Text)  // add one fact
+  | init                                                // make an empty catalog
+  | add(subject: Text, property: Text, value: Text)     // add one fact
   | remove(subject: Text, property: Text, value: Text)  // remove one fact
-  | load(files: Files, Input)  // add the facts in .csv files, or in others with a fact on each line
+  // add the facts in .csv files, or in others with a fact on each line
+  | load(files: Files, Input, Edition)
   | unload(files: Files, Input)  // remove the facts in such files
+  | withdraw(name: Text)  // take back all that a donor gives
   | query(text: Text, Search)  // find matches, as in '?book topic under math, ?book title ?title'
   | dump(Dump)  // print every fact
   | donors  // count the facts that each donor gives, and those that nobody else does
@@ -39,6 +42,14 @@ data Input {
   // read every file as a fact on each line, as `dump --donors` prints, or as a table with this
   // separator
   format: sources.Format?,
+  donor: List<Text>,    // who gives these facts; their item 17 is stored as NAME/17
+  broader: List<Text>,  // a property of topics, whose facts aren't renamed (default: broader)
+  link: List<Text>,     // a property whose values are renamed too
+  shared_names: Bool,   // rename nothing
+}
+
+data Edition {
+  replace: Bool,  // make these facts all that the donor gives
 }
 
 data Search {
@@ -53,7 +64,14 @@ data Dump {
 }
 
 Options is cli.Cli { folder as "FOLDER", command as "COMMAND" }
-Input is cli.Cli { format as "--format" }
+
+Input is cli.Cli {
+  format as "--format"
+  donor as "--donor NAME"
+  broader as "--broader PROPERTY"
+  link as "--link PROPERTY"
+}
+
 Search is cli.Cli { broader as "--broader PROPERTY" }
 Dump is cli.Cli { index as "--index" }
 
@@ -102,14 +120,73 @@ fn read_fact(subject: Str, property: Str, value: Str) -> Fact {
   facts.fact(subject, property, value) else fail BadInput { message: facts.bad_term_message }
 }
 
-fn loading(files: Files, input: Input) -> Change {
-  if input.format is some(:donors) { return :give(sources.read_gifts(files)) }
-  :add(sources.read_all(files, input.format))
+fn read_donor(name: Str) -> Donor {
+  check_encoding(name)
+  gifts.donor(name) else fail BadInput { message: gifts.bad_donor_message }
+}
+
+fn read_properties(option: Str, names: [Text]) -> List<Term> {
+  names.map(name => {
+    check_encoding(name)
+    facts.term(name) else fail BadInput { message: "{option} can't be blank" }
+  })
+}
+
+fn read_broader(names: [Text]) -> List<Term> {
+  if names.is_empty() { ["broader"] } else { read_properties("--broader", names) }
+}
+
+// Returns none if no donor is named.
+fn Input.naming(self) -> Naming? {
+  name = @donor.first() else {
+    if @broader.is_empty() and @link.is_empty() and not @shared_names { return none }
+    fail BadInput { message: "--broader, --link and --shared-names need --donor" }
+  }
+
+  if @donor.size > 1 { fail BadInput { message: "--donor can only be given once" } }
+  if @format is some(:donors) {
+    fail BadInput { message: "--donor can't be used with --format donors" }
+  }
+
+  Naming {
+    donor: read_donor(name),
+    broader: read_broader(@broader),
+    links: read_properties("--link", @link),
+    has_shared_names: @shared_names,
+  }
+}
+
+fn read_renamed(files: Files, format: sources.Format?, naming: Naming) -> List<Fact> {
+  var renamed = List<Fact>()
+  for fact in take sources.read_all(files, format) { renamed.push(naming.renamed(fact)) }
+  renamed
+}
+
+fn loading(files: Files, input: Input, edition: Edition) -> Change {
+  naming = input.naming() else {
+    if edition.replace { fail BadInput { message: "--replace needs --donor" } }
+    if input.format is some(:donors) { return :give(sources.read_gifts(files)) }
+    return :add(sources.read_all(files, input.format))
+  }
+
+  batch = read_renamed(files, input.format, naming)
+  if not edition.replace { return :give(gifts.given_by(naming.donor, batch)) }
+  if batch.is_empty() {
+    fail BadInput {
+      message: "the files hold no facts; to take back all of a donor's, use withdraw",
+    }
+  }
+
+  :replace(naming.donor, batch)
 }
 
 fn unloading(files: Files, input: Input) -> Change {
-  if input.format is some(:donors) { return :take_back(sources.read_gifts(files)) }
-  :remove(sources.read_all(files, input.format))
+  naming = input.naming() else {
+    if input.format is some(:donors) { return :take_back(sources.read_gifts(files)) }
+    return :remove(sources.read_all(files, input.format))
+  }
+
+  :take_back(gifts.given_by(naming.donor, read_renamed(files, input.format, naming)))
 }
 
 fn run_query(folder: Path, text: Str, options: Search) {
@@ -130,12 +207,7 @@ fn run_query(folder: Path, text: Str, options: Search) {
     }
   }
 
-  var broader = options.broader.map(name => {
-    check_encoding(name)
-    facts.term(name) else fail BadInput { message: "--broader can't be blank" }
-  })
-
-  if broader.is_empty() { broader.push("broader") }
+  broader = read_broader(options.broader)
   answer = search.run(store.open(folder), asked, broader)
   print_matches(answer, options.tabs)
   if options.explain { Console.print("\n{explain.explanation(answer).trim_end()}") }
@@ -212,8 +284,9 @@ fn run(folder: Path, command: Command) {
     :add(subject, property, value) => change(folder, :add([read_fact(subject, property, value)]))
     :remove(subject, property, value) =>
       change(folder, :remove([read_fact(subject, property, value)]))
-    :load(files, input) => change(folder, loading(files, input))
+    :load(files, input, edition) => change(folder, loading(files, input, edition))
     :unload(files, input) => change(folder, unloading(files, input))
+    :withdraw(name) => change(folder, :withdraw(read_donor(name)))
     :query(text, options) => run_query(folder, text, options)
     :dump(options) if options.donors => dump_donors(folder, options.index)
     :dump(options) => dump(folder, options.index)

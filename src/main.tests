@@ -110,11 +110,11 @@ test "however lines were saved, just their facts are loaded" (saved: [SavedLine;
 
 // Runs a command that has to be refused with this advice, and to leave the catalog alone.
 fn expect_refused(command: Str, advice: Str) {
-  before = output_of("db dump")
+  before = output_of("db dump --donors")
   ran = run_command(command)
   expect (ran.exit_code, ran.stdout) == (2, "")
   expect ran.stderr.contains(advice)
-  expect output_of("db dump") == before
+  expect output_of("db dump --donors") == before
 }
 
 const backup =
@@ -632,5 +632,109 @@ test "a dump with donors gives back the same gifts, and isn't read as anything e
     for command in ["dump --donors", "dump", "donors"] {
       expect output_of("new {command}") == output_of("db {command}")
     }
+  })
+}
+
+// Runs a scene on a machine whose catalog, db, has the gifts of two donors who both number from 1.
+fn with_two_donors(scene: fn()) {
+  scenarios.run(main, autostart: false, scene: () => {
+    for (name, contents) in [
+      ("nom.csv", "id,title,topic,next\n1,Алгебр,алгебр,2\n2,Бутархай,бутархай,\n"),
+      ("nom-topics.tsv", "алгебр\tbroader\tматематик\nбутархай\tbroader\tматематик\n"),
+      ("gerel.tsv", "1\ttitle\tТэгшитгэл\n1\ttopic\tалгебр\nалгебр\tbroader\tматематик\n"),
+      ("nom-new.csv", "id,title,topic\n1,Алгебр 7,алгебр\n"),
+    ] {
+      scenarios.write_file(name, contents)
+    }
+
+    expect output_of("db init") == ""
+    expect output_of("db load --donor nom --link next nom.csv nom-topics.tsv") == "added 7 facts\n"
+    expect output_of("db load --donor gerel gerel.tsv") == "added 2 facts\n"
+    scene()
+  })
+}
+
+const gifts_of_gerel = "gerel/1\ttitle\tТэгшитгэл\tgerel\n"
+  + "gerel/1\ttopic\tалгебр\tgerel\n"
+  + "алгебр\tbroader\tматематик\tgerel\n"
+
+test "two donors' books stay apart, through a new edition and a withdrawal" with scenarios {
+  with_two_donors(() => {
+    asked = `?b topic under математик, ?b title ?t, optional { ?b next ?n }`
+    expect output_of("db query --tabs '{asked}'")
+      == "b\tt\tn\ngerel/1\tТэгшитгэл\t\nnom/1\tАлгебр\tnom/2\nnom/2\tБутархай\t\n"
+    expect output_of("db query 'nom/1 title ?t'") == "t\nАлгебр\n"
+    expect output_of("db donors") == "gerel\t3\t2\nnom\t7\t6\n"
+    expect output_of("db load --donor nom --replace nom-new.csv")
+      == "added 1 fact\nremoved 5 facts\n"
+    expect output_of("db withdraw nom") == "removed 2 facts\n"
+    expect output_of("db dump --donors") == gifts_of_gerel
+    expect output_of("db withdraw {each("nom", "nobody", "school")}") == "removed 0 facts\n"
+    expect output_of("db check") == "all three indexes hold the same 3 facts\n"
+  })
+}
+
+test "unload --donor renames as load does, and takes back only that donor's gifts" with scenarios {
+  with_two_donors(() => {
+    expect output_of("db unload --donor other nom.csv gerel.tsv") == "removed 0 facts\n"
+    expect output_of("db unload --donor nom --shared-names nom.csv") == "removed 0 facts\n"
+    expect output_of("db unload --donor ' nom' nom.csv nom-topics.tsv") == "removed 5 facts\n"
+    expect output_of("db unload --donor nom --link next nom.csv") == "removed 1 fact\n"
+    expect output_of("db dump --donors") == gifts_of_gerel
+  })
+}
+
+test "the options decide what's renamed, on the way in and on the way out" with scenarios {
+  (options, expected) = each(
+    ("--donor nom", "a broader b, nom/1 next 2, nom/1 see 3, nom/c in d"),
+    ("--donor school", "a broader b, school/1 next 2, school/1 see 3, school/c in d"),
+    (
+      "--donor nom --link next --link ' see'",
+      "a broader b, nom/1 next nom/2, nom/1 see nom/3, nom/c in d",
+    ),
+    ("--donor nom --broader in --broader see", "1 see 3, c in d, nom/1 next 2, nom/a broader b"),
+    ("--donor nom --shared-names --link next", "1 next 2, 1 see 3, a broader b, c in d"),
+  )
+
+  scenarios.run(main, autostart: false, scene: () => {
+    typed = "1\tnext\t2\n1\tsee\t3\na\tbroader\tb\nc\tin\td\n"
+    _ = output_of("db init")
+    expect output_of("db load {options} -", typed) == "added 4 facts\n"
+    expect output_of("db dump").replace("\t", " ").lines().join(", ") == expected
+    expect output_of("db load {options} --replace -", typed) == "added 0 facts\nremoved 0 facts\n"
+    expect output_of("db unload {options} -", typed) == "removed 4 facts\n"
+  })
+}
+
+test "options that don't fit are refused, by load and by unload" with scenarios {
+  (options, advice) = each(
+    ("--donor {each("''", "' '", "a/b")}", "a donor's name can't"),
+    ("--donor nom --donor gerel", "only be given once"),
+    ("--donor nom --link ' ' {each("", "--shared-names")}", "--link can't be blank"),
+    ("--donor nom --broader ''", "--broader can't be blank"),
+    (
+      "{each("--broader in", "--link next", "--shared-names")} {each("", "--format donors")}",
+      "need --donor",
+    ),
+    ("--replace {each("", "--format donors")}", "--replace"),
+    ("--donor nom --format donors", "--format donors"),
+    ("--format donors", "gerel.tsv, line 1: "),
+  )
+
+  with_two_donors(() => expect_refused("db {each("load", "unload")} {options} gerel.tsv", advice))
+}
+
+test "a bad donor's name, or a new edition with no facts, is refused" with scenarios {
+  with_two_donors(() => {
+    expect_refused("db withdraw {each("''", "nom/1")}", "a donor's name can't")
+    scenarios.write_file("gifts", "a\tb\tc\tnom\na\tb\tc\tnom/1\n")
+    expect_refused("db load --format donors gifts", "gifts, line 2: a donor's name can't")
+    expect_refused("db unload --donor nom --replace nom.csv", "--replace")
+
+    scenarios.write_file("empty.csv", "id,title\n1,\n")
+    scenarios.write_file("empty.tsv", "# Nothing\n")
+    expect_refused("db load --donor nom --replace empty.csv empty.tsv", "no facts")
+    expect output_of("db load --donor nom --replace empty.csv nom-new.csv")
+      == "added 1 fact\nremoved 5 facts\n"
   })
 }

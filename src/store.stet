@@ -231,7 +231,7 @@ fn Store.apply(edit self, wanted: Change) -> Counts {
     :withdraw(donor) => Counts { lost: @take_back(@gifts_outside(donor, [])) }
     :replace(donor, edition) => {
       lost = @take_back(@gifts_outside(donor, edition))
-      Counts { lost, gained: @give(edition.map(fact => Gift { fact, donor })) }
+      Counts { lost, gained: @give(gifts.given_by(donor, edition)) }
     }
   }
 }
