@@ -31,7 +31,7 @@ Surviving a power cut isn't promised on FAT or exFAT.
 - `school` is a donor like any other. It can be withdrawn or replaced, and `--donor school` renames
   `17` to `school/17`.
 - A command names one donor. A second `--donor` is refused, since it would otherwise put two donors'
-  items under one name.
+  items under one name. With `--donor`, only `--broader` and `--link` can be repeated.
 - `--link` gives way to the other options: it renames nothing with `--shared-names`, or in a fact
   that leads to a broader topic.
 - `--replace` is refused if its files hold no fact between them. One empty file among others is fine.

@@ -42,7 +42,7 @@ data Input {
   // read every file as a fact on each line, as `dump --donors` prints, or as a table with this
   // separator
   format: sources.Format?,
-  donor: List<Text>,    // who gives these facts; their item 17 is stored as NAME/17
+  donor: Text?,         // who gives these facts; their item 17 is stored as NAME/17
   broader: List<Text>,  // a property of topics, whose facts aren't renamed (default: broader)
   link: List<Text>,     // a property whose values are renamed too
   shared_names: Bool,   // rename nothing
@@ -138,12 +138,13 @@ fn read_broader(names: [Text]) -> List<Term> {
 
 // Returns none if no donor is named.
 fn Input.naming(self) -> Naming? {
-  name = @donor.first() else {
+  name = @donor else {
     if @broader.is_empty() and @link.is_empty() and not @shared_names { return none }
     fail BadInput { message: "--broader, --link and --shared-names need --donor" }
   }
 
-  if @donor.size > 1 { fail BadInput { message: "--donor can only be given once" } }
+  // If the last one won, `--donor a a.csv --donor b b.csv` would merge two donors' items.
+  _ = cli.read<Options>("catalog", reject_repeats: true)
   if @format is some(:donors) {
     fail BadInput { message: "--donor can't be used with --format donors" }
   }
@@ -305,6 +306,7 @@ fn main() -> u8 {
   options = cli.read<Options>("catalog") catch e { return cli.report(e) }
   run(options.folder.path(), options.command) catch failure {
     return match failure {
+      cli.Error(e) => cli.report(e)
       io.Error(e) => report(1, e.unquoted())
       store.NoCatalog(_) => report(1, "{options.folder.text()} has no catalog; init makes one")
       BadInput(e) => report(2, e.message)

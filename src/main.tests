@@ -709,7 +709,7 @@ test "the options decide what's renamed, on the way in and on the way out" with 
 test "options that don't fit are refused, by load and by unload" with scenarios {
   (options, advice) = each(
     ("--donor {each("''", "' '", "a/b")}", "a donor's name can't"),
-    ("--donor nom --donor gerel", "only be given once"),
+    ("--donor nom --donor gerel", "--donor was given twice"),
     ("--donor nom --link ' ' {each("", "--shared-names")}", "--link can't be blank"),
     ("--donor nom --broader ''", "--broader can't be blank"),
     (
