@@ -24,6 +24,18 @@ fn Ledger.mentions(self, edit pages: Pages, fact: Fact) -> Bool {
   not @recorded_donors(edit pages, fact).is_empty()
 }
 
+// A large batch that's looked up in any other order would keep rereading pages.
+fn in_key_order<T>(batch: [T], fact_of: fn(T) -> read Fact) -> List<read T> {
+  var sorted = List<read T>()
+  for item in batch { sorted.push(item) }
+  sorted.sort_by(item => {
+    fact = fact_of(item)
+    (fact.subject[..], fact.property[..], fact.value[..])
+  })
+
+  sorted
+}
+
 // Wherever this module is given an `index`, it's the spo index.
 fn is_held(index: Tree, edit pages: Pages, fact: Fact) -> Bool {
   index.count(edit pages, Order.spo.key(fact)) > 0
@@ -46,8 +58,10 @@ fn Ledger.change(edit self, edit pages: Pages, action: Action, batch: [Gift]) {
 
 // Makes the school a donor of facts that are about to be added.
 pub fn Ledger.add(edit self, edit pages: Pages, batch: [Fact]) {
+  if @tree.root is none { return }
+
   var shared = List<Gift>()
-  for fact in batch {
+  for fact in in_key_order(batch, each => each) {
     if @mentions(edit pages, fact) { shared.push(Gift { fact, donor: school }) }
   }
 
@@ -56,8 +70,10 @@ pub fn Ledger.add(edit self, edit pages: Pages, batch: [Fact]) {
 
 // Forgets every donor of facts that are about to be removed.
 pub fn Ledger.remove(edit self, edit pages: Pages, batch: [Fact]) {
+  if @tree.root is none { return }
+
   var recorded = List<Gift>()
-  for fact in batch {
+  for fact in in_key_order(batch, each => each) {
     for donor in @recorded_donors(edit pages, fact) { recorded.push(Gift { fact, donor }) }
   }
 
@@ -68,7 +84,7 @@ pub fn Ledger.remove(edit self, edit pages: Pages, batch: [Fact]) {
 pub fn Ledger.give(edit self, edit pages: Pages, index: Tree, batch: [Gift]) {
   // Once a fact has a gift here, the school's has to be written down too.
   var implied = List<Gift>()
-  for gift in batch {
+  for gift in in_key_order(batch, each => each.fact) {
     if is_held(index, edit pages, gift.fact) and not @mentions(edit pages, gift.fact) {
       implied.push(Gift { fact: gift.fact, donor: school })
     }
@@ -83,7 +99,7 @@ pub fn Ledger.take_back(edit self, edit pages: Pages, batch: [Gift]) -> List<Fac
   before = copy self
   @change(edit pages, :remove, batch)
   var unwanted = List<Fact>()
-  for gift in batch {
+  for gift in in_key_order(batch, each => each.fact) {
     if @mentions(edit pages, gift.fact) { continue }
 
     // A fact that was never mentioned is the school's, and only the school can take it back.
