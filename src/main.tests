@@ -738,3 +738,80 @@ test "a bad donor's name, or a new edition with no facts, is refused" with scena
       == "added 1 fact\nremoved 5 facts\n"
   })
 }
+
+table DonorChange | arguments: Str {
+  give            | "db load --donor gerel nom.csv nom-topics.tsv"
+  take_back       | "db unload --donor nom nom.csv nom-topics.tsv"
+  replace         | "db load --donor nom --replace nom-new.csv"
+  withdraw        | "db withdraw gerel"
+  remove          | "db remove алгебр broader математик"
+  compact         | "db compact"
+}
+
+test "whatever fails, the facts and their donors change together or not at all" with scenarios {
+  command = each(DonorChange.all).arguments
+  with_two_donors(() => check_all_or_nothing(command, reads: whole_state))
+}
+
+test "donors' changes at once act as if one ran after the other" with scenarios {
+  (first, second) = (each(DonorChange.all), each(DonorChange.give, DonorChange.withdraw))
+  with_two_donors(() => check_concurrent(first.arguments, second.arguments, reads: whole_state))
+}
+
+test "wherever the disk fills up, a new edition is saved whole or not at all" with scenarios {
+  // The change's own pages take under 40,000 bytes, and the copy that it then makes about 90,000.
+  (room, is_saved, pages) =
+    each((2_000, false, 1), (20_000, false, 1), (50_000, true, 1), (200_000, true, 2))
+  with_catalog(() => {
+    _ = output_of("db load --donor gerel -", summaries(100))
+    others = output_of("db dump --donors")
+    _ = output_of("db load --donor zaya -", "zine\ttext\t{"z".repeat(50_000)}\n")
+    before = output_of("db dump --donors")
+
+    set_room(room)
+    ran = run_command("db load --donor zaya --replace -", input: "zine\ttext\tz\n")
+    expect (ran.exit_code, ran.stdout)
+      == if is_saved { (0, "added 1 fact\nremoved 1 fact\n") } else { (1, "") }
+    expect catalog_files() == ["db/catalog-{pages}.pages", "db/catalog.head"]
+    expect output_of("db dump --donors")
+      == if is_saved { others + "zaya/zine\ttext\tz\tzaya\n" } else { before }
+    expect output_of("db check") == "all three indexes hold the same 103 facts\n"
+  })
+}
+
+// Compacts db, and flips a bit where these bytes first come. The order of the pages is then spo,
+// pos, osp and the ledger.
+fn damage_at(found: Str) {
+  _ = output_of("db compact")
+  path = "db/catalog-2.pages"
+  var contents = scenarios.read_file_bytes(path) else panic("the catalog has this file")
+  contents[contents.find_bytes(found) else panic("a page has these bytes")] ^= 4
+  scenarios.write_file(path, contents)
+}
+
+test "damage to the record of donors is reported, and doesn't stop a query" with scenarios {
+  with_two_donors(() => {
+    reads = ["db dump", "db shapes", "db query '?b topic under математик'"]
+    before = reads.map(command => output_of(command))
+    damage_at("Тэгшитгэл\0gerel")
+    for command in ["db check", "db donors", "db dump --donors", "db add a b c"]
+        + DonorChange.all.map(each => Str(each.arguments)) {
+      ran = run_command(command)
+      expect (command, ran.exit_code, ran.stdout) == (command, 3, "")
+    }
+
+    expect reads.map(command => output_of(command)) == before
+  })
+}
+
+test "with one index damaged, another can be dumped with its donors" with scenarios {
+  with_two_donors(() => {
+    _ = output_of("db add b1 topic algebra")
+    before = output_of("db dump --donors")
+    damage_at("Тэгшитгэл")
+    expect run_command("db dump --donors").exit_code == 3
+    _ = output_of("new init")
+    _ = output_of("new load --format donors -", output_of("db dump --donors --index pos"))
+    expect output_of("new dump --donors") == before
+  })
+}

@@ -1,5 +1,5 @@
 #!/usr/bin/env python3
-"""Kills $PROGRAM as it loads, unloads and compacts, and checks what the next runs find."""
+"""Kills $PROGRAM as it changes and compacts a catalog, and checks what the next runs find."""
 import os
 import pathlib
 import shutil
@@ -19,6 +19,12 @@ def facts_in_every_index():
     spo, pos, osp = (set(run("dump", "--index", i).splitlines()) for i in ["spo", "pos", "osp"])
     assert spo == pos == osp
     return spo
+
+
+def gifts_of_every_fact():
+    gifts = set(run("dump", "--donors").splitlines())
+    assert {gift.rpartition("\t")[0] for gift in gifts} == facts_in_every_index()
+    return gifts
 
 
 def write_facts(name, facts):
@@ -64,7 +70,7 @@ def kill_loads_in_turn():
     return saved
 
 
-def kill_at_each_stage(arguments, before, after, pages_name):
+def kill_at_each_stage(arguments, before, after, pages_name, read=facts_in_every_index):
     """Kills a command that writes to pages_name, each time on a fresh copy of the catalog."""
     pages = f"library/{pages_name}"
     shutil.copytree("library", "original")
@@ -82,11 +88,11 @@ def kill_at_each_stage(arguments, before, after, pages_name):
         exit_code = kill_when(is_time, *arguments)
         is_saved = has_new_head()
         assert is_saved or exit_code != 0
-        assert facts_in_every_index() == (after if is_saved else before)
+        assert read() == (after if is_saved else before)
 
         # Running it again finishes the work, and clears away what the kill left.
         run(*arguments)
-        assert facts_in_every_index() == after
+        assert read() == after
         assert len(os.listdir("library")) == 2
         return not is_saved
 
@@ -117,3 +123,16 @@ for unwanted, generation in [(books[:50_000:10], 1), (books[1::10], 2)]:
     held = left
 
 kill_at_each_stage(["compact"], held, held, "catalog-3.pages")
+
+# A new edition drops some facts that the school also gives, and some that it doesn't.
+write_facts("first.tsv", books[:20_000])
+write_facts("second.tsv", books[10_000:30_000])
+donor = ["load", "--donor", "nom", "--shared-names"]
+run(*donor, "first.tsv")
+first, second = (
+    {f"{fact}\tschool" for fact in held} | {f"{fact}\tnom" for fact in edition}
+    for edition in [books[:20_000], books[10_000:30_000]]
+)
+replace = [*donor, "--replace", "second.tsv"]
+[pages] = HEAD.parent.glob("*.pages")
+kill_at_each_stage(replace, first, second, pages.name, gifts_of_every_fact)

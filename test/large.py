@@ -42,3 +42,27 @@ left = sorted(facts[1::2])
 assert run("check") == [f"all three indexes hold the same {len(left):,} facts"]
 for index in ["spo", "pos", "osp"]:
     assert sorted(run("dump", "--index", index)) == left
+
+# The school gives half of the facts. Another donor gives them all, and a third renames its own.
+count, half = len(facts), len(facts[::2])
+assert run("load", "--donor", "isbn", "--shared-names", "all.tsv") == [f"added {half:,} facts"]
+assert run("load", "--donor", "nom", "all.tsv") == [f"added {count - TOPICS:,} facts"]
+assert run("load", "--donor", "isbn", "--shared-names", "--replace", "half.tsv") == [
+    "added 0 facts",
+    "removed 0 facts",
+]
+assert run("donors") == [
+    f"isbn\t{half}\t{half - TOPICS // 2}",
+    f"nom\t{count}\t{count - TOPICS}",
+    f"school\t{count - half}\t{count - half - TOPICS // 2}",
+]
+assert run("withdraw", "nom") == [f"removed {count - TOPICS:,} facts"]
+
+gifts = sorted([f"{fact}\tisbn" for fact in facts[::2]] + [f"{fact}\tschool" for fact in left])
+with open("backup.tsv", "w", encoding="utf-8") as file:
+    file.write("\n".join(run("dump", "--donors", "--index", "osp")))
+
+assert run("unload", "--format", "donors", "backup.tsv") == [f"removed {count:,} facts"]
+assert run("load", "--format", "donors", "backup.tsv") == [f"added {count:,} facts"]
+assert run("dump", "--donors") == gifts
+assert run("check") == [f"all three indexes hold the same {count:,} facts"]

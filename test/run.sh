@@ -29,5 +29,8 @@ printf 'ном\tнэр\tАлгебр 7\n' | diff - out
 expect_exit 2 "$PROGRAM" library add ном нэр "$(printf '\300\353')"
 expect_text err "isn't UTF-8"
 
+expect_exit 2 "$PROGRAM" library withdraw "$(printf '\300\353')"
+expect_text err "isn't UTF-8"
+
 expect_exit 0 "$PROGRAM" --help
 expect_text out usage
