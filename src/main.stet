@@ -85,6 +85,16 @@ claim before store.save_head(_, saved) {
   }
 }
 
+// Nor one that has a fact without a donor, or a gift without its fact.
+claim before store.save_head(_, saved) {
+  every disk: Contents {
+    if store.reads_are_right(disk)
+        and every store.read_head(_) returned found { found.is_whole(disk) } {
+      saved.is_whole(disk)
+    }
+  }
+}
+
 // There's no other way to write to a catalog.
 claim never uses files except [files.read, store.create, store.open, store.change, store.compact]
 

@@ -56,6 +56,52 @@ spec fn Head.follows(self, before: Head, disk: Contents, action: Action, batch: 
   }
 }
 
+// What a change does to the indexes, whatever the ledger holds. `has_made` says the rest.
+spec fn Head.has_indexed(self, before: Head, disk: Contents, wanted: Change) -> Bool {
+  @indexes_agree(disk) and match wanted {
+    :add(batch) => @follows(before, disk, :add, batch)
+    :remove(batch) => @follows(before, disk, :remove, batch)
+    else => true
+  }
+}
+
+pub spec fn Head.gives(self, disk: Contents, gift: Gift) -> Bool {
+  @ledger.records(disk, gift) or @ledger.implies(disk, @indexes[Int(Order.spo)], gift)
+}
+
+// The indexes agree, and they hold a fact exactly when some donor gives it.
+pub spec fn Head.is_whole(self, disk: Contents) -> Bool {
+  @indexes_agree(disk) and @ledger.tree.is_sound(disk) and every fact: Fact {
+    @holds(disk, :spo, fact) == any donor: Donor { @gives(disk, Gift { fact, donor }) }
+  }
+}
+
+// The change has given and taken back what it says, and nothing else.
+spec fn Head.has_made(self, before: Head, disk: Contents, wanted: Change) -> Bool {
+  @is_whole(disk) and every gift: Gift {
+    @gives(disk, gift) == wanted.leaves(gift, before.gives(disk, gift))
+  }
+}
+
+// What the claims about donors assume: pages read back, and searches find just what's in them.
+pub spec fn reads_are_right(disk: Contents) -> Bool {
+  disk.fits_every_page()
+    and ledger.searches_are_right(disk)
+    and every Store.facts_from(store, donor) returned found {
+      every fact: Fact {
+        found.has(fact) == store.head.gives(disk, Gift { fact, donor })
+      }
+    }
+}
+
+// In a catalog from before there were donors, the school gives every fact, and nobody else gives
+// any.
+pub proof fn school_gives_old_facts(head: Head, disk: Contents, gift: Gift) {
+  require head.ledger == Ledger {} and head.indexes_agree(disk)
+  claim head.is_whole(disk)
+  claim head.gives(disk, gift) == (gift.donor == school and head.holds(disk, :spo, gift.fact))
+}
+
 // Old pages are tolerated until they outweigh the live ones by this much.
 const spare_bytes = 64 << 10
 const max_samples = 64
@@ -162,13 +208,15 @@ pub fn change(folder: Path, wanted: Change) -> Counts {
   claim before save_head(_, saved) {
     last read_head returned found and every disk: Contents {
       if disk.fits_every_page() and found.indexes_agree(disk) {
-        saved.indexes_agree(disk) and match wanted {
-          :add(batch) => saved.follows(found, disk, :add, batch)
-          :remove(batch) => saved.follows(found, disk, :remove, batch)
-          :give(batch) => saved.follows(found, disk, :add, batch.map(gift => gift.fact))
-          :take_back(_) | :withdraw(_) | :replace(_, _) => true
-        }
+        saved.has_indexed(found, disk, wanted)
       }
+    }
+  }
+
+  // It also has just the gifts that the change leaves, and just their facts.
+  claim before save_head(_, saved) {
+    last read_head returned found and every disk: Contents {
+      if reads_are_right(disk) and found.is_whole(disk) { saved.has_made(found, disk, wanted) }
     }
   }
 
@@ -217,15 +265,21 @@ fn change_locked(folder: Path, wanted: Change) -> Counts {
 }
 
 fn Store.apply(edit self, wanted: Change) -> Counts {
+  claim every disk: Contents {
+    if succeeds and disk.fits_every_page() and (old @head).indexes_agree(disk) {
+      @head.has_indexed(old @head, disk, wanted)
+    }
+  }
+
+  claim every disk: Contents {
+    if succeeds and reads_are_right(disk) and (old @head).is_whole(disk) {
+      @head.has_made(old @head, disk, wanted)
+    }
+  }
+
   match wanted {
-    :add(batch) => {
-      @head.ledger.add(edit @pages, batch)
-      Counts { gained: @change_facts(:add, batch) }
-    }
-    :remove(batch) => {
-      @head.ledger.remove(edit @pages, batch)
-      Counts { lost: @change_facts(:remove, batch) }
-    }
+    :add(batch) => Counts { gained: @add(batch) }
+    :remove(batch) => Counts { lost: @remove(batch) }
     :give(batch) => Counts { gained: @give(batch) }
     :take_back(batch) => Counts { lost: @take_back(batch) }
     :withdraw(donor) => Counts { lost: @take_back(@gifts_outside(donor, [])) }
@@ -236,24 +290,70 @@ fn Store.apply(edit self, wanted: Change) -> Counts {
   }
 }
 
+fn Store.add(edit self, batch: [Fact]) -> Int {
+  claim every disk: Contents {
+    if succeeds and reads_are_right(disk) and (old @head).is_whole(disk) {
+      @head.has_made(old @head, disk, :add(batch))
+    }
+  }
+
+  @head.ledger.add(edit @pages, batch)
+  @change_facts(:add, batch)
+}
+
+fn Store.remove(edit self, batch: [Fact]) -> Int {
+  claim every disk: Contents {
+    if succeeds and reads_are_right(disk) and (old @head).is_whole(disk) {
+      @head.has_made(old @head, disk, :remove(batch))
+    }
+  }
+
+  @head.ledger.remove(edit @pages, batch)
+  @change_facts(:remove, batch)
+}
+
 fn Store.give(edit self, batch: [Gift]) -> Int {
+  claim every disk: Contents {
+    if succeeds and reads_are_right(disk) and (old @head).is_whole(disk) {
+      @head.has_made(old @head, disk, :give(batch))
+    }
+  }
+
   @head.ledger.give(edit @pages, @head.indexes[Int(Order.spo)], batch)
-  @change_facts(:add, batch.map(gift => copy gift.fact))
+  @change_facts(:add, gifts.facts_of(batch))
 }
 
 fn Store.take_back(edit self, batch: [Gift]) -> Int {
+  claim every disk: Contents {
+    if succeeds and reads_are_right(disk) and (old @head).is_whole(disk) {
+      @head.has_made(old @head, disk, :take_back(batch))
+    }
+  }
+
   unwanted = @head.ledger.take_back(edit @pages, batch)
   @change_facts(:remove, unwanted)
 }
 
 // Returns the donor's gifts of any facts but these.
 fn Store.gifts_outside(edit self, donor: Donor, edition: [Fact]) -> List<Gift> {
-  kept = Set.of(edition)
-  var found = List<Gift>()
-  @scan_donors(:spo, (fact, donors) => {
-    if donors.has(donor) and not kept.has(fact) { found.push(Gift { fact, donor }) }
-  })
+  claim every disk: Contents {
+    if succeeds and reads_are_right(disk) {
+      every gift: Gift {
+        result.has(gift)
+          == (gift.donor == donor and @head.gives(disk, gift) and not edition.has(gift.fact))
+      }
+    }
+  }
 
+  var given = @facts_from(donor)
+  kept = Set.of(edition)
+  given.retain(fact => not kept.has(fact))
+  gifts.given_by(donor, given)
+}
+
+fn Store.facts_from(edit self, donor: Donor) -> List<Fact> {
+  var found = List<Fact>()
+  @scan_donors(:spo, (fact, donors) => if donors.has(donor) { found.push(fact) })
   found
 }
 
@@ -347,6 +447,13 @@ pub fn compact(folder: Path) -> (Size, Size) {
     }
   }
 
+  // It also has the same gifts.
+  claim before save_head(_, saved) {
+    last read_head returned found and every disk: Contents {
+      if disk.fits_every_page() and found.is_whole(disk) { saved.has_made(found, disk, :add([])) }
+    }
+  }
+
   // The head is replaced once, after every page is durable, and success means that it was.
   claim before io.save(_, _, _) { last io.File.sync returned _ }
   claim after io.File.sync(_) returned _ { io.File.write_at never called }
@@ -379,6 +486,13 @@ fn Store.move_to_new_file(edit self, folder: Path) {
       every at, index in @head.indexes {
         index.is_accurate(disk) and index.keys_on(disk) == (old @head).indexes[at].keys_on(disk)
       }
+    }
+  }
+
+  claim every disk: Contents {
+    if succeeds and disk.fits_every_page() {
+      @head.ledger.tree.is_accurate(disk)
+        and @head.ledger.tree.keys_on(disk) == (old @head).ledger.tree.keys_on(disk)
     }
   }
 
