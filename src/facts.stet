@@ -110,20 +110,6 @@ pub proof fn keys_differ(order: Order, a: Fact, b: Fact) {
   ends_differ(a.at(order.second), a_last, b.at(order.second), b_last)
 }
 
-// Whatever follows a key, it's clear which fact it's for and where it ends.
-pub proof fn starts_differ(a: Fact, a_rest: [u8], b: Fact, b_rest: [u8]) {
-  claim if Order.spo.key_for(a) + a_rest == Order.spo.key_for(b) + b_rest {
-    a == b and a_rest == b_rest
-  }
-
-  (a_last, b_last) = (ended(a.value, a_rest), ended(b.value, b_rest))
-  prove Order.spo.key_for(a) + a_rest == ended(a.subject, ended(a.property, a_last))
-  prove Order.spo.key_for(b) + b_rest == ended(b.subject, ended(b.property, b_last))
-  ends_differ(a.subject, ended(a.property, a_last), b.subject, ended(b.property, b_last))
-  ends_differ(a.property, a_last, b.property, b_last)
-  ends_differ(a.value, a_rest, b.value, b_rest)
-}
-
 proof fn ends_differ(a: Term, a_rest: [u8], b: Term, b_rest: [u8]) {
   claim if ended(a, a_rest) == ended(b, b_rest) { a == b and a_rest == b_rest }
 }

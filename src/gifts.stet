@@ -57,17 +57,12 @@ pub proof fn key_reads_back(gift: Gift) {
 
   (key, start) = (gift.key(), Order.spo.key(gift.fact))
   facts.key_reads_back(:spo, gift.fact)
-  prove key == start + gift.donor.bytes
-  prove start.last() == 0
-  prove key.find_last(0) == start.size - 1
   prove key[..start.size] == start and key[start.size..] == gift.donor.bytes
 }
 
 // No two gifts have the same key.
 pub proof fn keys_differ(a: Gift, b: Gift) {
   claim if a.key_for() == b.key_for() { a == b }
-
-  facts.starts_differ(a.fact, a.donor.bytes, b.fact, b.donor.bytes)
 }
 
 // Returns the keys of these gifts in rising order, each once.
