@@ -34,9 +34,10 @@ Surviving a power cut isn't promised on FAT or exFAT.
   items under one name. With `--donor`, only `--broader` and `--link` can be repeated.
 - `--link` gives way to the other options: it renames nothing with `--shared-names`, or in a fact
   that leads to a broader topic.
-- `--replace` is refused if its files hold no fact between them. One empty file among others is fine.
-- With `--format donors`, a line that begins like `#17` is refused if it has just four parts and none
-  is blank.
+- `--replace` is refused if its files hold no fact between them. An empty file among others is
+  fine.
+- With `--format donors`, a line that begins like `#17` is refused if it has just four parts and
+  none is blank.
 - `init` leaves an existing catalog alone. If one of a catalog's two files is lost, every command
   reports it as damaged, `init` included.
 - Changes take turns. A query waits for a change that's under way, and then sees no later one.

@@ -2,7 +2,7 @@
 
 A triple store for a school's offline library. It keeps facts, each with a subject, a property and a
 value, in three sorted indexes that survive crashes. It answers pattern queries with optional fields
-and broader topics, and explains how it found the answer.
+and broader topics, and explains how it found the answer. It knows which donors gave each fact.
 
 ## Try it
 
@@ -41,24 +41,33 @@ Each follows the name of the catalog's folder.
 |-|-|
 | `init` | Makes an empty catalog. |
 | `add S P V`, `remove S P V` | Adds or removes one fact. |
-| `load FILE... [--format FORMAT]`, `unload FILE... [--format FORMAT]` | Adds or removes all the files' facts, or none. `-` is standard input. |
+| `load FILE... [--format FORMAT] [--donor NAME]`, and `unload` likewise | Adds or removes all the files' facts, or none. `-` is standard input. |
+| `withdraw NAME` | Takes back all that a donor gives. |
 | `query TEXT [--explain] [--tabs] [--broader PROPERTY]...` | Prints the matches. |
-| `dump [--index spo\|pos\|osp]` | Prints every fact, as `load` reads them. |
+| `dump [--index spo\|pos\|osp] [--donors]` | Prints every fact, as `load` reads them. With `--donors`, there's a line for each of its donors. |
+| `donors` | Lists each donor, how many facts they give, and how many of those nobody else gives. |
 | `shapes` | Counts the subjects that have each set of properties. |
-| `check` | Verifies the pages, and that the indexes and the counts agree. |
+| `check` | Verifies the pages, and that the indexes, the counts and the record of donors agree. |
 | `compact` | Gives back the space of old pages. Changes also do that from time to time. |
 
 The exit code is 1 if a file can't be read or written, 2 for a mistake in the input, and 3 if the
 catalog is damaged. It's 101 if the output can't be written, or 1 for `dump`, and a change is then
-already saved. Damage in one index can stop any query. If the others are whole, `dump` one of them
-and `load --format facts` that into a new catalog.
+already saved.
+
+**To make a backup,** save what `dump --donors` prints. To restore it, `load --format donors` that
+into a new catalog. A plain dump leaves out the donors, so its facts come back as the school's.
+
+Damage in one index can stop any query. If another is whole, name it in `dump --donors --index`, and
+`load --format donors` that into a new catalog. If the record of donors is damaged, restore a
+backup. Without one, a plain `dump` and `load --format facts` still save the facts.
 
 If the disk has room for a change but not for compacting, the change is saved and reported as usual,
 and a later one compacts once there's room. If the change itself doesn't fit, or `compact` has no
 room, the exit code is 1. In each case the unfinished copy is gone when the command ends.
 
 **Surviving a power cut isn't promised on FAT or exFAT,** which most USB sticks use. Don't keep the
-catalog on a stick. Carry a dump on it instead, and read that with `load --format facts`.
+catalog on a stick. Carry a `dump --donors` on it instead, and read that with
+`load --format donors`.
 
 ## Loading
 
@@ -67,6 +76,7 @@ catalog on a stick. Carry a dump on it instead, and read that with `load --forma
 | Format | What a file holds |
 |-|-|
 | `facts` | A fact on each line, with tabs between its parts, as `dump` prints them. |
+| `donors` | The same with a donor as a fourth part, as `dump --donors` prints them. Nothing is renamed, and just those gifts are given or taken back. |
 | `commas`, `semicolons`, `tabs`, `bars` | A CSV table with that separator. The first column has the subjects, and the first row has the properties. |
 
 Without it, a `.csv` file is a table, and its first row alone decides the separator. If that row
@@ -76,14 +86,37 @@ give `--format`. Any other file has a fact on each line.
 Take care:
 - **A three-column table under another name is taken for facts,** header and all, if it has tabs
   between its cells. Load it with `--format tabs`.
-- **One name is one subject.** If two donors both have an item `17`, those become one item with the
-  titles and authors of both. Give each donor's items names of their own before you load them.
-- **`unload` removes a fact whoever else gave it,** since the catalog doesn't record where a fact
-  came from. Load the other donors' files again to bring theirs back.
+- **One name is one subject.** If two catalogs both have an item `17`, those become one item with
+  the titles and authors of both, unless you load each with its own `--donor`.
+- **`remove`, and `unload` with no donor named, remove a fact whoever gave it.** Nobody gives it
+  after that.
 
 In a file of facts, `#` starts a comment line, and `\\`, `\#`, `\t`, `\n`, `\r` and `\u001b` are
 escapes. A line that begins like `#17`, with no white space after the `#`, is refused if it has just
 three parts and none is blank. Write `\#` for a fact, or `# ` for a comment.
+
+## Donors
+
+    tmp/main data load --donor nom --link next nom.csv nom-topics.tsv
+    tmp/main data load --donor nom --link next --replace nom-new.csv nom-topics.tsv
+    tmp/main data withdraw nom
+
+`load --donor nom` records that nom gives the files' facts, and stores the subject `17` as `nom/17`,
+even if it already begins with `nom/`. A donor's name is a term without a `/`. Facts that come
+without one are given by `school`, as are all those in a catalog from before there were donors.
+
+| With `--donor` | What it does |
+|-|-|
+| `--broader PROPERTY` | Topics are common to all, so a fact whose property is `broader` is never renamed. This names properties in its place, and can be repeated. |
+| `--link PROPERTY` | Renames that property's values too, as in `nom/17 next nom/18`. It can be repeated. Other values stay as they are. |
+| `--shared-names` | Renames nothing, for items that are named by ISBN. |
+| `--replace` | On a load, makes the files all that the donor gives, in one change. Files with no facts are refused. |
+
+Several donors can give one fact, and it stays as long as any of them does. `unload --donor` takes
+back only that donor's gifts. It renames as `load` does, so give it the same options. The numbers
+that are printed count the facts that the catalog gained or lost, so a second donor's gift adds 0.
+
+Once this version has written to a catalog, earlier versions can't open it, and call it damaged.
 
 ## Queries
 
@@ -109,6 +142,9 @@ The indexes are copy-on-write B+ trees (src/tree.stet) in one append-only file (
 change syncs its new pages and then replaces a head file that names all three roots, so they can't
 change separately (src/store.stet). The head also counts each set of properties (src/census.stet).
 
+The record of donors is a fourth tree under the same head (src/ledger.stet), which queries never
+read. A fact that it doesn't mention is the school's alone.
+
 A query is parsed (src/query.stet), and its topics are expanded (src/goals.stet). The planner
 (src/plan.stet) keeps taking the pattern that should leave the fewest rows, unless that would
 repeat a long search for every row. It judges by the indexes' counts, and by how often a property
@@ -118,7 +154,9 @@ its pattern, and the explanation says so.
 
 A million facts load in about a second, using 250 MB of memory, and take 45 MB on disk. A narrow
 query on them takes about a tenth of a second or less. A load, an answer and `check` each hold their
-facts in memory.
+facts in memory. With `--donor`, that load takes about two seconds and 400 MB, and the record needs
+a third more disk. `donors`, `withdraw`, `--replace` and `dump --donors` read the whole catalog, and
+hold the record in memory. Restoring a million gifts takes about three seconds and 800 MB.
 
 ## What's proved, and what's tested
 
@@ -126,8 +164,9 @@ facts in memory.
 
 Proved, provided that each page reads back as it was written (src/contents.stet):
 - No command saves indexes that hold different facts, unless they already differed or were damaged.
-- A change adds or removes just the given facts, in all three indexes, however their pages split or
-  empty. Each index stays in order, with the right counts. A compaction keeps exactly the same facts.
+- A change with no donor named adds or removes just the given facts, in all three indexes, however
+  their pages split or empty. Each index stays in order, with the right counts. A compaction keeps
+  exactly the same facts.
 
 Also proved:
 - A change or a compaction replaces the head only after the pages file has been synced, and succeeds
@@ -141,11 +180,34 @@ Only tested:
 - Those bytes go to the right place in the right file, and come back from there.
 - After a crash, the catalog is as the last saved head describes it. A simulation tries kills, power
   cuts and disk failures at the file operations of each command that writes, and a script kills the
-  real program at several stages of `load`, `unload`, `compact` and an `unload` that also compacts.
+  real program at several stages of `load`, `unload`, `compact`, an `unload` that also compacts, and
+  `load --replace`.
 - A change is saved if its own pages fit, and a full disk leaves no unfinished copy. That's tried on
   a simulated disk, with amounts of room on both sides of what each step needs.
 - Commands that run at once act as if they took turns.
 - Damage is reported, and isn't taken for a missing fact or hidden by a compaction.
+
+### Donors
+
+Proved, provided that pages read back, and that searches find just what's stored: a fact's recorded
+donors, whether a fact is in the catalog, and the facts that a donor gives.
+- In whatever a command saves, a fact is there exactly when some donor gives it, if that was so
+  before.
+- A change gives or takes back just the gifts that it's asked to (src/changes.stet). So taking back,
+  withdrawing or replacing one donor's gifts never changes another's. A compaction keeps them all.
+
+Also proved:
+- While nothing is recorded, as in an old catalog, the school gives every fact and nobody else does.
+- Renaming puts the donor's name before just the subjects and values that it should. Two renamed
+  items only get one name if they had the same name and the same donor.
+
+Only tested:
+- Those three searches, and the numbers that a change prints. Random changes are compared with a
+  plain set of gifts.
+- Turning a command's options and files into a change, with every fact passed through the renaming.
+- That facts and donors stay together through crashes, full disks and commands that run at once.
+- That a catalog which the last version wrote still opens.
+- What `donors` and `dump --donors` print, and that the dump loads back as the same gifts.
 
 ### Queries
 

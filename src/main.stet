@@ -33,7 +33,7 @@ type Command =
   | dump(Dump)  // print every fact
   | donors  // count the facts that each donor gives, and those that nobody else does
   | shapes  // count the sets of properties that occur together
-  | check  // verify the pages, and that the indexes agree
+  | check  // verify the pages, and that the indexes and the record of donors agree
   | compact  // give back the space of old pages
 
 type Files = List<cli.FileOrDash> where it.size > 0
