@@ -1,12 +1,14 @@
 # Notes
 
 ## Open questions
-None.
+- Should `--range` leave out a book that has no grade, when the grade is optional? The ticket leaves
+  out a value that "isn't a whole number", and doesn't speak of a match that has no value. Rule 3
+  says that it stays, so it does. To leave it out, make the pattern required.
 
 ## Rules that must always hold
 1. After any crash, all three indexes hold exactly the same facts.
 2. A change is saved whole or not at all, and once I'm told that it's saved, it stays saved.
-3. A missing optional field never removes a result.
+3. A missing optional field never removes a result, even if a range is on that field.
 4. An item that's reached through several narrower topics appears once.
 5. A loop in the topic hierarchy never hangs a query.
 6. I get every match and nothing else, whatever order and indexes the planner chooses.
@@ -21,6 +23,8 @@ None.
 12. Items that were renamed for different donors never become one.
 13. Loading `dump --donors` into an empty catalog with `--format donors` gives exactly the same
     facts, from the same donors.
+14. A range never adds or alters a row. Each row that's printed with it is also printed without it,
+    in the same order.
 
 Surviving a power cut isn't promised on FAT or exFAT.
 
@@ -42,7 +46,7 @@ Surviving a power cut isn't promised on FAT or exFAT.
   reports it as damaged, `init` included.
 - Changes take turns. A query waits for a change that's under way, and then sees no later one.
 - Terms are trimmed and put in Unicode's composed form (NFC). They can't be blank or hold a zero
-  byte. Numbers are only text, so `7` isn't `07`, and `10` sorts before `7`.
+  byte. Except to `--range`, numbers are only text, so `7` isn't `07`, and `10` sorts before `7`.
 - Case counts in terms, so `Алгебр` isn't `алгебр`.
 - Input that isn't UTF-8 is refused, and so is a file whose lines end in CR alone.
 - Files with a fact on each line can be joined, since any line may begin with a byte-order mark.
@@ -58,6 +62,7 @@ Surviving a power cut isn't promised on FAT or exFAT.
 - The narrow no-break space before a suffix in Mongolian script separates a query's words too, so a
   term that has one needs quotes.
 - A query needs a variable. Its rows are sorted by code point, from the first column on.
+- The NAME in a `--range` is trimmed and composed as a term is. LOW and HIGH aren't trimmed.
 - A change compacts the catalog once old pages outweigh the live ones, and then needs room on the
   disk for a second copy of the live ones. The files keep their permissions.
 - Even a removal needs room for the pages that it rewrites, and for a new head.
