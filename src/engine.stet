@@ -5,7 +5,8 @@ import ./goals { Goal }
 import ./meaning { fits, is_match, joins_optionals, meets_goal, meets_steps }
 import ./plan { Plan, Step }
 import ./query { Query }
-import ./rows { Collector, Row, extends, is_before, is_selection, left_join }
+import ./ranges { is_within }
+import ./rows { Collector, Row, View, extends, is_before, is_selection, left_join }
 import ./store { Store }
 
 // What one step has done. An optional group's unmatched rows are counted on its first step.
@@ -30,7 +31,7 @@ pub spec fn steps_agree_with(held: [Fact]) -> Bool {
   }
 }
 
-// Returns the selected cells of each match, in rising order.
+// Returns the selected cells of each match that's within the query's ranges, in rising order.
 pub fn Engine.answer(edit self, query: Query, plan: Plan) -> List<Row> {
   // No row is given twice, however many ways lead to it.
   claim if succeeds {
@@ -39,17 +40,18 @@ pub fn Engine.answer(edit self, query: Query, plan: Plan) -> List<Row> {
     }
   }
 
-  // Every match is there, and nothing else is.
+  // Every match within the ranges is there, and nothing else is.
   claim every held: List<Fact> {
     if succeeds and steps_agree_with(held) {
       (every whole: Row {
-        if is_match(held, plan, 0, blank_row(query), whole) {
+        if is_match(held, plan, 0, blank_row(query), whole) and is_within(whole, query.ranges) {
           any cells in result { is_selection(cells, whole, query.selected) }
         }
       })
         and every cells in result {
           any whole: Row {
             is_match(held, plan, 0, blank_row(query), whole)
+              and is_within(whole, query.ranges)
               and is_selection(cells, whole, query.selected)
           }
         }
@@ -57,19 +59,26 @@ pub fn Engine.answer(edit self, query: Query, plan: Plan) -> List<Row> {
   }
 
   // Whatever meets the required patterns is there, whether or not it has the optional fields.
+  // Only a value that it does have can put it outside a range.
   claim every held: List<Fact> {
     every met: Row {
       if succeeds
           and steps_agree_with(held)
           and meets_steps(held, plan.steps, 0, blank_row(query), met) {
         any whole: Row {
-          extends(whole, met) and any cells in result { is_selection(cells, whole, query.selected) }
+          extends(whole, met)
+            and is_match(held, plan, 0, blank_row(query), whole)
+            and if is_within(whole, query.ranges) {
+              any cells in result { is_selection(cells, whole, query.selected) }
+            }
         }
       }
     }
   }
 
-  var found = Collector(query.selected)
+  // Ranges only judge finished matches. Inside an optional group, one would blank a field that's
+  // out of range, and so make a new row.
+  var found = Collector(View { columns: query.selected, ranges: query.ranges })
   @collect_matches(plan, 0, blank_row(query), edit found)
   found.sorted()
 }
@@ -78,7 +87,7 @@ fn blank_row(query: Query) -> Row { List<Term?>.filled(query.variables.size, non
 
 // Collects each way to complete a row that has been through the first `done` steps.
 fn Engine.collect_matches(edit self, plan: Plan, done: Size, row: Row, edit found: Collector) {
-  claim found.columns == old found.columns
+  claim found.view == old found.view
   claim every whole in old found.given { found.given.has(whole) }
   claim every held: List<Fact> {
     if succeeds and steps_agree_with(held) {

@@ -8,6 +8,7 @@ import ./facts { Fact, Term }
 import ./goals { Goals }
 import ./plan { Plan, Step }
 import ./query { Query, Variable }
+import ./ranges
 import ./rows { Row }
 import ./search
 import ./store
@@ -19,7 +20,8 @@ type Word = a | ab | c | broader | within | d
 type Triple = [Word; 3]
 type Place = variable(Text) | words(List<Word>) | under(List<Word>)
 data Group { patterns: List<List<Place>>, optionals: List<Group> }
-data Question { selected: List<Text>, group: Group, broader: List<Word> }
+data Range { name: Text, low: Int, high: Int }
+data Question { selected: List<Text>, group: Group, broader: List<Word>, ranges: List<Range> }
 type Values = Map<Text, Word>
 
 // Has a pair for each topic and each one that it's under, including itself.
@@ -76,10 +78,12 @@ type Trial {
   word_count: Int,
   max_variables: Int,  // The model takes about `word_count` times as long for each one.
   padding: Text = "",  // Each term begins with this, so that a few facts can fill a page.
+  spellings: List<Text> = Word.all.map(word => "{word.name}"),
+  range_count: Int = 0,  // How many each question has.
   triples: List<Triple> = [],
 }
 
-fn Trial.term(self, word: Word) -> Term { "{@padding}{word.name}" }
+fn Trial.term(self, word: Word) -> Term { "{@padding}{@spellings[Int(word)]}" }
 fn Trial.any_word(edit self) -> Word { Word.all[@rng.below(@word_count)] }
 
 fn Trial.any_words(edit self) -> List<Word> {
@@ -129,9 +133,14 @@ fn Trial.any_group(edit self, edit names: List<Text>, outer: [Text], depth: Int)
 fn Trial.any_question(edit self) -> Question {
   var names = List<Text>()
   group = @any_group(edit names, [], 0)
+  ranges = List.filled_by(@range_count, _ => {
+    low = @rng.below(11)
+    Range { name: names[@rng.below(names.size)], low, high: @rng.between(low, 12) }
+  })
+
   @rng.shuffle(edit names)
   names.truncate(1 + @rng.below(6))
-  Question { selected: names, group, broader: @any_words() }
+  Question { selected: names, group, broader: @any_words(), ranges }
 }
 
 fn Trial.written(self, group: Group) -> Text {
@@ -149,17 +158,33 @@ fn Trial.written(self, group: Group) -> Text {
 }
 
 fn Trial.parsed(self, question: Question) -> Query {
-  query.parse("select {question.selected.join(" ")} where {@written(question.group)}")
+  var asked = query.parse("select {question.selected.join(" ")} where {@written(question.group)}")
+  for range in question.ranges {
+    text = "{range.name.trim_prefix("?")}={range.low}..{range.high}"
+    asked.ranges.push(ranges.parse(text, asked.variables))
+  }
+
+  asked
+}
+
+fn Trial.is_left_out(self, values: Values, range: Range) -> Bool {
+  word = values.get(range.name) else return false
+  number = @term(word).parse_digits(10) else return true
+  number < range.low or number > range.high
 }
 
 fn Trial.expect_answer(self, question: Question, answer: [Row]) {
   var expected = solve(@triples, ancestry_of(@triples, question.broader), question.group, Map())
-    .map(values => question.selected.map(name => Str(values.get(name)?.name else "")))
+    .filter(values => not question.ranges.any(range => @is_left_out(values, range)))
+    .map(values => question.selected.map(name => if values.get(name) is some(word) {
+      "{@term(word)}"
+    } else {
+      ""
+    }))
 
   expected.sort()
   expected.dedup()
-  expect answer
-    == expected.map(row => row.map(name => Word.from_name(name).map(word => @term(word))))
+  expect answer == expected.map(row => row.map(cell => Term.of(cell)))
 }
 
 fn Trial.ask(edit self, count: Int) {
@@ -173,6 +198,20 @@ fn Trial.ask(edit self, count: Int) {
 test "answers match the model's" (seed: u32) {
   store.create("db")
   var trial = Trial { rng: random.new(seed), word_count: 4, max_variables: 5 }
+  trial.change(:add, trial.any_triples(trial.rng.below(40)))
+  trial.ask(10)
+}
+
+test "answers match the model's with ranges, on variables of every kind" (seed: u32) {
+  store.create("db")
+  var trial = Trial {
+    rng: random.new(seed),
+    word_count: 4,
+    max_variables: 5,
+    spellings: ["7", "07", "10", "7а"],
+    range_count: each(1, 2),
+  }
+
   trial.change(:add, trial.any_triples(trial.rng.below(40)))
   trial.ask(10)
 }

@@ -6,6 +6,7 @@
 //   slot    = variable | ["under"] term {"|" term}
 import scan { Scanner }
 import ./facts { Term }
+import ./ranges { Range }
 
 // A position in Query.variables.
 pub type Variable = Size
@@ -16,7 +17,13 @@ pub type Slot = variable(Variable) | one_of(List<Term>) | under(List<Term>)
 // The slots are the subject, the property and the value. `text` is what the user wrote.
 pub data Pattern { slots: [Slot; 3], text: Text }
 pub data Group { patterns: List<Pattern> = [], optionals: List<Group> = [] }
-pub data Query { variables: List<Text>, selected: List<Variable>, group: Group }
+
+pub data Query {
+  variables: List<Text>,
+  selected: List<Variable>,
+  group: Group,
+  ranges: List<Range> = [],  // These come from options, and not from the query's text.
+}
 
 const word_ends = ascii_set(" \t\r\n,\{}|\"")
 const keywords: List<Text> = ["select", "where", "optional", "under"]

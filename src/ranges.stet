@@ -24,6 +24,18 @@ pub fn parse(text: Str, variables: [Text]) -> Range {
   Range { variable, low, high }
 }
 
+// Each value that the row has for a range's variable is a whole number in that range.
+pub spec fn is_within(row: [Term?], ranges: [Range]) -> Bool {
+  every range in ranges { not range.rules_out(row) }
+}
+
+spec fn Range.rules_out(self, row: [Term?]) -> Bool {
+  @variable < row.size
+    and row[@variable] is some(value)
+    and not (numbers.is_whole(value.bytes)
+      and @low.value() <= value_of_digits(value.bytes, 10) <= @high.value())
+}
+
 // A range only judges a value, since a missing optional field never removes a result.
 pub fn Range.admits(self, row: [Term?]) -> Bool {
   value = row[@variable] else return true

@@ -1,5 +1,6 @@
 // The rows that a query builds up.
 import ./facts { Term }
+import ./ranges { Range, is_within }
 
 // A cell for each variable, which is none until the variable has a value.
 pub type Row = List<Term?>
@@ -75,41 +76,46 @@ fn selection(row: Row, columns: [Size]) -> Row {
   columns.map(column => copy row[column])
 }
 
-// `shown` has these columns of each of the rows, and nothing else.
-pub spec fn shows(shown: [Row], rows: [Row], columns: [Size]) -> Bool {
+// What an answer shows: these columns, of the rows that are within these ranges.
+pub data View { columns: List<Size>, ranges: List<Range> }
+
+// `shown` has the view's columns of each row that's within its ranges, and nothing else.
+pub spec fn shows(shown: [Row], rows: [Row], view: View) -> Bool {
   (every row in rows {
-    any cells in shown { is_selection(cells, row, columns) }
+    if is_within(row, view.ranges) {
+      any cells in shown { is_selection(cells, row, view.columns) }
+    }
   })
     and every cells in shown {
-      any row in rows { is_selection(cells, row, columns) }
+      any row in rows {
+        is_within(row, view.ranges) and is_selection(cells, row, view.columns)
+      }
     }
 }
 
-// Gathers rows. Given `columns`, it keeps only those cells, and only once.
+// Gathers rows. Given a view, it keeps only what that shows, and only once.
 pub type Collector {
-  pub readonly columns: List<Size>?,
+  pub readonly view: View?,
   pub readonly whole: List<Row> = [],
   selected: Set<Row> = Set(),
   pub readonly given: ProofOnly<List<Row>> = proof_only([]),
 }
-  claim if @columns is some(columns) {
-    shows(@selected.keys(), @given, columns)
-  } else {
-    @whole == @given
-  }
+  claim if @view is some(view) { shows(@selected.keys(), @given, view) } else { @whole == @given }
   // A proof's lists may be longer than code's, but these came from code.
   claim every row in @given {
     any real: Row { real == row }
   }
 
-pub fn Collector.new(take columns: List<Size>?) -> Collector { Collector { columns } }
+pub fn Collector.new(take view: View?) -> Collector { Collector { view } }
 
 pub fn Collector.add(edit self, take row: Row) {
-  claim @given == old @given + [old row] and @columns == old @columns
+  claim @given == old @given + [old row] and @view == old @view
 
   @given = proof_only(@given + [row])
-  if @columns is some(columns) {
-    _ = @selected.add(selection(row, columns))
+  if @view is some(view) {
+    if view.ranges.all(range => range.admits(row)) {
+      _ = @selected.add(selection(row, view.columns))
+    }
   } else {
     @whole.push(row)
   }
@@ -117,7 +123,7 @@ pub fn Collector.add(edit self, take row: Row) {
 
 // Returns the selected cells, in rising order.
 pub fn Collector.sorted(self) -> List<Row> {
-  claim if @columns is some(columns) { shows(result, @given, columns) }
+  claim if @view is some(view) { shows(result, @given, view) }
   claim every later in 0..result.size {
     every at in 0..later { result[at] != result[later] }
   }
