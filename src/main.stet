@@ -13,6 +13,7 @@ import ./lines
 import ./naming { Naming }
 import ./pages { Damaged }
 import ./query
+import ./ranges { Range }
 import ./rows
 import ./search { Answer }
 import ./sources
@@ -55,6 +56,7 @@ data Edition {
 data Search {
   explain: Bool,        // also show the expansions and the indexes that were used
   broader: List<Text>,  // a property that leads to a broader topic (default: broader)
+  range: List<Text>,    // leave out a match if its ?NAME isn't a whole number from LOW to HIGH
   tabs: Bool,           // put tabs between the columns
 }
 
@@ -72,7 +74,10 @@ Input is cli.Cli {
   link as "--link PROPERTY"
 }
 
-Search is cli.Cli { broader as "--broader PROPERTY" }
+Search is cli.Cli {
+  broader as "--broader PROPERTY", range as "--range NAME=LOW..HIGH"
+}
+
 Dump is cli.Cli { index as "--index" }
 
 // No command saves a head whose indexes differ, unless they differed in a head that it read.
@@ -200,6 +205,12 @@ fn unloading(files: Files, input: Input) -> Change {
   :take_back(gifts.given_by(naming.donor, read_renamed(files, input.format, naming)))
 }
 
+fn read_range(text: Str, variables: [Text]) -> Range {
+  ranges.parse(text, variables) catch e {
+    fail BadInput { message: "--range {lines.escaped(text)}: {e.message}" }
+  }
+}
+
 fn run_query(folder: Path, text: Str, options: Search) {
   // What's printed is the answer that was found.
   claim if succeeds {
@@ -209,7 +220,7 @@ fn run_query(folder: Path, text: Str, options: Search) {
   }
 
   check_encoding(text)
-  asked = query.parse(text) catch failure {
+  var asked = query.parse(text) catch failure {
     fail BadInput {
       message: match failure {
         scan.ParseError(e) => "query, line {e.line}, column {e.column}: {e.message}"
@@ -218,6 +229,7 @@ fn run_query(folder: Path, text: Str, options: Search) {
     }
   }
 
+  asked.ranges = options.range.map(range => read_range(range, asked.variables))
   broader = read_broader(options.broader)
   answer = search.run(store.open(folder), asked, broader)
   print_matches(answer, options.tabs)
