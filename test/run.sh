@@ -32,5 +32,8 @@ expect_text err "isn't UTF-8"
 expect_exit 2 "$PROGRAM" library withdraw "$(printf '\300\353')"
 expect_text err "isn't UTF-8"
 
+expect_exit 2 "$PROGRAM" library query --range "$(printf '\300\353')=5..10" '?b grade ?g'
+expect_text err --range
+
 expect_exit 0 "$PROGRAM" --help
 expect_text out usage
