@@ -13,6 +13,10 @@ pub table BadRange | message: Str {
 
 // Reads NAME=LOW..HIGH, for a query that has these variables.
 pub fn parse(text: Str, variables: [Text]) -> Range {
+  claim if succeeds {
+    result.variable < variables.size and result.low.value() <= result.high.value()
+  }
+
   (written_name, some(ends)) = text.cut_last('=') else fail BadRange.malformed
   (first, some(last)) = ends.cut_text("..") else fail BadRange.malformed
   low = numbers.whole(first) else fail BadRange.malformed
@@ -38,6 +42,9 @@ spec fn Range.rules_out(self, row: [Term?]) -> Bool {
 
 // A range only judges a value, since a missing optional field never removes a result.
 pub fn Range.admits(self, row: [Term?]) -> Bool {
+  claim result == not @rules_out(row)
+  claim if row[@variable] is none { result }
+
   value = row[@variable] else return true
   number = numbers.whole(value) else return false
   not number.is_below(@low) and not @high.is_below(number)
