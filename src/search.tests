@@ -2,6 +2,7 @@ import random
 import scan
 import system { FakeDisk }
 import ./pages { Damaged }
+import ./ranges
 
 with Fs, Disk, FileInfo, FileControl = FakeDisk.new()
 
@@ -39,6 +40,21 @@ test "a missing optional field never removes a result" {
   expect ask(`?b is book, optional { ?b by ?a, ?a born ?y }`) == "b1 ann 1950, b2 - -, b3 - -"
   expect ask(`?b is book, optional { ?b by ?a, optional { ?a born ?y } }`)
     == "b1 ann 1950, b1 bat -, b2 bat -, b3 - -"
+}
+
+test "a range never adds, alters or moves a row, or removes one for a missing field" (seed: u32) {
+  var rng = random.new(seed)
+  grades = ["0", "4", "5", "07", "7", "7а", "10", "11"]
+  given("b0 is book, b1 is book, b2 is book, b3 is book, ungraded is book")
+  given(List.filled_by(6, _ => "b{rng.below(4)} grade {grades[rng.below(8)]}").join(", "))
+
+  text = "select {each("?b", "?g ?b")} where ?b is book, optional \{ ?b grade ?g }"
+  var asked = query.parse(text)
+  low = rng.below(12)
+  asked.ranges.push(ranges.parse("g={low}..{rng.between(low, 12)}", asked.variables))
+  left = run(store.open("db"), asked, ["broader"]).rows
+  expect left == answer_to(text).rows.filter(row => left.has(row))
+  expect left.any(row => row.has("ungraded"))
 }
 
 test "a book isn't shown with another book's author" {
