@@ -43,7 +43,7 @@ Each follows the name of the catalog's folder.
 | `add S P V`, `remove S P V` | Adds or removes one fact. |
 | `load FILE... [--format FORMAT] [--donor NAME]`, and `unload` likewise | Adds or removes all the files' facts, or none. `-` is standard input. |
 | `withdraw NAME` | Takes back all that a donor gives. |
-| `query TEXT [--explain] [--tabs] [--broader PROPERTY]...` | Prints the matches. |
+| `query TEXT [--explain] [--tabs] [--broader PROPERTY]... [--range NAME=LOW..HIGH]...` | Prints the matches. |
 | `dump [--index spo\|pos\|osp] [--donors]` | Prints every fact, as `load` reads them. With `--donors`, there's a line for each of its donors. |
 | `donors` | Lists each donor, how many facts they give, and how many of those nobody else gives. |
 | `shapes` | Counts the subjects that have each set of properties. |
@@ -136,6 +136,34 @@ can't begin with one of `“ ” „ « » ‘ ’`. Inside them, these are all 
 
 No row is printed twice. A book with two authors has a row for each, if you ask for its author.
 
+### Ranges
+
+    tmp/main data query --range g=6..10 '?b title ?t, ?b grade ?g'
+
+```
+b       t                  g
+book-1  Алгебр ба геометр  7
+book-3  Монголын ургамал   6
+```
+
+`--range NAME=LOW..HIGH` leaves out a match if its value for `?NAME` is below LOW, is above HIGH, or
+isn't a whole number. NAME ends at the last `=`. The option can be repeated, even for one variable,
+and each one applies.
+
+- A whole number is one or more of the digits 0 to 9 and nothing else, of any length. So `07` counts
+  as 7, and `7а`, `7.0`, `-7` and `5-6` are left out. LOW and HIGH are written the same way, and may
+  be equal. Both are needed, so for the years since 1990, write `y=1990..9999`.
+- Values are printed as they're stored, and sorted as text. In a pattern, `7` still isn't `07`.
+- The variable needn't be one that `select` shows. A row is printed if any match that gives it is
+  left.
+- **A missing optional field never removes a result.** With `optional { ?b grade ?g }`, a book that
+  has no grade stays, and one that only has grades outside the range goes. To leave out both, make
+  the pattern required.
+- With `--explain`, the number of matches is the number of rows printed. The rest describes the
+  search, which a range doesn't change or shorten.
+
+A NAME that isn't in the query, a range of another form and LOW above HIGH all exit 2.
+
 ## How it works
 
 The indexes are copy-on-write B+ trees (src/tree.stet) in one append-only file (src/pages.stet). A
@@ -150,7 +178,8 @@ A query is parsed (src/query.stet), and its topics are expanded (src/goals.stet)
 repeat a long search for every row. It judges by the indexes' counts, and by how often a property
 occurs with those already matched (src/estimates.stet). Optional groups come last, and
 src/engine.stet runs the plan. If a step meets many facts that don't fit, it looks up more parts of
-its pattern, and the explanation says so.
+its pattern, and the explanation says so. Ranges (src/ranges.stet) judge each finished match, before
+its columns are selected.
 
 A million facts load in about a second, using 250 MB of memory, and take 45 MB on disk. A narrow
 query on them takes about a tenth of a second or less. A load, an answer and `check` each hold their
@@ -218,21 +247,27 @@ Proved:
 - The plan has each of the query's patterns, whatever the estimates say. A required one stays
   required, and an optional one stays in its group.
 - An answer has no row twice, and a line is printed for each row.
+- A range admits just the whole numbers from its low end to its high one, whatever their length or
+  leading zeros, and any match that has no value for its variable.
 
 Proved, provided that each step of the plan finds just the facts that fit its pattern
 (src/meaning.stet):
-- The answer has every match of the plan, and nothing else.
-- Whatever meets the required patterns is in the answer, with or without its optional fields.
+- The answer has every match of the plan that's within all the ranges, and nothing else. So a range
+  never adds or alters a row.
+- Whatever meets the required patterns is in the answer, with or without its optional fields, unless
+  a range rules out a value that it has.
 - An optional group that has a match never leaves its fields blank.
 
 Only tested:
 - Searching an index for a step's facts, and reading the links between topics the right way around.
 - Turning a query's text into patterns, and refusing one whose optional group is out of place.
-- The order of the rows, and the text of each printed line.
+- Turning each `--range` into a variable and two ends for the query, and refusing a bad one.
+- The order of the rows, with or without ranges, and the text of each printed line.
 - That parsing, searching, planning and matching end. None of them follows the topics' links.
 - That the whole answer is right, whichever plan is chosen. It's compared with a plain model's on
   generated catalogs and random plans, and with SQLite's on about 40,000 facts. Both comparisons use
   indexes of many pages, removals, compactions, `under a|b` and several `--broader` properties.
+  Answers with ranges are compared with the model's on small catalogs, and not with SQLite's.
 - That a query stays quick when one term has most of the facts. That's tried on a few kinds of
   query, and a bad estimate can still make another slow.
 - The counts of shapes, the estimates, the planner's choices and the explanation's text.
