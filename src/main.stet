@@ -75,7 +75,8 @@ Input is cli.Cli {
 }
 
 Search is cli.Cli {
-  broader as "--broader PROPERTY", range as "--range NAME=LOW..HIGH"
+  broader as "--broader PROPERTY"
+  range as "--range NAME=LOW..HIGH"
 }
 
 Dump is cli.Cli { index as "--index" }
