@@ -173,18 +173,19 @@ fn Trial.is_left_out(self, values: Values, range: Range) -> Bool {
   number < range.low or number > range.high
 }
 
+fn Trial.spelling_of(self, values: Values, name: Str) -> Str {
+  if values.get(name) is some(word) { @spellings[Int(word)] } else { "" }
+}
+
 fn Trial.expect_answer(self, question: Question, answer: [Row]) {
   var expected = solve(@triples, ancestry_of(@triples, question.broader), question.group, Map())
     .filter(values => not question.ranges.any(range => @is_left_out(values, range)))
-    .map(values => question.selected.map(name => if values.get(name) is some(word) {
-      "{@term(word)}"
-    } else {
-      ""
-    }))
+    .map(values => question.selected.map(name => @spelling_of(values, name)))
 
   expected.sort()
   expected.dedup()
-  expect answer == expected.map(row => row.map(cell => Term.of(cell)))
+  expect answer
+    == expected.map(row => row.map(cell => @spellings.find(cell).map(at => @term(Word.all[at]))))
 }
 
 fn Trial.ask(edit self, count: Int) {
