@@ -189,24 +189,29 @@ hold the record in memory. Restoring a million gifts takes about three seconds a
 
 ## What's proved, and what's tested
 
+The proofs begin once a command has been read. Turning its options, files and text into a change or
+a query is only tested, and so are the words and numbers that it prints.
+
 ### The indexes
 
 Proved, provided that each page reads back as it was written (src/contents.stet):
 - No command saves indexes that hold different facts, unless they already differed or were damaged.
-- A change with no donor named adds or removes just the given facts, in all three indexes, however
-  their pages split or empty. Each index stays in order, with the right counts. A compaction keeps
-  exactly the same facts.
+- A change that involves no donor adds or removes just the given facts, in all three indexes. Each
+  index stays in order, and knows how many facts it has.
+- A compaction keeps exactly the same facts.
 
 Also proved:
-- A change or a compaction replaces the head only after the pages file has been synced, and succeeds
-  only if it has replaced it. Only then is a change reported, or the old pages file cleared away.
-  Each tries that just once, except that a change may start again if the disk fills up.
+- A change or a compaction syncs the pages file before it replaces the head, and succeeds only if it
+  has replaced the head. It tries once, though a change may start again if the disk fills up.
+- A change is reported only after its head is saved. A compaction clears away its old pages file
+  only after that, too.
 - The bytes of a key, a page or the head decode to what they were made from.
 
 Checked at run time: the head and each page are compared with their checksums as they're read.
 
 Only tested:
-- Those bytes go to the right place in the right file, and come back from there.
+- Those bytes are all written, to the right place in the right file, and come back from there.
+- Clearing away old or unfinished pages spares those that the catalog still needs.
 - After a crash, the catalog is as the last saved head describes it. A simulation tries kills, power
   cuts and disk failures at the file operations of each command that writes, and a script kills the
   real program at several stages of `load`, `unload`, `compact`, an `unload` that also compacts, and
@@ -218,51 +223,54 @@ Only tested:
 
 ### Donors
 
-Proved, provided that pages read back, and that searches find just what's stored: a fact's recorded
-donors, whether a fact is in the catalog, and the facts that a donor gives.
-- In whatever a command saves, a fact is there exactly when some donor gives it, if that was so
-  before.
+A gift is one fact from one donor.
+
+Proved, provided that the catalog was sound before, that pages read back, and that looking up facts
+and their donors finds just what's stored:
+- In whatever a command saves, a fact is there exactly when some donor gives it.
 - A change gives or takes back just the gifts that it's asked to (src/changes.stet). So taking back,
   withdrawing or replacing one donor's gifts never changes another's. A compaction keeps them all.
 
 Also proved:
-- While nothing is recorded, as in an old catalog, the school gives every fact and nobody else does.
-- Renaming puts the donor's name before just the subjects and values that it should. Two renamed
-  items only get one name if they had the same name and the same donor.
+- In a catalog from before there were donors, the school gives every fact and nobody else does.
+- Renaming puts the donor's name before a fact's subject, and before the value of a `--link`
+  property. It changes nothing with `--shared-names`, or in a fact that leads to a broader topic.
+- Two renamed items only get one name if they had the same name and the same donor. An item that's
+  loaded as `nom/17` without renaming is still the same item as nom's `17`.
 
 Only tested:
-- Those three searches, and the numbers that a change prints. Random changes are compared with a
-  plain set of gifts.
-- Turning a command's options and files into a change, with every fact passed through the renaming.
+- Looking up facts and their donors. Random changes are compared with a plain set of gifts.
+- That `--donor` passes every fact through the renaming.
 - That facts and donors stay together through crashes, full disks and commands that run at once.
-- That a catalog which the last version wrote still opens.
-- What `donors` and `dump --donors` print, and that the dump loads back as the same gifts.
+- That a catalog from before there were donors still opens.
+- That `dump --donors` loads back as the same gifts.
 
 ### Queries
 
 Proved:
 - Expanding a query's topics ends, and so does explaining its answer, whatever loops there are.
-- `under` stands for every topic under the given ones, each once, and no others, by the links that
-  were read.
+- Given the links between topics, expanding `under` finds the named topics and all that are under
+  them, each once, and no others.
 - The plan has each of the query's patterns, whatever the estimates say. A required one stays
   required, and an optional one stays in its group.
 - An answer has no row twice, and a line is printed for each row.
 - A range admits just the whole numbers from its low end to its high one, whatever their length or
-  leading zeros, and any match that has no value for its variable.
+  leading zeros. It also admits a match that has no value for its variable.
 
 Proved, provided that each step of the plan finds just the facts that fit its pattern
 (src/meaning.stet):
-- The answer has every match of the plan that's within all the ranges, and nothing else. So a range
-  never adds or alters a row.
+- The answer has every match of the chosen plan that's within all the ranges, and nothing else. So
+  a range never adds or alters a row. That every plan has the same matches is only tested.
 - Whatever meets the required patterns is in the answer, with or without its optional fields, unless
   a range rules out a value that it has.
 - An optional group that has a match never leaves its fields blank.
 
 Only tested:
-- Searching an index for a step's facts, and reading the links between topics the right way around.
-- Turning a query's text into patterns, and refusing one whose optional group is out of place.
-- Turning each `--range` into a variable and two ends for the query, and refusing a bad one.
-- The order of the rows, with or without ranges, and the text of each printed line.
+- Searching an index for a step's facts.
+- That `under` is expanded by all the catalog's links, read the right way around, and that its
+  pattern then searches for the topics that were found.
+- Refusing a bad `--range`, or a query whose optional group is out of place.
+- The order of the rows, with or without ranges.
 - That parsing, searching, planning and matching end. None of them follows the topics' links.
 - That the whole answer is right, whichever plan is chosen. It's compared with a plain model's on
   generated catalogs and random plans, and with SQLite's on about 40,000 facts. Both comparisons use
@@ -270,12 +278,12 @@ Only tested:
   Answers with ranges are compared with the model's on small catalogs, and not with SQLite's.
 - That a query stays quick when one term has most of the facts. That's tried on a few kinds of
   query, and a bad estimate can still make another slow.
-- The counts of shapes, the estimates, the planner's choices and the explanation's text.
+- The counts of shapes, the estimates and the planner's choices.
 
 ### Loading
 
-Proved: unless it's told the separator, the reader of tables refuses any file with a tab on its first
-line, such as a dump.
+Proved: a file with a tab on its first line, such as a dump, is never read as a table unless the
+reader is told the separator, as `--format` does.
 
 Only tested: choosing the reader by a file's name or `--format`, the formats' other rules, and that
 a dump loads back as the same facts.
