@@ -81,3 +81,84 @@ These may be deliberate, but each could hurt a user.
 
 One harmless exception to NOTES.md: a catalog that has never held a fact and has lost its head is
 called "no catalog" (exit 1), and not damaged.
+
+## 2027-01-08, of 5ca0c24
+
+The code is the same as in the review above, so its bugs still stand.
+
+### What I tried
+- A catalog replaced during a load, one inside another, other files in its folder, a slow dump during
+  a compaction, closed or full output, and writes stopped by a limit on a file's size.
+- 600 flipped bits and zeroed blocks in a catalog with three donors, each followed by ten reads, a
+  change and the same reads again. Each read was right or exited 3, and `check` missed none that
+  mattered. If the head was whole, a plain dump by some index always saved the facts.
+- Optional groups that come before required patterns, arguments that look like options, and about
+  twenty more odd files.
+- The time of about twenty queries of the kinds that teachers ask, on up to 580,000 facts and 20,000
+  topics, and beside values of up to 1 MB.
+
+### Bugs
+
+**1. Replacing a catalog's folder during a change destroys the replacement.** README.md has a backup
+restored into a new catalog, and moving that into place is the natural next step.
+
+    awk 'BEGIN { for (i = 0; i < 1000000; i++) print i "\ttitle\tT" i }' > big.tsv
+    tmp/main data init; tmp/main new init; tmp/main new add b1 title A
+    tmp/main data load big.tsv &
+    until [ -s data/catalog-1.pages ]; do sleep 0.01; done
+    mv data old; mv new data; wait
+    tmp/main data dump
+
+`data` should still hold b1, and the load should either fail or be saved in one of the two catalogs
+(rule 2 in NOTES.md). Instead, in three tries of three, the load prints "added 1,000,000 facts" and
+exits 0. Then `old` has no facts, and `data dump` exits 3 with "the pages file is cut short" for all
+three indexes. If `new` has been compacted once, its pages file is deleted. The same happens if
+`data` is a symbolic link that's switched with `ln -sfn`.
+
+**2. A change deletes a document in the catalog's folder if it's named like `catalog-2026.pages`.**
+Apple's word processor gives its documents that ending.
+
+    tmp/main docs init; echo essay > docs/catalog-2026.pages
+    tmp/main docs add b1 title A; ls docs
+
+The document should stay, since the program didn't make it, and nothing says that the folder can't
+hold other files. Instead it's gone, with exit 0 and no warning. If that name is a folder with a file
+in it, the `add` is saved but exits 1 with "the folder isn't empty", and so does `compact`.
+
+**3. A query about one named book lists other books' authors as its own.**
+
+    printf 'id,title,author,born\nb1,A,Bat,\nb2,B,Dorj,\nBat,,,1950\nDorj,,,1960\n' > e.csv
+    tmp/main e init; tmp/main e load e.csv
+    tmp/main e query 'b1 title ?t, optional { b1 author ?a }, ?a born ?y'
+
+It should exit 2, since NOTES.md says that a query is refused if an optional group would tie a later
+pattern to the rest. This is that rule's own example with `b1` for `?b`, and
+`?b title A, optional { ?b author ?a }, ?a born ?y` is refused. Instead it exits 0, and prints
+`A Dorj 1960` as well as `A Bat 1950`, though Dorj didn't write A.
+
+**4. Pairing grade 7 books with grade 8 books by the same author takes minutes,** if the books for
+other grades have the author "unknown".
+
+    awk 'BEGIN { print "id,grade,author"; for (i = 0; i < 180000; i++)
+      print i "," i % 12 + 1 "," (i % 12 < 4 ? "unknown" : "A" int(i / 12)) }' > g.csv
+    tmp/main g init; tmp/main g load g.csv
+    tmp/main g query --explain '?a grade 7, ?a author ?p, ?b author ?p, ?b grade 8'
+
+It should take under a second on these 360,000 facts, since with `?b grade ?g` and `--range g=8..8`
+it takes 0.2 s. Instead the 15,000 rows took 194 s, with nothing else running, and step 3 made
+225,000,000 rows. Half as many books took 43 s. README.md admits that a bad estimate can make a query
+slow. Unlike bug 2 of the review above, this needs just one donor, and no match has an unknown author.
+
+### For the owner to decide
+- **Should there be a rescue when a pages file loses its end?** With one byte cut off, which was only
+  padding, `dump` prints no facts and says that the file is cut short. There's no rescue for a
+  damaged head either. In both cases every page is whole, and only a backup helps.
+- **Should `--replace` and `withdraw` refuse a donor that gives nothing?** With `Nom` typed for `nom`,
+  `load --replace` exits 0 and leaves each book in the catalog twice. `withdraw Nom` prints "removed 0
+  facts", as it would for a real donor whose facts are all shared.
+- **Should `--format tabs` treat quotes as CSV does?** If two rows in a row end with a ditto mark `"`
+  for the author, the load exits 0. The second book is lost, and its row becomes the first's author.
+- **Should a file of facts warn of a backslash that wasn't meant as an escape?** The value `\theta`
+  is stored as `heta`, and `D:\new\texts` with a line break and a tab in it.
+- **Should `query --tabs` be able to leave out its heading?** Piping `query --tabs '?s ?p ?v'` into
+  `load -` adds the fact `s p v`.
