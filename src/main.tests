@@ -1,5 +1,6 @@
 // These tests run the real main on a simulated machine.
 import csv
+import file_details
 import server/scenarios { CommandResult, check_all_or_nothing, check_concurrent, run_command }
 
 const whole_state: List<Text> = [
@@ -895,5 +896,24 @@ test "a bad range is refused, even beside a good one" with scenarios {
   bad = each("g=10..5", "grade=5..10", "g=5..", "'?g=5..10'", "''", "")
   with_graded_books(() => {
     expect_refused("db query '?b grade ?g' {each("", "--range g=1..9")} --range {bad}", "--range")
+  })
+}
+
+// Copies db as `cp -al` does.
+fn link_copy(name: Str) {
+  io.make_folders("./{name}")
+  for file in io.list_names("db") { file_details.make_hard_link("db/{file}", "./{name}/{file}") }
+  io.sync("./{name}")
+}
+
+test "a hard-linked copy is a separate catalog" with scenarios {
+  with_catalog(() => {
+    before = output_of("db dump")
+    link_copy("copy")
+    expect output_of("db add b3 title B") == "added 1 fact\n"
+    if each(true, false) { _ = output_of("copy compact") }
+    expect output_of("copy add b4 title C") == "added 1 fact\n"
+    expect output_of("db dump") == before + "b3\ttitle\tB\n"
+    expect output_of("copy dump") == before + "b4\ttitle\tC\n"
   })
 }
