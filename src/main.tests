@@ -1,6 +1,7 @@
 // These tests run the real main on a simulated machine.
 import csv
 import file_details
+import sim
 import server/scenarios { CommandResult, check_all_or_nothing, check_concurrent, run_command }
 
 const whole_state: List<Text> = [
@@ -915,5 +916,55 @@ test "a hard-linked copy is a separate catalog" with scenarios {
     expect output_of("copy add b4 title C") == "added 1 fact\n"
     expect output_of("db dump") == before + "b3\ttitle\tB\n"
     expect output_of("copy dump") == before + "b4\ttitle\tC\n"
+  })
+}
+
+const both_catalogs: List<Text> = ["db dump", "db check", "copy dump", "copy check"]
+
+test "whatever fails, a change to a hard-linked copy is whole or absent, and only its own"
+    with scenarios {
+  with_catalog(() => {
+    before = output_of("db dump")
+    link_copy("copy")
+    check_all_or_nothing(each("copy add b3 title B", "copy compact"), reads: both_catalogs)
+    expect output_of("db dump") == before
+  })
+}
+
+const max_operations = 80
+
+// Pauses a command before each of its file operations in turn, and calls `meanwhile`. Returns none
+// if the command ended first.
+fn run_interrupted(command: Str, meanwhile: concurrent fn()) -> CommandResult? {
+  operation = each(1..=max_operations)
+  (ran, paused) =
+    sim.pause_at_file_operation(operation, 1m, () => run_command(command), _ => meanwhile())
+  if paused is none { return none }
+  expect operation < max_operations  // So no operation was left out.
+  ran
+}
+
+test "hard-linked copies can both change at once" with scenarios {
+  with_catalog(() => {
+    before = output_of("db dump")
+    link_copy("copy")
+    (command, added) = each(("copy add b4 title C", "b4\ttitle\tC\n"), ("copy compact", ""))
+    ran = run_interrupted("db add b3 title B", () => { _ = output_of(command) }) else return
+    expect ran == CommandResult { stdout: "added 1 fact\n" }
+    expect output_of("db dump") == before + "b3\ttitle\tB\n"
+    expect output_of("copy dump") == before + added
+  })
+}
+
+test "with no room for a copy of its own, a hard-linked catalog stays as it was" with scenarios {
+  with_catalog(() => {
+    _ = output_of("db load -", summaries(100))
+    link_copy("copy")
+    before = both_catalogs.map(command => output_of(command))
+    set_room(30_000)
+    ran = run_command("db add b3 title B")
+    expect (ran.exit_code, ran.stdout) == (1, "")
+    expect catalog_files() == ["db/catalog-1.pages", "db/catalog.head"]
+    expect both_catalogs.map(command => output_of(command)) == before
   })
 }

@@ -1,4 +1,5 @@
 import file_details
+import random
 import sim
 import system { FakeDisk }
 
@@ -91,8 +92,8 @@ fn room_to_remove(batch: [Fact]) -> (Int, Int) {
   (own_bytes, written_early + store.pages.size())
 }
 
-fn saved_facts() -> Set<Fact> {
-  var store = open("db")
+fn saved_facts(folder: Path = "db") -> Set<Fact> {
+  var store = open(folder)
   store.check()
   store.facts_in(:spo)
 }
@@ -146,6 +147,64 @@ test "whatever else fails when a copy fills the disk, a change is whole, and las
 test "a disk that only says it's full at a sync loses nothing, even if the head was replaced" {
   replay = "error(Disk.sync_yielding, {each(1..=5)}, failed(full))"
   check_removal_under_faults(spare_room: 1000, replay: replay)
+}
+
+// The bytes of each file in these folders, by its path.
+fn files_in(folders: [Text]) -> Map<Text, List<u8>> {
+  var found = Map<Text, List<u8>>()
+  for folder in folders {
+    for name in io.list_names("./{folder}") {
+      found["{folder}/{name}"] = io.read("./{folder}/{name}")
+    }
+  }
+
+  found
+}
+
+// Adds the fact or compacts, and may lose power partway. Returns whether it was reported as done.
+fn write_to(folder: Path, fact: Fact?, edit rng: random.Rng) -> Bool {
+  loses_power = rng.chance(0.4)
+  if loses_power { Disk.power_loss_after = rng.below(16) }
+  is_done = {
+    if fact is some(added) { _ = change(folder, :add([added])) } else { _ = compact(folder) }
+    true
+  } catch io.Error(_) {
+    false
+  }
+
+  expect is_done or loses_power
+  if loses_power { Disk.restart(rng.below(9)) }
+  is_done
+}
+
+test "however catalogs share files, writing to one changes no byte of another" (seed: u32) {
+  var rng = random.new(seed), expected = Map<Text, Set<Fact>>()
+  create("0")
+  expected["0"] = Set()
+  for turn in 0..12 {
+    name = "{rng.below(expected.size)}"
+    if rng.chance(0.3) {
+      twin = "{expected.size}"
+      io.make_folders("./{twin}")
+      for file in io.list_names("./{name}") {
+        file_details.make_hard_link("./{name}/{file}", "./{twin}/{file}")
+      }
+
+      io.sync("./{twin}")
+      expected[twin] = expected[name]
+    }
+
+    others = expected.keys().filter(other => other != name)
+    (before, fact, compacts) = (files_in(others), long_fact("b{turn}", 1), rng.chance(0.3))
+    is_done = write_to("./{name}", if compacts { none } else { fact }, edit rng)
+    expect files_in(others) == before
+
+    if not compacts and (is_done or saved_facts("./{name}").has(fact)) {
+      _ = expected[name].add(fact)
+    }
+
+    for folder, held in expected { expect saved_facts("./{folder}") == held }
+  }
 }
 
 test "check notices an index with a fact missing or replaced" {
