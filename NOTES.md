@@ -25,6 +25,7 @@
     facts, from the same donors.
 14. A range never adds or alters a row. Each row that's printed with it is also printed without it,
     in the same order.
+15. A command never harms another catalog, even one that shares its files by hard links.
 
 Surviving a power cut isn't promised on FAT or exFAT.
 
@@ -65,6 +66,7 @@ Surviving a power cut isn't promised on FAT or exFAT.
 - The NAME in a `--range` is trimmed and composed as a term is. LOW and HIGH aren't trimmed.
 - A change compacts the catalog once old pages outweigh the live ones, and then needs room on the
   disk for a second copy of the live ones. The files keep their permissions.
+- A change to a catalog whose pages file is hard-linked compacts it first, and not again afterward.
 - Even a removal needs room for the pages that it rewrites, and for a new head.
 - A change that meets damage while compacting exits 3, and isn't saved.
 - An explanation lists a narrower topic once under each broader one, however many facts link them.

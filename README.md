@@ -57,6 +57,10 @@ already saved.
 **To make a backup,** save what `dump --donors` prints. To restore it, `load --format donors` that
 into a new catalog. A plain dump leaves out the donors, so its facts come back as the school's.
 
+A hard-linked copy, as `cp -al` and snapshot backups make, is a separate catalog. A change to a
+catalog that shares its pages file first copies the live pages to a file of its own, and exits 1 if
+there's no room for that.
+
 Damage in one index can stop any query. If another is whole, name it in `dump --donors --index`, and
 `load --format donors` that into a new catalog. If the record of donors is damaged, restore a
 backup. Without one, a plain `dump` and `load --format facts` still save the facts.

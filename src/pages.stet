@@ -35,7 +35,7 @@ const cache_bytes = 128 << 20
 const cached_item_overhead = 48
 
 pub type Pages {
-  file: io.File,
+  pub readonly file: io.File,
   written: Size,
   buffer: List<u8> = [],  // Whole pages that follow the written ones.
   cache: lru.Lru<Int, Frozen<Page>>,

@@ -3,6 +3,7 @@
 // all change in that one step. Recovery only has to ignore what the head doesn't refer to.
 import bytes { Bytes }
 import crc
+import file_details
 import io
 import ./census { Census, Outline }
 import ./changes { Change, Counts }
@@ -155,6 +156,9 @@ fn lock(folder: Path, is_shared: Bool) -> io.Lock {
   }
 }
 
+// Whether the file has another name too, as it does after `cp -al`.
+fn is_hard_linked(file: io.File) -> Bool { file_details.metadata_of(file).links > 1 }
+
 // The caller holds the lock.
 fn open_locked(folder: Path, to_write: Bool) -> Store {
   head = read_head(folder)
@@ -166,9 +170,10 @@ fn open_locked(folder: Path, to_write: Bool) -> Store {
   file = if to_write { io.open_to_write(path, create: false) } else { io.open(path) }
   if to_write {
     // Take back the space of a compaction or a change that never finished. The removal comes first,
-    // since some disks need room even to shorten a file.
+    // since some disks need room even to shorten a file. A hard-linked file's end may be another
+    // catalog's.
     io.remove(pages_path(folder, head.generation + 1), durable: false)
-    if file.size() > head.pages_size { file.resize(head.pages_size) }
+    if file.size() > head.pages_size and not is_hard_linked(file) { file.resize(head.pages_size) }
   }
 
   Store { pages: Pages(file, head.pages_size), head }
@@ -244,8 +249,13 @@ spec fn ran_out_of_room() -> Bool { Store.commit failed io.Error { reason: :full
 
 fn change_locked(folder: Path, wanted: Change) -> Counts {
   var store = open_locked(folder, to_write: true)
+
+  // Pages that were added to a hard-linked file could overwrite another catalog's.
+  needs_own_file = is_hard_linked(store.pages.file)
+  if needs_own_file { store.move_to_new_file(folder) }
+
   counts = store.apply(wanted)
-  if store.is_mostly_old_pages() {
+  if not needs_own_file and store.is_mostly_old_pages() {
     {
       store.move_to_new_file(folder)
       store.commit(folder)
