@@ -968,3 +968,24 @@ test "with no room for a copy of its own, a hard-linked catalog stays as it was"
     expect both_catalogs.map(command => output_of(command)) == before
   })
 }
+
+fn move_new_into_place() {
+  io.rename("db", "old")
+  io.rename("new", "db")
+}
+
+test "a catalog that's moved into place during a load is untouched" with scenarios {
+  with_catalog(() => {
+    before = output_of("db dump")
+    _ = output_of("new init")
+    _ = output_of("new add n1 title A")
+    load = scenarios.start_command("db load -")
+    load.type_text("b3\ttitle\tB\n")
+    scenarios.wait(1s)
+    move_new_into_place()
+    load.close_input()
+    expect load.wait_for_exit(1m) == 0
+    expect output_of("db dump") == "n1\ttitle\tA\n"
+    expect output_of("old dump") == before + "b3\ttitle\tB\n"
+  })
+}
