@@ -935,8 +935,12 @@ const max_operations = 80
 
 // Pauses a command before each of its file operations in turn, and calls `meanwhile`. Returns none
 // if the command ended first.
-fn run_interrupted(command: Str, meanwhile: concurrent fn()) -> CommandResult? {
-  operation = each(1..=max_operations)
+fn run_interrupted(
+  command: Str,
+  meanwhile: concurrent fn() fails io.Error,
+  first: Int = 1,
+) -> CommandResult? {
+  operation = each(first..=max_operations)
   (ran, paused) =
     sim.pause_at_file_operation(operation, 1m, () => run_command(command), _ => meanwhile())
   if paused is none { return none }
@@ -987,5 +991,55 @@ test "a catalog that's moved into place during a load is untouched" with scenari
     expect load.wait_for_exit(1m) == 0
     expect output_of("db dump") == "n1\ttitle\tA\n"
     expect output_of("old dump") == before + "b3\ttitle\tB\n"
+  })
+}
+
+fn files_of(folder: Path) -> List<(Text, List<u8>)> {
+  io.list_names(folder).map(name => (copy name, io.read("{folder}/{name}")))
+}
+
+test "whenever its folder is replaced, a command only writes to the one that it began on"
+    with scenarios {
+  (command, compacts) = each(
+    ("init", false),
+    ("add b3 title B", false),
+    ("add b3 title B", true),
+    ("remove b1 topic algebra", false),
+    ("load gift.tsv", false),
+    ("unload gift.tsv", false),
+    ("withdraw school", false),
+    ("compact", false),
+  )
+
+  is_linked = each(false, true)
+  with_catalog(() => {
+    if compacts { fill_with_old_pages() }
+    scenarios.write_file("gift.tsv", "b1\ttopic\talgebra\nb3\ttitle\tB\n")
+    for (name, contents) in files_of("db") { scenarios.write_file("twin/{name}", contents) }
+    for step in ["init", "add n1 title A", "compact"] { _ = output_of("new {step}") }
+    replacement = files_of("new")
+    if is_linked {
+      for name in ["db", "new"] {
+        io.rename("./{name}", "./real-{name}")
+        file_details.make_symlink("./real-{name}", "./{name}")
+      }
+    }
+
+    // A command has begun once it has made one file operation.
+    ran = run_interrupted("db {command}", move_new_into_place, first: 2) else return
+    expect files_of("db") == replacement
+    expect ran == CommandResult { stdout: output_of("twin {command}") }
+    expect files_of("old") == files_of("twin")
+  })
+}
+
+test "whenever a catalog takes the place of an empty folder, init leaves it alone" with scenarios {
+  scenarios.run(main, autostart: false, scene: () => {
+    io.make_folders("db")
+    for step in ["init", "add n1 title A"] { _ = output_of("new {step}") }
+    replacement = files_of("new")
+    ran = run_interrupted("db init", move_new_into_place) else return
+    expect ran == CommandResult {}
+    expect files_of("db") == replacement
   })
 }
