@@ -25,7 +25,8 @@
     facts, from the same donors.
 14. A range never adds or alters a row. Each row that's printed with it is also printed without it,
     in the same order.
-15. A command never harms another catalog, even one that shares its files by hard links.
+15. A command never harms another catalog, even one that shares its files by hard links, or takes
+    its folder's place while it runs.
 
 Surviving a power cut isn't promised on FAT or exFAT.
 
@@ -46,6 +47,8 @@ Surviving a power cut isn't promised on FAT or exFAT.
 - `init` leaves an existing catalog alone. If one of a catalog's two files is lost, every command
   reports it as damaged, `init` included.
 - Changes take turns. A query waits for a change that's under way, and then sees no later one.
+- A change begins before it reads its input. If its folder is then moved, it's still saved there.
+- The catalog's two files can't themselves be symbolic links. Its folder can.
 - Terms are trimmed and put in Unicode's composed form (NFC). They can't be blank or hold a zero
   byte. Except to `--range`, numbers are only text, so `7` isn't `07`, and `10` sorts before `7`.
 - Case counts in terms, so `Алгебр` isn't `алгебр`.

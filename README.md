@@ -57,6 +57,9 @@ already saved.
 **To make a backup,** save what `dump --donors` prints. To restore it, `load --format donors` that
 into a new catalog. A plain dump leaves out the donors, so its facts come back as the school's.
 
+You can move a restored catalog into place, or switch a symbolic link to it, at any time. A command
+that's under way carries on in the folder that it began on, and leaves the new one alone.
+
 A hard-linked copy, as `cp -al` and snapshot backups make, is a separate catalog. A change to a
 catalog that shares its pages file first copies the live pages to a file of its own, and exits 1 if
 there's no room for that.

@@ -16,7 +16,7 @@ fn school() -> Store {
   }
 
   store.create("db")
-  _ = store.change("db", :add(batch))
+  _ = store.change(store.hold("db"), :add(batch))
   store.open("db")
 }
 

@@ -102,10 +102,23 @@ claim before store.save_head(_, saved) {
 }
 
 // There's no other way to write to a catalog.
-claim never uses files except [files.read, store.create, store.open, store.change, store.compact]
+claim never uses files except [
+  files.read,
+  store.create,
+  store.open,
+  store.hold,
+  store.change,
+  store.compact,
+]
+
+// No file is written or removed by its path, which may have come to name another catalog's.
+claim never uses io.save
+claim never uses io.remove
+claim never uses io.open_to_write
+claim never uses io.create_new
 
 // Files are only removed to clear away an unfinished compaction, or after a commit.
-claim never uses io.remove except [store.open_locked, store.Store.commit]
+claim never uses io.Folder.remove except [store.open_locked, store.Store.commit]
 
 // A mistake in what the user gave us.
 data BadInput { message: Text }
@@ -117,10 +130,17 @@ fn check_encoding(argument: Str) {
   }
 }
 
-fn change(folder: Path, wanted: Change) {
+fn change<E>(path: Path, read_change: fn() -> Change fails E) {
   // Nobody is told of a change until it's saved.
   claim before Console.print(_) { store.change returned _ }
 
+  // The folder comes first, since another may take its place while the input is read.
+  folder = store.hold(path) catch failure {
+    _ = read_change()  // A mistake in the input is the one to report.
+    fail failure
+  }
+
+  wanted = read_change()
   counts = store.change(folder, wanted)
   added = "added {counts.gained.with_noun("fact", "facts")}"
   removed = "removed {counts.lost.with_noun("fact", "facts")}"
@@ -298,19 +318,20 @@ fn check(folder: Path) {
 }
 
 fn compact(folder: Path) {
-  (before, after) = store.compact(folder)
+  (before, after) = store.compact(store.hold(folder))
   Console.print("compacted {before.with_commas()} bytes to {after.with_commas()}")
 }
 
 fn run(folder: Path, command: Command) {
   match command {
     :init => store.create(folder)
-    :add(subject, property, value) => change(folder, :add([read_fact(subject, property, value)]))
+    :add(subject, property, value) =>
+      change(folder, () => :add([read_fact(subject, property, value)]))
     :remove(subject, property, value) =>
-      change(folder, :remove([read_fact(subject, property, value)]))
-    :load(files, input, edition) => change(folder, loading(files, input, edition))
-    :unload(files, input) => change(folder, unloading(files, input))
-    :withdraw(name) => change(folder, :withdraw(read_donor(name)))
+      change(folder, () => :remove([read_fact(subject, property, value)]))
+    :load(files, input, edition) => change(folder, () => loading(files, input, edition))
+    :unload(files, input) => change(folder, () => unloading(files, input))
+    :withdraw(name) => change(folder, () => :withdraw(read_donor(name)))
     :query(text, options) => run_query(folder, text, options)
     :dump(options) if options.donors => dump_donors(folder, options.index)
     :dump(options) => dump(folder, options.index)

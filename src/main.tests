@@ -330,6 +330,7 @@ test "an explanation tells of a step that turned to another way of searching" wi
 test "mistakes are refused" with scenarios {
   with_catalog(() => {
     expect run_command("bd add a b c") == refusal(1, "bd has no catalog; init makes one")
+    expect run_command("bd add a ' ' c").exit_code == 2
     expect run_command("db add a ' ' c")
       == refusal(2, "a subject, a property or a value can't be blank or hold a zero byte")
   })
@@ -1019,10 +1020,10 @@ test "whenever its folder is replaced, a command only writes to the one that it 
     for step in ["init", "add n1 title A", "compact"] { _ = output_of("new {step}") }
     replacement = files_of("new")
     if is_linked {
-      for name in ["db", "new"] {
-        io.rename("./{name}", "./real-{name}")
-        file_details.make_symlink("./real-{name}", "./{name}")
-      }
+      io.rename("db", "first")
+      io.rename("new", "second")
+      file_details.make_symlink("first", "db")
+      file_details.make_symlink("second", "new")
     }
 
     // A command has begun once it has made one file operation.

@@ -18,7 +18,7 @@ fn plan_for(text: Str) -> Plan {
   }
 
   store.create("db")
-  _ = store.change("db", :add(batch))
+  _ = store.change(store.hold("db"), :add(batch))
   var catalog = store.open("db")
   (expanded, _) = goals.expand(edit catalog, query.parse(text).group, ["broader"])
   choose(edit catalog, expanded)

@@ -14,7 +14,7 @@ fn given(text: Str) {
   })
 
   store.create("db")
-  _ = store.change("db", :add(batch))
+  _ = store.change(store.hold("db"), :add(batch))
 }
 
 fn answer_to(text: Str) -> Answer { run(store.open("db"), query.parse(text), ["broader"]) }

@@ -1,10 +1,13 @@
 // A catalog's folder. The three indexes and the ledger of donors share one pages file, and a small
 // head file names their roots. A change adds pages, syncs them and then replaces the head, so they
 // all change in that one step. Recovery only has to ignore what the head doesn't refer to.
+//
+// A command opens the folder once, and finds each file through that. Its path may come to name
+// another catalog at any moment.
 import bytes { Bytes }
 import crc
 import file_details
-import io
+import io { Folder }
 import ./census { Census, Outline }
 import ./changes { Change, Counts }
 import ./contents { Contents }
@@ -107,20 +110,19 @@ pub proof fn school_gives_old_facts(head: Head, disk: Contents, gift: Gift) {
 const spare_bytes = 64 << 10
 const max_samples = 64
 const head_magic = "catalog of facts\n"
+const head_name = "catalog.head"
 
-fn head_path(folder: Path) -> Path { "{folder}/catalog.head" }
 fn pages_name(generation: Int) -> Text { "catalog-{generation}.pages" }
-fn pages_path(folder: Path, generation: Int) -> Path { "{folder}/{pages_name(generation)}" }
 
 fn is_pages_name(name: Str) -> Bool {
   name.trim_prefix("catalog-").trim_suffix(".pages").to_int() is some(generation)
     and name == pages_name(generation)
 }
 
-fn save_head(folder: Path, head: Head) {
-  claim before io.save(_, saved, durable) { durable and encode_head(head) returned saved }
+fn save_head(folder: Folder, head: Head) {
+  claim before Folder.save(_, _, saved, _, durable) { durable and encode_head(head) returned saved }
 
-  io.save(head_path(folder), encode_head(head))
+  folder.save(head_name, encode_head(head))
 }
 
 fn encode_head(head: Head) -> List<u8> {
@@ -137,10 +139,10 @@ fn decode_head(saved: [u8]) -> Head? {
   bytes.try_decode<Head>(checked[4..])
 }
 
-fn read_head(folder: Path) -> Head {
-  saved = io.read(head_path(folder)) catch io.Error { reason: :missing, .. } {
+fn read_head(folder: Folder) -> Head {
+  saved = folder.read(head_name) catch io.Error { reason: :missing, .. } {
     // An `init` that was cut off leaves only an empty pages file.
-    if io.list(folder).any(entry => is_pages_name(entry.name) and entry.stat.size > 0) {
+    if folder.list().any(entry => is_pages_name(entry.name) and entry.stat.size > 0) {
       fail Damaged { what: "the head file is missing" }
     }
 
@@ -150,29 +152,26 @@ fn read_head(folder: Path) -> Head {
   decode_head(saved) else fail Damaged { what: "the head file can't be read" }
 }
 
-fn lock(folder: Path, is_shared: Bool) -> io.Lock {
-  io.lock("{folder}/", shared: is_shared) catch io.Error { reason: :missing, .. } {
-    fail NoCatalog {}
-  }
+// Settles which catalog a change is for. It takes no lock, so other runs needn't wait yet.
+pub fn hold(path: Path) -> Folder {
+  Folder.open_to_edit(path) catch io.Error { reason: :missing, .. } { fail NoCatalog {} }
 }
 
 // Whether the file has another name too, as it does after `cp -al`.
 fn is_hard_linked(file: io.File) -> Bool { file_details.metadata_of(file).links > 1 }
 
 // The caller holds the lock.
-fn open_locked(folder: Path, to_write: Bool) -> Store {
+fn open_locked(folder: Folder, to_write: Bool) -> Store {
   head = read_head(folder)
-  path = pages_path(folder, head.generation)
-  if not io.exists(path) {
-    fail Damaged { what: "{pages_name(head.generation)} is missing" }
-  }
+  name = pages_name(head.generation)
+  if not folder.exists(name) { fail Damaged { what: "{name} is missing" } }
 
-  file = if to_write { io.open_to_write(path, create: false) } else { io.open(path) }
+  file = if to_write { folder.open_to_write(name, create: false) } else { folder.open(name) }
   if to_write {
     // Take back the space of a compaction or a change that never finished. The removal comes first,
     // since some disks need room even to shorten a file. A hard-linked file's end may be another
     // catalog's.
-    io.remove(pages_path(folder, head.generation + 1), durable: false)
+    folder.remove(pages_name(head.generation + 1), durable: false)
     if file.size() > head.pages_size and not is_hard_linked(file) { file.resize(head.pages_size) }
   }
 
@@ -181,34 +180,35 @@ fn open_locked(folder: Path, to_write: Bool) -> Store {
 
 // Gives back the space that a failed run took. If that fails too, the first failure is the one to
 // report, and the next change tries again.
-fn clear_unfinished(folder: Path) {
+fn clear_unfinished(folder: Folder) {
   _ = open_locked(folder, to_write: true) catch _ {}
 }
 
 // Makes an empty catalog, unless the folder has one already.
-pub fn create(folder: Path) {
-  io.make_folders(folder)
-  _lock = lock(folder, is_shared: false)
+pub fn create(path: Path) {
+  folder = Folder.open_or_create(path)
+  _lock = folder.lock()
   _ = open_locked(folder, to_write: false) catch NoCatalog(_) {
     head = Head {}
-    io.save(pages_path(folder, head.generation), [])
+    folder.save(pages_name(head.generation), [])
     return save_head(folder, head)
   }
 
-  io.sync(folder)  // The run that made it may have been killed before it synced.
+  folder.sync()  // The run that made it may have been killed before it synced.
 }
 
 // The lock is only needed while the files are opened, since no page is ever overwritten.
-pub fn open(folder: Path) -> Store {
-  claim io.open_to_write never called and io.remove never called and io.save never called
-  claim io.create_new never called
+pub fn open(path: Path) -> Store {
+  claim Folder.open_to_write never called and Folder.create_new never called
+  claim Folder.save never called and Folder.remove never called
 
-  _lock = lock(folder, is_shared: true)
+  folder = Folder.open_to_read(path) catch io.Error { reason: :missing, .. } { fail NoCatalog {} }
+  _lock = folder.lock(shared: true)
   open_locked(folder, to_write: false)
 }
 
 // Makes all of this change or none of it.
-pub fn change(folder: Path, wanted: Change) -> Counts {
+pub fn change(folder: Folder, wanted: Change) -> Counts {
   // In the head that's saved, all three indexes have had the same change.
   claim before save_head(_, saved) {
     last read_head returned found and every disk: Contents {
@@ -226,19 +226,19 @@ pub fn change(folder: Path, wanted: Change) -> Counts {
   }
 
   // The head is replaced after every page is durable, and success means that it was.
-  claim before io.save(_, _, _) { last io.File.sync returned _ }
-  claim before io.save(_, _, _) {
+  claim before Folder.save(_, _, _, _, _) { last io.File.sync returned _ }
+  claim before Folder.save(_, _, _, _, _) {
     after io.File.write_at(_, _, _) returned _ { io.File.sync returned _ }
   }
 
-  claim if succeeds { last io.save returned _ }
-  claim never uses io.save except [save_head]
+  claim if succeeds { last Folder.save returned _ }
+  claim never uses Folder.save except [save_head]
 
   // It only starts again if the disk filled up.
-  claim before io.save(_, _, _) { io.save never called or ran_out_of_room() }
+  claim before Folder.save(_, _, _, _, _) { Folder.save never called or ran_out_of_room() }
   claim before io.File.write_at(_, _, _) { io.File.sync never called or ran_out_of_room() }
 
-  _lock = lock(folder, is_shared: false)
+  _lock = folder.lock()
   change_locked(folder, wanted) catch failure {
     clear_unfinished(folder)
     fail failure
@@ -247,7 +247,7 @@ pub fn change(folder: Path, wanted: Change) -> Counts {
 
 spec fn ran_out_of_room() -> Bool { Store.commit failed io.Error { reason: :full, .. } }
 
-fn change_locked(folder: Path, wanted: Change) -> Counts {
+fn change_locked(folder: Folder, wanted: Change) -> Counts {
   var store = open_locked(folder, to_write: true)
 
   // Pages that were added to a hard-linked file could overwrite another catalog's.
@@ -447,7 +447,7 @@ fn each_outline(index: Tree, edit pages: Pages, prefix: [u8], visit: fn(Outline)
 }
 
 // Rewrites the catalog without its old pages. Returns its size in bytes before and after.
-pub fn compact(folder: Path) -> (Size, Size) {
+pub fn compact(folder: Folder) -> (Size, Size) {
   // In the head that's saved, each index has the facts that it had.
   claim before save_head(_, saved) {
     last read_head returned found and every disk: Contents {
@@ -465,13 +465,13 @@ pub fn compact(folder: Path) -> (Size, Size) {
   }
 
   // The head is replaced once, after every page is durable, and success means that it was.
-  claim before io.save(_, _, _) { last io.File.sync returned _ }
+  claim before Folder.save(_, _, _, _, _) { last io.File.sync returned _ }
   claim after io.File.sync(_) returned _ { io.File.write_at never called }
-  claim io.save.calls.size <= 1
-  claim if succeeds { io.save returned _ }
-  claim never uses io.save except [save_head]
+  claim Folder.save.calls.size <= 1
+  claim if succeeds { Folder.save returned _ }
+  claim never uses Folder.save except [save_head]
 
-  _lock = lock(folder, is_shared: false)
+  _lock = folder.lock()
   var store = open_locked(folder, to_write: true)
   size_before = store.pages.size()
   {
@@ -490,7 +490,7 @@ fn Store.is_mostly_old_pages(self) -> Bool {
   @pages.size() > 2 * live_bytes + spare_bytes
 }
 
-fn Store.move_to_new_file(edit self, folder: Path) {
+fn Store.move_to_new_file(edit self, folder: Folder) {
   claim every disk: Contents {
     if succeeds and disk.fits_every_page() {
       every at, index in @head.indexes {
@@ -506,11 +506,10 @@ fn Store.move_to_new_file(edit self, folder: Path) {
     }
   }
 
-  old_path = pages_path(folder, @head.generation)
+  old_name = pages_name(@head.generation)
   @head.generation += 1
-  new_path = pages_path(folder, @head.generation)
-  var fresh = Pages(io.create_new(new_path, replacing: old_path), 0)
-  io.sync_parent(new_path)
+  var fresh = Pages(folder.create_new(pages_name(@head.generation), replacing: old_name), 0)
+  folder.sync()
   for done, edit index in @head.indexes {
     invariant every disk: Contents {
       if disk.fits_every_page() {
@@ -528,15 +527,15 @@ fn Store.move_to_new_file(edit self, folder: Path) {
   @pages = fresh
 }
 
-fn Store.commit(edit self, folder: Path) {
+fn Store.commit(edit self, folder: Folder) {
   // The old pages file stays until the new head is durable.
-  claim before io.remove(_, _) { save_head returned _ }
+  claim before Folder.remove(_, _, _) { save_head returned _ }
 
   @pages.sync()
   @head.pages_size = @pages.size()
   save_head(folder, @head)
-  for name in io.list_names(folder) {
-    if is_pages_name(name) and name != pages_name(@head.generation) { io.remove("{folder}/{name}") }
+  for name in folder.list_names() {
+    if is_pages_name(name) and name != pages_name(@head.generation) { folder.remove(name) }
   }
 }
 

@@ -32,9 +32,9 @@ test "after any changes, each index holds what a plain set does" (changes: [Step
     }
 
     growth = expected.size - size_before
-    expect change("db", if step.action is :add { :add(batch) } else { :remove(batch) })
+    expect change(hold("db"), if step.action is :add { :add(batch) } else { :remove(batch) })
       == Counts { gained: max(growth, 0), lost: max(-growth, 0) }
-    if step.compacts { _ = compact("db") }
+    if step.compacts { _ = compact(hold("db")) }
     var store = open("db")
     store.check()
     for order in Order.all { expect store.facts_in(order) == expected }
@@ -44,10 +44,10 @@ test "after any changes, each index holds what a plain set does" (changes: [Step
 test "a reader keeps its view while the catalog is changed and compacted" {
   create("db")
   fact = fact_from((:a, :b, :ab))
-  _ = change("db", :add([fact]))
+  _ = change(hold("db"), :add([fact]))
   var reader = open("db")
-  _ = change("db", :remove([fact]))
-  _ = compact("db")
+  _ = change(hold("db"), :remove([fact]))
+  _ = compact(hold("db"))
   expect reader.facts_in(:pos) == Set.of([fact])
 }
 
@@ -55,7 +55,7 @@ test "compacting leaves the same people able to read and change the catalog" {
   create("db")
   mode = each(0o600, 0o664)
   for name in io.list_names("db") { file_details.chmod("db/{name}", mode) }
-  _ = compact("db")
+  _ = compact(hold("db"))
   for name in io.list_names("db") {
     details = file_details.metadata("db/{name}", follow: true) else panic("a listed file exists")
     expect details.mode & 0o777 == mode
@@ -73,7 +73,7 @@ fn catalog_to_thin_out(fact_bytes: Size) -> (List<Fact>, List<Fact>) {
   unwanted: List<Fact> = [long_fact("book1a", 1), long_fact("zine", 8 * fact_bytes + 30_000)]
   for folder in ["db", "twin"] {
     create("./{folder}")
-    _ = change("./{folder}", :add(kept + unwanted))
+    _ = change(hold("./{folder}"), :add(kept + unwanted))
   }
 
   (kept, unwanted)
@@ -82,12 +82,12 @@ fn catalog_to_thin_out(fact_bytes: Size) -> (List<Fact>, List<Fact>) {
 // Returns the room that a removal's own pages need, and the room that a copy needs, by trying it on
 // the twin. A large change has written some of its own pages before the copy begins.
 fn room_to_remove(batch: [Fact]) -> (Int, Int) {
-  var store = open_locked("twin", to_write: true)
+  var store = open_locked(hold("twin"), to_write: true)
   _ = store.apply(:remove(batch))
-  written_early = io.open(pages_path("twin", 1)).size() - store.head.pages_size
+  written_early = hold("twin").open(pages_name(1)).size() - store.head.pages_size
   store.pages.sync()
   own_bytes = store.pages.size() - store.head.pages_size
-  store.move_to_new_file("twin")
+  store.move_to_new_file(hold("twin"))
   store.pages.sync()
   (own_bytes, written_early + store.pages.size())
 }
@@ -99,9 +99,9 @@ fn saved_facts(folder: Path = "db") -> Set<Fact> {
 }
 
 fn expect_nothing_unfinished() {
-  head = read_head("db")
+  head = read_head(hold("db"))
   expect io.list_names("db") == [pages_name(head.generation), "catalog.head"]
-  expect io.open(pages_path("db", head.generation)).size() == head.pages_size
+  expect hold("db").open(pages_name(head.generation)).size() == head.pages_size
 }
 
 test "a change is saved if its own pages fit, and compacts if the copy does" {
@@ -114,13 +114,13 @@ test "a change is saved if its own pages fit, and compacts if the copy does" {
   room = each(own_bytes / 2, own_bytes, (own_bytes + copy_bytes) / 2, copy_bytes) + each(0, 1000)
   Fs.free_bytes = room
   if room > own_bytes {
-    expect change("db", :remove(unwanted)) == Counts { lost: 2 }
+    expect change(hold("db"), :remove(unwanted)) == Counts { lost: 2 }
   } else {
-    expect change("db", :remove(unwanted)) fails io.Error { reason: :full, .. }
+    expect change(hold("db"), :remove(unwanted)) fails io.Error { reason: :full, .. }
   }
 
   expect_nothing_unfinished()
-  expect read_head("db").generation == if room > copy_bytes { 2 } else { 1 }
+  expect read_head(hold("db")).generation == if room > copy_bytes { 2 } else { 1 }
   Disk.restart(0)
   expect saved_facts() == Set.of(if room > own_bytes { kept } else { kept + unwanted })
 }
@@ -129,8 +129,10 @@ test "a change is saved if its own pages fit, and compacts if the copy does" {
 fn check_removal_under_faults(spare_room: Int, replay: Str = "") {
   (kept, unwanted) = catalog_to_thin_out(1_000)
   Fs.free_bytes = room_to_remove(unwanted).1 + spare_room
-  removed: Int? =
-    simulate(replay: replay, () => some(change("db", :remove(unwanted)).lost) catch _ { none })
+  removed: Int? = simulate(
+    replay: replay,
+    () => some(change(hold("db"), :remove(unwanted)).lost) catch _ { none },
+  )
   expect removed is none | some(2)
 
   for loses_power in [false, true] {
@@ -166,7 +168,12 @@ fn write_to(folder: Path, fact: Fact?, edit rng: random.Rng) -> Bool {
   loses_power = rng.chance(0.4)
   if loses_power { Disk.power_loss_after = rng.below(16) }
   is_done = {
-    if fact is some(added) { _ = change(folder, :add([added])) } else { _ = compact(folder) }
+    if fact is some(added) {
+      _ = change(hold(folder), :add([added]))
+    } else {
+      _ = compact(hold(folder))
+    }
+
     true
   } catch io.Error(_) {
     false
@@ -210,8 +217,8 @@ test "however catalogs share files, writing to one changes no byte of another" (
 test "check notices an index with a fact missing or replaced" {
   create("db")
   fact = fact_from((:a, :b, :ab))
-  _ = change("db", :add([fact]))
-  var store = open_locked("db", to_write: true)
+  _ = change(hold("db"), :add([fact]))
+  var store = open_locked(hold("db"), to_write: true)
   order = each(Order.all)
   others = [fact_from((:a, :b, :b))].first_items(each(0, 1))
   store.head.indexes[Int(order)] =
@@ -221,7 +228,7 @@ test "check notices an index with a fact missing or replaced" {
 
 test "check notices a wrong census" {
   create("db")
-  _ = change("db", :add([fact_from((:a, :b, :ab))]))
+  _ = change(hold("db"), :add([fact_from((:a, :b, :ab))]))
   var store = open("db")
   store.head.census = Census {}
   expect store.check() fails Damaged { what: "the counts of shapes don't match the facts" }
@@ -229,8 +236,8 @@ test "check notices a wrong census" {
 
 test "check notices a gift whose fact is missing, and a key that isn't a gift" {
   create("db")
-  _ = change("db", :give([Gift { fact: fact_from((:a, :b, :ab)), donor: "nom" }]))
-  var store = open_locked("db", to_write: true)
+  _ = change(hold("db"), :give([Gift { fact: fact_from((:a, :b, :ab)), donor: "nom" }]))
+  var store = open_locked(hold("db"), to_write: true)
   missing = Gift { fact: fact_from((:a, :b, :a)), donor: "nom" }
   key = each(missing.key(), Order.spo.key(fact_from((:a, :b, :ab))))
   store.head.ledger.tree = store.head.ledger.tree.changed(edit store.pages, :add, [key])

@@ -19,7 +19,7 @@ fn given(about: fn(Int) -> Text) {
   })
 
   store.create("db")
-  _ = store.change("db", :add(batch))
+  _ = store.change(store.hold("db"), :add(batch))
 }
 
 fn answer_to(text: Str) -> Answer { search.run(store.open("db"), query.parse(text), ["broader"]) }
