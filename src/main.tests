@@ -1044,3 +1044,13 @@ test "whenever a catalog takes the place of an empty folder, init leaves it alon
     expect files_of("db") == replacement
   })
 }
+
+test "documents that are named like pages files stay as they are" with scenarios {
+  with_catalog(() => {
+    scenarios.write_file("db/catalog-2026.pages", "b9\ttitle\tZ\n")
+    scenarios.write_file("db/catalog-2027.pages/essay.txt", "essay\n")
+    _ = output_of(each("db add b3 title B", "db compact"))
+    expect output_of("db load db/catalog-2026.pages") == "added 1 fact\n"
+    expect scenarios.read_file("db/catalog-2027.pages/essay.txt") == "essay\n"
+  })
+}
