@@ -120,6 +120,11 @@ claim never uses io.create_new
 // Files are only removed to clear away an unfinished compaction, or after a commit.
 claim never uses io.Folder.remove except [store.open_locked, store.Store.commit]
 
+// No file is removed unless the catalog reserves its name.
+claim before io.Folder.remove(_, name, _) {
+  any store.read_head(_) returned found { found.reserves(name) }
+}
+
 // A mistake in what the user gave us.
 data BadInput { message: Text }
 

@@ -114,6 +114,13 @@ const head_name = "catalog.head"
 
 fn pages_name(generation: Int) -> Text { "catalog-{generation}.pages" }
 
+// A compaction can leave a pages file on either side of the present one.
+pub spec fn Head.reserves(self, name: Str) -> Bool {
+  any pages_name(number) returned reserved {
+    name == reserved and @generation - 1 <= number <= @generation + 1
+  }
+}
+
 fn is_pages_name(name: Str) -> Bool {
   name.trim_prefix("catalog-").trim_suffix(".pages").to_int() is some(generation)
     and name == pages_name(generation)

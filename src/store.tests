@@ -214,6 +214,26 @@ test "however catalogs share files, writing to one changes no byte of another" (
   }
 }
 
+test "a run clears away the catalog's leftovers, and touches no name that isn't reserved" (
+  seed: u32,
+) {
+  var rng = random.new(seed)
+  create("db")
+  for turn in 0..12 {
+    present = read_head(hold("db")).generation
+    numbers = [present - rng.between(2, 4), present + rng.between(2, 4), 2026]
+    names: List<Text> = numbers.map(pages_name) + ["catalog-0{present}.pages", "catalog.head.bak"]
+    documents = names.map(name => if rng.chance(0.5) { "{name}" } else { "{name}/essay" })
+    for document in documents { Fs.files["db/{document}"] = copy document.bytes }
+    io.sync_tree("db")
+
+    is_done = write_to("db", if rng.chance(0.6) { none } else { long_fact("b{turn}", 1) }, edit rng)
+    for document in documents { expect hold("db").read_text(document) == document }
+    for name in names { io.remove_tree("db/{name}") }
+    if is_done { expect_nothing_unfinished() }
+  }
+}
+
 test "check notices an index with a fact missing or replaced" {
   create("db")
   fact = fact_from((:a, :b, :ab))
