@@ -1,9 +1,10 @@
 # Notes
 
 ## Open questions
-- Should `--range` leave out a book that has no grade, when the grade is optional? The ticket leaves
-  out a value that "isn't a whole number", and doesn't speak of a match that has no value. Rule 3
-  says that it stays, so it does. To leave it out, make the pattern required.
+- Should the reserved names stay put? They follow the pages file's number, as the ticket allows, so
+  a document named `catalog-5.pages` is safe in a new catalog, but not after three compactions.
+- Should `init` work in a folder that holds only a document named like `catalog-2026.pages`? It looks
+  just like a catalog that has lost its head, so it's reported as one, and the document stays.
 
 ## Rules that must always hold
 1. After any crash, all three indexes hold exactly the same facts.
@@ -27,6 +28,7 @@
     in the same order.
 15. A command never harms another catalog, even one that shares its files by hard links, or takes
     its folder's place while it runs.
+16. A command never harms a file whose name the catalog doesn't reserve. README.md lists those names.
 
 Surviving a power cut isn't promised on FAT or exFAT.
 

@@ -72,6 +72,16 @@ If the disk has room for a change but not for compacting, the change is saved an
 and a later one compacts once there's room. If the change itself doesn't fit, or `compact` has no
 room, the exit code is 1. In each case the unfinished copy is gone when the command ends.
 
+**The catalog reserves these names in its folder,** and may overwrite or delete what has them. Any
+other file there is left alone.
+- `catalog.head`, and its present pages file, `catalog-N.pages`.
+- The pages files numbered N − 1 and N + 1. N starts at 1, and goes up by one with each compaction
+  and each change to a hard-linked catalog. So a higher number may come to be reserved in time.
+- Hidden drafts of its own files, such as `.catalog.head.….saving~`.
+
+If a folder has no head, a file like `catalog-2026.pages` with any number and any bytes is taken for
+a catalog that has lost its head. So run `init` before you put such a file there.
+
 **Surviving a power cut isn't promised on FAT or exFAT,** which most USB sticks use. Don't keep the
 catalog on a stick. Carry a `dump --donors` on it instead, and read that with
 `load --format donors`.
@@ -212,6 +222,7 @@ Also proved:
   has replaced the head. It tries once, though a change may start again if the disk fills up.
 - A change is reported only after its head is saved. A compaction clears away its old pages file
   only after that, too.
+- Clearing away only ever removes a pages file whose number is within one of the head's.
 - The bytes of a key, a page or the head decode to what they were made from.
 
 Checked at run time: the head and each page are compared with their checksums as they're read.

@@ -117,8 +117,12 @@ claim never uses io.remove
 claim never uses io.open_to_write
 claim never uses io.create_new
 
-// Files are only removed to clear away an unfinished compaction, or after a commit.
-claim never uses io.Folder.remove except [store.open_locked, store.Store.commit]
+// Files are only removed to clear away an unfinished compaction, or once the head is durable.
+claim never uses io.Folder.remove except [store.open_locked, store.remove_old_pages]
+
+claim before store.remove_old_pages(_, _) {
+  store.save_head returned _ or io.Folder.sync returned _
+}
 
 // No file is removed unless the catalog reserves its name.
 claim before io.Folder.remove(_, name, _) {

@@ -1054,3 +1054,15 @@ test "documents that are named like pages files stay as they are" with scenarios
     expect scenarios.read_file("db/catalog-2027.pages/essay.txt") == "essay\n"
   })
 }
+
+test "a lost head is reported whatever the pages file's number, but a folder isn't such a file"
+    with scenarios {
+  with_catalog(() => {
+    for _ in 0..3 { _ = output_of("db compact") }
+    scenarios.remove_file("db/catalog.head")
+    expect run_command("db init") == refusal(3, "db is damaged: the head file is missing")
+
+    scenarios.write_file("docs/catalog-2027.pages/essay.txt", "essay\n")
+    expect output_of("docs init") == ""
+  })
+}

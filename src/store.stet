@@ -121,9 +121,12 @@ pub spec fn Head.reserves(self, name: Str) -> Bool {
   }
 }
 
-fn is_pages_name(name: Str) -> Bool {
-  name.trim_prefix("catalog-").trim_suffix(".pages").to_int() is some(generation)
-    and name == pages_name(generation)
+// Without a head, there's no telling which number the pages file has.
+fn may_hold_pages(entry: io.Entry) -> Bool {
+  entry.name.trim_prefix("catalog-").trim_suffix(".pages").to_int() is some(generation)
+    and entry.name == pages_name(generation)
+    and entry.stat.kind is not :folder
+    and entry.stat.size > 0
 }
 
 fn save_head(folder: Folder, head: Head) {
@@ -149,9 +152,7 @@ fn decode_head(saved: [u8]) -> Head? {
 fn read_head(folder: Folder) -> Head {
   saved = folder.read(head_name) catch io.Error { reason: :missing, .. } {
     // An `init` that was cut off leaves only an empty pages file.
-    if folder.list().any(entry => is_pages_name(entry.name) and entry.stat.size > 0) {
-      fail Damaged { what: "the head file is missing" }
-    }
+    if folder.list().any(may_hold_pages) { fail Damaged { what: "the head file is missing" } }
 
     fail NoCatalog {}
   }
@@ -514,9 +515,13 @@ fn Store.move_to_new_file(edit self, folder: Folder) {
   }
 
   old_name = pages_name(@head.generation)
-  @head.generation += 1
-  var fresh = Pages(folder.create_new(pages_name(@head.generation), replacing: old_name), 0)
+  var fresh = Pages(folder.create_new(pages_name(@head.generation + 1), replacing: old_name), 0)
   folder.sync()
+
+  // The last compaction may have been killed before it removed its old file, whose name is about to
+  // stop being reserved. That sync has made its head durable.
+  remove_old_pages(folder, @head)
+  @head.generation += 1
   for done, edit index in @head.indexes {
     invariant every disk: Contents {
       if disk.fits_every_page() {
@@ -541,9 +546,13 @@ fn Store.commit(edit self, folder: Folder) {
   @pages.sync()
   @head.pages_size = @pages.size()
   save_head(folder, @head)
-  for name in folder.list_names() {
-    if is_pages_name(name) and name != pages_name(@head.generation) { folder.remove(name) }
-  }
+  remove_old_pages(folder, @head)
+}
+
+// Removes the pages file that came before this head's. The head has to be durable.
+fn remove_old_pages(folder: Folder, head: Head) {
+  name = pages_name(head.generation - 1)
+  if folder.exists(name) { folder.remove(name) }  // Most changes are spared the removal's sync.
 }
 
 fn Head.index(self, order: Order) -> read Tree { @indexes[Int(order)] }
