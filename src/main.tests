@@ -1066,3 +1066,22 @@ test "a lost head is reported whatever the pages file's number, but a folder isn
     expect output_of("docs init") == ""
   })
 }
+
+test "a query is refused if a variable is optional and then required" with scenarios {
+  scenarios.run(main, autostart: false, scene: () => {
+    books = "id,title,author,born\nb1,A,Bat,\nb2,B,Dorj,\nBat,,,1950\nDorj,,,1960\n"
+    _ = output_of("db init")
+    _ = output_of("db load --format commas -", books)
+    for text in [
+      `b1 title ?t, optional { b1 author ?a }, ?a born ?y`,
+      `Bat born ?y, optional { ?b author Bat }, ?b title ?t`,
+      `optional { ?b author ?a }, ?b title ?t`,
+    ] {
+      advice = "optional and then required; move that pattern into the group, or before it"
+      expect_refused("db query '{text}'", advice)
+    }
+
+    expect output_of(`db query --tabs '?b author ?a, optional { ?a born ?y }, ?b title ?t'`)
+      == "b\ta\ty\tt\nb1\tBat\t1950\tA\nb2\tDorj\t1960\tB\n"
+  })
+}
