@@ -1,3 +1,5 @@
+import random
+
 fn problem_with(text: Str) -> Text {
   _ = parse(text) catch scan.ParseError(e) { return e.message }
   "none"
@@ -27,6 +29,52 @@ test "a pattern can follow an optional group, unless that group would have to ti
   ) == "none"
   expect problem_with(`?b is book, optional { ?b by ?a, ?a born ?y }, ?a name ?n`)
     == "?a is optional and then required; move its pattern into the group"
+}
+
+// A variable in a query's text. `groups` numbers each optional group that it's in, from the
+// outside.
+data Mention { name: Int, groups: List<Int> }
+
+fn any_group(edit rng: random.Rng, groups: [Int], edit mentions: List<Mention>) -> Text {
+  size = rng.between(1, 3)
+  required_at = rng.below(size)
+  items = List.filled_by(size, at => {
+    if at != required_at and groups.size < 3 and rng.chance(0.6) {
+      return "optional \{ {any_group(edit rng, groups + [at], edit mentions)} }"
+    }
+
+    slots = List.filled_by(3, _ => {
+      if rng.chance(0.6) { return "b{at}" }
+      name = rng.below(4)
+      mentions.push(Mention { name, groups })
+      "?{name}"
+    })
+
+    slots.join(" ")
+  })
+
+  items.join(", ")
+}
+
+test "a group at any depth is refused just if it uses what's only required after it" (seed: u32) {
+  var rng = random.new(seed)
+  for _ in 0..20 {
+    var mentions = List<Mention>(), is_out_of_place = false
+    text = any_group(edit rng, [], edit mentions)
+    for at, used in mentions {
+      for depth in 0..used.groups.size {
+        first_required = mentions.find_where(other => {
+          other.name == used.name
+            and other.groups == used.groups[..depth].first_items(other.groups.size)
+        })
+
+        if first_required is some(position) and position > at { is_out_of_place = true }
+      }
+    }
+
+    expect (text, problem_with(text).contains("optional and then required"))
+      == (text, is_out_of_place)
+  }
 }
 
 test "a word that only begins with a keyword is a term" {
