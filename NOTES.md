@@ -62,9 +62,10 @@ Surviving a power cut isn't promised on FAT or exFAT.
 - All the topics in a loop are under each other.
 - Two optional groups can only share a variable that the patterns around them fill in. Each group
   needs a pattern of its own, and groups nest at most 100 deep, counting the query itself.
-- A query is refused if an optional group would tie a later pattern to the rest, as in
-  `?b title ?t, optional { ?b author ?a }, ?a born ?y`. If the group is written last, the required
-  patterns are taken to be unrelated, and each match of one is paired with each of the other.
+- An optional group that's written last never ties required patterns together. If they share no
+  variable, each match of one is paired with each of the other.
+- The patterns around a nested group include those of all the groups that it's inside. So it can use
+  a variable that any of those has required before it, even if another requires it again later.
 - The narrow no-break space before a suffix in Mongolian script separates a query's words too, so a
   term that has one needs quotes.
 - A query needs a variable. Its rows are sorted by code point, from the first column on.

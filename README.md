@@ -151,6 +151,10 @@ A query is a list of patterns with commas between them. Each has a subject, a pr
 Outside "straight" double quotes, any white space separates words, even a no-break space, and a term
 can't begin with one of `“ ” „ « » ‘ ’`. Inside them, these are all ordinary characters.
 
+A query is refused if an optional group uses a variable, at any depth, that the patterns around the
+group require only after it, as in `b1 title ?t, optional { b1 author ?a }, ?a born ?y`. Move that
+pattern into the group, or before it.
+
 No row is printed twice. A book with two authors has a row for each, if you ask for its author.
 
 ### Ranges

@@ -91,18 +91,19 @@ fn Parser.group(edit self, outer: Set<Variable>) -> Group {
   }
 
   if group.patterns.is_empty() { fail @input.error("expected a pattern that isn't optional") }
-  for at, optional in group.optionals { @check_ties(optional, required_before[at], required) }
+  for at, optional in group.optionals {
+    @check_order(optional, required.difference(required_before[at]))
+  }
+
   group
 }
 
-// Optional groups are matched last, so one can't tie a later pattern to the rest of the query. The
-// answer would pair each match of that pattern with each match of the rest.
-fn Parser.check_ties(self, optional: Group, before: Set<Variable>, required: Set<Variable>) {
-  tied = optional.all_variables().intersection(required)
-  if tied.size > 1 and tied.difference(before).keys().last() is some(late) {
-    name = @variables[late]
-    fail @input.error("?{name} is optional and then required; move its pattern into the group")
-  }
+// Optional groups are matched last, so a later pattern can't use a value that one has found. It
+// would match any value, such as another book's author.
+fn Parser.check_order(self, optional: Group, required_later: Set<Variable>) {
+  late = optional.all_variables().intersection(required_later).keys().last() else return
+  advice = "move that pattern into the group, or before it"
+  fail @input.error("?{@variables[late]} is optional and then required; {advice}")
 }
 
 fn Parser.pattern(edit self) -> Pattern {

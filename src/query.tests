@@ -18,17 +18,20 @@ test "select chooses columns, and optional groups nest" {
   expect parsed.group.optionals[0].optionals[0].patterns[0].text == "?a name ?n"
 }
 
-test "a pattern can follow an optional group, unless that group would have to tie it to the rest" {
+test "a pattern can follow an optional group, unless it's the first to require its variable" {
   expect problem_with(
     each(
       `?b is book, optional { ?b by ?a }, ?b title ?t`,
-      `?b is book, optional { ?a born ?y }, ?b by ?a`,
       `?b is book, ?t is teacher, optional { ?t read ?b, ?t in ?c }, ?b title ?n`,
       `?b by ?a, optional { optional { ?a edited ?b, ?a born ?y }, ?a in ?c }`,
     )
   ) == "none"
-  expect problem_with(`?b is book, optional { ?b by ?a, ?a born ?y }, ?a name ?n`)
-    == "?a is optional and then required; move its pattern into the group"
+  expect problem_with(
+    each(
+      `?b is book, optional { ?b by ?a, ?a born ?y }, ?a name ?n`,
+      `?b is book, optional { ?a born ?y }, ?b by ?a`,
+    )
+  ) == "?a is optional and then required; move that pattern into the group, or before it"
 }
 
 // A variable in a query's text. `groups` numbers each optional group that it's in, from the

@@ -36,7 +36,7 @@ test "patterns are joined by their variables" {
 test "a missing optional field never removes a result" {
   given("b1 is book, b2 is book, b3 is book, b1 by ann, b1 by bat, b2 by bat, ann born 1950")
   expect ask(`?b is book, optional { ?b unheard-of ?x }`) == "b1 -, b2 -, b3 -"
-  expect ask(`optional { ?b by ?a }, ?b is book`) == "b1 ann, b1 bat, b2 bat, b3 -"
+  expect ask(`?b is book, optional { ?b by ?a }`) == "b1 ann, b1 bat, b2 bat, b3 -"
   expect ask(`?b is book, optional { ?b by ?a, ?a born ?y }`) == "b1 ann 1950, b2 - -, b3 - -"
   expect ask(`?b is book, optional { ?b by ?a, optional { ?a born ?y } }`)
     == "b1 ann 1950, b1 bat -, b2 bat -, b3 - -"
