@@ -1085,3 +1085,28 @@ test "a query is refused if a variable is optional and then required" with scena
       == "b\ta\ty\tt\nb1\tBat\t1950\tA\nb2\tDorj\t1960\tB\n"
   })
 }
+
+const books_and_lessons = """
+  id,type,topic,grade
+  i1,book,алгебр,5
+  i2,book,алгебр,7
+  i3,lesson,алгебр,4
+  i4,lesson,алгебр,8
+  i5,book,геометр,7
+  i6,lesson,геометр,9
+  i7,book,бутархай,7
+  i8,book,ургамал,7
+  i9,lesson,ургамал,
+
+  """
+
+test "select finds the topics that have both a book and a lesson" with scenarios {
+  with_catalog(() => {
+    _ = output_of("db load --format commas -", books_and_lessons)
+    both = "select ?t where ?b type book, ?b topic ?t, ?l type lesson, ?l topic ?t"
+    expect output_of("db query --tabs '{both}'") == "t\nалгебр\nгеометр\nургамал\n"
+    graded = "{both}, ?b grade ?g, optional \{ ?l grade ?h }"
+    expect output_of("db query --tabs --range g=7..7 --range h=8..8 '{graded}'")
+      == "t\nалгебр\nургамал\n"
+  })
+}

@@ -129,3 +129,10 @@ test "two items are paired by what few share, and not by what most do" (seed: u3
 fn tie(item: Str, property: Str, other: Str, is_subject: Bool) -> Text {
   if is_subject { "{item} {property} {other}" } else { "{other} {property} {item}" }
 }
+
+test "finding the topics that have a book and a lesson doesn't pair each book with each lesson" {
+  given(n => "{n} type {if n % 2 == 1 { "book" } else { "lesson" }}, {n} topic t{n / 100}")
+  answer = answer_to("select ?t where ?b type book, ?b topic ?t, ?l type lesson, ?l topic ?t")
+  expect answer.rows.size == 2
+  expect total_work(answer) < 30 * items
+}
