@@ -4,6 +4,7 @@ import random
 import system { FakeDisk }
 import ./facts { Fact, Part }
 import ./query
+import ./ranges
 import ./search { Answer }
 import ./store
 
@@ -12,8 +13,8 @@ with Fs, Disk, FileInfo, FileControl = FakeDisk.new()
 const items = 200
 
 // Saves the facts that `about` gives for each item, as three words each with commas between them.
-fn given(about: fn(Int) -> Text) {
-  batch = List.filled_by(items, about).join(",").split(',').map(line => {
+fn given(about: fn(Int) -> Text, count: Int = items) {
+  batch = List.filled_by(count, about).join(",").split(',').map(line => {
     [subject, property, value] = line.words().list() else panic("a fact has three words")
     Fact { subject, property, value }
   })
@@ -135,4 +136,61 @@ test "finding the topics that have a book and a lesson doesn't pair each book wi
   answer = answer_to("select ?t where ?b type book, ?b topic ?t, ?l type lesson, ?l topic ?t")
   expect answer.rows.size == 2
   expect total_work(answer) < 30 * items
+}
+
+// The patterns that find one kind of item on the topic ?t, and any optional group for its grade.
+fn any_side(edit rng: random.Rng, kind: Str) -> (List<Text>, List<Text>) {
+  var required: List<Text> = ["?{kind} type {if rng.chance(0.3) { "under" } else { "" }} {kind}"]
+  required.push("?{kind} topic ?t")
+  if rng.chance(0.3) { required.push("?{kind} topic under science") }
+
+  grade = "?{kind} grade ?{kind}-grade"
+  match rng.below(3) {
+    0 => (required, [])
+    1 => (required + [grade], [])
+    else => (required, ["optional \{ {grade} }"])
+  }
+}
+
+test "a select's work is in step with the items and its rows, and not with their pairs" (
+  seed: u32,
+) {
+  var rng = random.new(seed)
+
+  // There are two large topics, or else one, and a topic for each of the other items.
+  (count, is_skewed, kinds) = (1200, rng.chance(0.5), rng.between(2, 6))
+  given(count: count, about: n => {
+    topic = if is_skewed { max(n, count * 3 / 4) } else { 2 * n / count }
+    kind = if n % kinds == 0 { "lesson" } else { "book" }
+    grade = if n % 7 == 0 { "" } else { ", {n} grade {n % 11}" }
+    "{n} type {kind}, {n} topic t{topic}, t{topic} broader science{grade}"
+  })
+
+  for _ in 0..3 {
+    (book, book_groups) = any_side(edit rng, "book")
+    (lesson, lesson_groups) = any_side(edit rng, "lesson")
+    var required = copy book, groups = copy book_groups
+    if rng.chance(0.3) { required.push("?t broader under science") }
+    if rng.chance(0.25) {
+      groups.push("optional \{ {(lesson + lesson_groups).join(", ")} }")
+    } else {
+      required.extend(lesson)
+      groups.extend(lesson_groups)
+    }
+
+    rng.shuffle(edit required)
+    rng.shuffle(edit groups)
+    shown = ["?t", "?book", "?lesson", "?t ?book"][rng.below(4)]
+    text = "select {shown} where {(required + groups).join(", ")}"
+    var asked = query.parse(text)
+    for name in asked.variables.filter(name => name.ends_with("grade")) {
+      if rng.chance(0.7) {
+        asked.ranges.push(ranges.parse("{name}=3..8", asked.variables))
+      }
+    }
+
+    answer = search.run(store.open("db"), asked, ["broader"])
+    expect not answer.rows.is_empty()
+    expect (text, total_work(answer) < 40 * count) == (text, true)
+  }
 }
