@@ -3,10 +3,11 @@ import ./access { Access }
 import ./facts { Fact, Part, Term }
 import ./goals { Goal }
 import ./meaning { fits, is_match, joins_optionals, meets_goal, meets_steps }
+import ./memo { Memo, Rest, Search, all_of }
 import ./plan { Plan, Step }
 import ./query { Query }
 import ./ranges { is_within }
-import ./rows { Collector, Row, View, extends, is_before, is_selection, left_join }
+import ./rows { Collector, Row, View, extends, filled, is_before, is_selection, left_join }
 import ./store { Store }
 
 // What one step has done. An optional group's unmatched rows are counted on its first step.
@@ -19,9 +20,18 @@ pub data Work {
 }
 
 // `work` is keyed by a goal's id, and has no entry for a step that no row reached.
-pub type Engine { catalog: Store, pub readonly work: Map<Size, Work> = Map() }
+pub type Engine {
+  catalog: Store,
+  max_effort: Int,  // A search that takes more effort is remembered.
 
-pub fn Engine.new(take catalog: Store) -> Engine { Engine { catalog } }
+  // Counts each lookup, fact or recalled ending but the first that a row leads to.
+  pub readonly effort: Int = 0,
+  pub readonly work: Map<Size, Work> = Map(),
+}
+
+pub fn Engine.new(take catalog: Store, max_effort: Int = Int.max_value()) -> Engine {
+  Engine { catalog, max_effort }
+}
 
 // Each step so far has found just the rows that these facts give. That's only tested, so the claims
 // below have it as a condition.
@@ -78,116 +88,134 @@ pub fn Engine.answer(edit self, query: Query, plan: Plan) -> List<Row> {
 
   // Ranges only judge finished matches. Inside an optional group, one would blank a field that's
   // out of range, and so make a new row.
-  var found = Collector(View { columns: query.selected, ranges: query.ranges })
-  @collect_matches(plan, 0, blank_row(query), edit found)
+  view = View { columns: query.selected, ranges: query.ranges }
+  var found = Collector(view, :what_is_shown), known = Memo(plan)
+  @collect_matches(plan, all_of(plan), blank_row(query), edit known, edit found)
   found.sorted()
 }
 
 fn blank_row(query: Query) -> Row { List<Term?>.filled(query.variables.size, none) }
 
-// Collects each way to complete a row that has been through the first `done` steps.
-fn Engine.collect_matches(edit self, plan: Plan, done: Size, row: Row, edit found: Collector) {
-  claim found.view == old found.view
-  claim every whole in old found.given { found.given.has(whole) }
-  claim every held: List<Fact> {
-    if succeeds and steps_agree_with(held) {
-      every whole: Row {
-        found.given.has(whole)
-          == ((old found.given).has(whole) or is_match(held, plan, done, row, whole))
+// Collects each way for the rest of the plan to complete a row, or another that looks like it.
+fn Engine.collect_matches(
+  edit self,
+  plan: Plan,
+  rest: Rest,
+  row: Row,
+  edit known: Memo,
+  edit found: Collector,
+) {
+  if not known.long[rest.done].is_empty() {
+    core = rest.core(plan, row).search_from(plan, row)
+    if known.long[rest.done].has(core) {
+      @learn_endings(plan, core, found.view, edit known)
+
+      // No optional group is matched for a row that's going to be dropped.
+      if not known.endings[core].is_empty() {
+        @recall_matches(plan, rest, row, edit known, edit found)
       }
+
+      return
     }
   }
 
-  claim every held: List<Fact> {
-    every met: Row {
-      if succeeds and steps_agree_with(held) and meets_steps(held, plan.steps, done, row, met) {
-        any whole in found.given { extends(whole, met) }
-      }
-    }
+  effort_before = @effort
+  @find_matches(plan, rest, row, edit known, edit found)
+  if @effort - effort_before > @max_effort {
+    _ = known.long[rest.done].add(rest.core(plan, row).search_from(plan, row))
   }
+}
 
-  if plan.steps.get(done) is some(step) {
-    extended = @run_step(step, row)
-    for at, next in extended {
-      // No earlier match is lost.
-      invariant every whole in old found.given { found.given.has(whole) }
-      invariant every held: List<Fact> {
-        if steps_agree_with(held) {
-          every whole: Row {
-            found.given.has(whole)
-              == ((old found.given).has(whole) or any earlier in 0..at {
-                is_match(held, plan, done + 1, extended[earlier], whole)
-              })
-          }
-        }
-      }
-
-      invariant every held: List<Fact> {
-        every met: Row {
-          every earlier in 0..at {
-            if steps_agree_with(held)
-                and meets_steps(held, plan.steps, done + 1, extended[earlier], met) {
-              any whole in found.given { extends(whole, met) }
-            }
-          }
-        }
-      }
-
-      @collect_matches(plan, done + 1, next, edit found)
-    }
+// Collects a row's matches by taking the next step.
+fn Engine.find_matches(
+  edit self,
+  plan: Plan,
+  rest: Rest,
+  row: Row,
+  edit known: Memo,
+  edit found: Collector,
+) {
+  if plan.steps.get(rest.done) is some(step) {
+    later = Rest { ..rest, done: rest.done + 1 }
+    for next in @run_step(step, row) { @collect_matches(plan, later, next, edit known, edit found) }
   } else {
-    completions = @with_optionals(plan.optionals, row)
-    for at, completed in completions {
-      invariant found.given == old found.given + completions[..at]
-
+    for completed in take @with_optionals(plan, rest.groups, row, found.view, edit known) {
       found.add(completed)
     }
   }
 }
 
-// Optional groups share no variable that `row` lacks, so each is matched against `row` alone.
-fn Engine.with_optionals(edit self, optionals: [Plan], row: Row) -> List<Row> {
-  // Whatever the optional groups find, the row is still there, with all its values.
-  claim if succeeds {
-    result.size >= 1 and every completed in result { extends(completed, row) }
-  }
+// Collects a row's matches from the endings of its search, unless a row like it has given them.
+fn Engine.recall_matches(
+  edit self,
+  plan: Plan,
+  rest: Rest,
+  row: Row,
+  edit known: Memo,
+  edit found: Collector,
+) {
+  search = rest.search_from(plan, row)
+  visit = (copy search, found.view.looks(row))
+  if found.finished.has(visit) { return }
 
-  // It gets the values of each group that matches.
-  claim every held: List<Fact> {
-    if succeeds and steps_agree_with(held) {
-      every whole: Row {
-        result.has(whole) == joins_optionals(held, optionals, optionals.size, row, whole)
-      }
+  if rest.can_split(plan, row) {
+    others = Rest { ..rest, groups: rest.groups - 1 }
+    for next in left_join([row], @match_group(plan, others.groups, row, found.view, edit known)) {
+      @recall_matches(plan, others, next, edit known, edit found)
     }
+  } else {
+    @learn_endings(plan, search, found.view, edit known)
+    endings = known.endings[search]
+    for ending in endings { found.add(filled(ending, row)) }
+    @add_effort(endings.size)
   }
 
+  _ = found.finished.add(visit)
+}
+
+fn Engine.learn_endings(edit self, plan: Plan, search: Search, view: View, edit known: Memo) {
+  if known.endings.has(search) { return }
+
+  var endings = Collector(view, :one_of_each_look)
+  @find_matches(plan, search.rest, search.start, edit known, edit endings)
+  known.endings[search] = endings.whole
+}
+
+// Joins the plan's first `count` optional groups. They share no variable that `row` lacks, so each
+// is matched against `row` alone.
+fn Engine.with_optionals(
+  edit self,
+  plan: Plan,
+  count: Size,
+  row: Row,
+  view: View,
+  edit known: Memo,
+) -> List<Row> {
   var joined: List<Row> = [row]
-  for done, optional in optionals {
-    invariant every held: List<Fact> {
-      if steps_agree_with(held) {
-        every whole: Row {
-          joined.has(whole) == joins_optionals(held, optionals, done, row, whole)
-        }
-      }
-    }
-
-    var matches = Collector(none)
-    @collect_matches(optional, 0, row, edit matches)
-    if matches.whole.is_empty() { @work_of(optional.steps[0]).rows_kept_unmatched += 1 }
-    spec before = joined
-    joined = left_join(joined, matches.whole)
-    prove every held: List<Fact> {
-      if steps_agree_with(held) {
-        every whole: Row {
-          joined.has(whole) == joins_optionals(held, optionals, done + 1, row, whole)
-        }
-      }
-    } by {
-      meaning.joins_one_more(held, optionals, done, row, before, matches.whole)
-    }
+  for done in 0..count {
+    joined = left_join(joined, @match_group(plan, done, row, view, edit known))
   }
 
   joined
+}
+
+fn Engine.match_group(
+  edit self,
+  plan: Plan,
+  at: Size,
+  row: Row,
+  view: View,
+  edit known: Memo,
+) -> List<Row> {
+  group = plan.optionals[at]
+  var matches = Collector(view, :every_row)
+  @collect_matches(group, all_of(group), row, edit known.groups[at], edit matches)
+  if matches.whole.is_empty() { @work_of(group.steps[0]).rows_kept_unmatched += 1 }
+  matches.whole
+}
+
+fn Engine.add_effort(edit self, count: Int) {
+  if count > 1 { @effort += count - 1 }
 }
 
 fn Engine.work_of(edit self, step: Step) -> edit Work { @work.get_or_insert(step.goal.id, Work {}) }
@@ -223,6 +251,7 @@ fn Engine.search(edit self, step: Step, row: Row, way: Access, fallbacks: [Acces
     is_crowded = true
   }
 
+  @add_effort(max(lookups, facts_read))
   edit work = @work_of(step)
   work.lookups += lookups
   work.facts_read += facts_read

@@ -19,6 +19,10 @@ pub fn Want.as_variable(self) -> Variable? {
 
 pub fn Goal.variables(self) -> List<Variable> { @wants.filter_map(want => want.as_variable()) }
 
+pub fn Goal.uses(self, variable: Variable) -> Bool {
+  @wants.any(want => want.as_variable() == variable)
+}
+
 // Whether we can tell what terms to look for, once these variables have values.
 pub fn Want.is_known(self, bound: Set<Variable>) -> Bool {
   match self {

@@ -261,16 +261,34 @@ fn Trial.any_plan(edit self, take wanted: Goals, outer: Set<Variable>) -> Plan {
   Plan { steps, optionals: wanted.optionals.map(inner => @any_plan(inner, bound)) }
 }
 
+fn Trial.ask_by_any_plan(edit self, max_effort: Int) {
+  question = @any_question()
+  (asked, broader) = (@parsed(question), question.broader.map(word => @term(word)))
+  var catalog = store.open("db")
+  (wanted, _) = goals.expand(edit catalog, asked.group, broader)
+  var runner = Engine(catalog, max_effort)
+  @expect_answer(question, runner.answer(asked, @any_plan(wanted, Set())))
+}
+
 test "any order of the patterns, on any indexes, gives the model's answer" (seed: u32) {
   store.create("db")
   var trial = Trial { rng: random.new(seed), word_count: 4, max_variables: 4 }
   trial.change(:add, trial.any_triples(trial.rng.below(40)))
+  for _ in 0..10 { trial.ask_by_any_plan(max_effort: Int.max_value()) }
+}
+
+test "sharing searches gives the model's answer, for any plan and ranges" (seed: u32) {
+  store.create("db")
+  var trial = Trial {
+    rng: random.new(seed),
+    word_count: 4,
+    max_variables: 5,
+    spellings: ["7", "07", "10", "7а"],
+  }
+
+  trial.change(:add, trial.any_triples(trial.rng.below(40)))
   for _ in 0..10 {
-    question = trial.any_question()
-    (asked, broader) = (trial.parsed(question), question.broader.map(word => trial.term(word)))
-    var catalog = store.open("db")
-    (wanted, _) = goals.expand(edit catalog, asked.group, broader)
-    var runner = Engine(catalog)
-    trial.expect_answer(question, runner.answer(asked, trial.any_plan(wanted, Set())))
+    trial.range_count = trial.rng.below(3)
+    trial.ask_by_any_plan(max_effort: trial.rng.between(-1, 2))
   }
 }

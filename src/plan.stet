@@ -3,6 +3,7 @@ import ./access { Access, lookup_cost, possible_accesses }
 import ./estimates { Profile, Star, Yield }
 import ./facts { Part }
 import ./goals { Goal, Goals }
+import ./memo { all_of }
 import ./query { Variable }
 import ./store { Store }
 
@@ -13,6 +14,7 @@ pub data Plan { steps: List<Step>, optionals: List<Plan> }
 
 // What the steps so far tell us about a row.
 data Knowledge {
+  shares_searches: Bool,
   goals: List<Goal> = [],
   bound: Set<Variable> = Set(),
   stars: Map<Variable, Star> = Map(),
@@ -33,8 +35,9 @@ spec fn has_steps_for(steps: [Step], required: [Goal]) -> Bool {
   is_permutation(steps.map(step => step.goal), required)
 }
 
-pub fn choose(edit catalog: Store, goals: Goals) -> Plan {
-  choose_after(edit catalog, goals, Knowledge {})
+// `shares_searches` says whether the engine will remember its long searches (see memo.stet).
+pub fn choose(edit catalog: Store, goals: Goals, shares_searches: Bool = false) -> Plan {
+  choose_after(edit catalog, goals, Knowledge { shares_searches })
 }
 
 // Each step is the goal with the least burden. A tie goes to the earlier one.
@@ -73,7 +76,24 @@ fn choose_after(edit catalog: Store, goals: Goals, outer: Knowledge) -> Plan {
   }
 
   optionals.sort_by(optional => optional.rows_as_optional())
+  if known.shares_searches {
+    // Groups are split off a search from the last, so those that need the fewest steps go there.
+    optionals.sort_by(optional => -steps_needed(optional, steps, outer.bound))
+  }
+
   Plan { steps, optionals }
+}
+
+// How many of the steps it takes to fill in all that they share with this group.
+fn steps_needed(group: Plan, steps: [Step], outer: Set<Variable>) -> Int {
+  var bound = copy outer, needed = 0
+  for at, step in steps {
+    for variable in step.goal.variables() {
+      if bound.add(variable) and all_of(group).uses(group, variable) { needed = at + 1 }
+    }
+  }
+
+  needed
 }
 
 // A goal is judged by the rows that it should leave. But one that shares no variable with the steps

@@ -157,6 +157,8 @@ fn Parser.rest_of_quoted(edit self) -> Text {
   }
 }
 
+pub fn Query.hides_variables(self) -> Bool { Set.of(@selected).size < @variables.size }
+
 pub fn Pattern.variables(self) -> List<Variable> {
   @slots.filter_map(slot => if slot is :variable(variable) { some(variable) } else { none })
 }

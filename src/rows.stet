@@ -1,5 +1,6 @@
 // The rows that a query builds up.
 import ./facts { Term }
+import ./memo { Search }
 import ./ranges { Range, is_within }
 
 // A cell for each variable, which is none until the variable has a value.
@@ -30,7 +31,7 @@ pub spec fn is_join(joined: [Term?], row: [Term?], addition: [Term?]) -> Bool {
   }
 }
 
-fn filled(row: Row, addition: Row) -> Row {
+pub fn filled(row: Row, addition: Row) -> Row {
   claim extends(result, row)
   claim every joined: Row { is_join(joined, row, addition) == (joined == result) }
 
@@ -79,6 +80,17 @@ fn selection(row: Row, columns: [Size]) -> Row {
 // What an answer shows: these columns, of the rows that are within these ranges.
 pub data View { columns: List<Size>, ranges: List<Range> }
 
+// All that a view can tell about a cell. Rows that look alike can stand in for each other.
+pub type Look = blank | out_of_range | hidden | shown(Term)
+
+pub fn View.looks(self, row: Row) -> List<Look> {
+  List.filled_by(row.size, at => {
+    term = row[at] else return Look.blank
+    if @ranges.any(range => range.variable == at and not range.admits(row)) { return :out_of_range }
+    if @columns.has(at) { :shown(term) } else { :hidden }
+  })
+}
+
 // `shown` has the view's columns of each row that's within its ranges, and nothing else.
 pub spec fn shows(shown: [Row], rows: [Row], view: View) -> Bool {
   (every row in rows {
@@ -93,37 +105,40 @@ pub spec fn shows(shown: [Row], rows: [Row], view: View) -> Bool {
     }
 }
 
-// Gathers rows. Given a view, it keeps only what that shows, and only once.
+pub type Keeping =
+  | every_row
+  | one_of_each_look
+  | what_is_shown  // and that only once
+
+// Gathers the matches of one plan.
 pub type Collector {
-  pub readonly view: View?,
+  pub readonly view: read View,
+  pub readonly keeping: Keeping,
   pub readonly whole: List<Row> = [],
+  looks: Set<List<Look>> = Set(),
   selected: Set<Row> = Set(),
   pub readonly given: ProofOnly<List<Row>> = proof_only([]),
-}
-  claim if @view is some(view) { shows(@selected.keys(), @given, view) } else { @whole == @given }
-  // A proof's lists may be longer than code's, but these came from code.
-  claim every row in @given {
-    any real: Row { real == row }
-  }
 
-pub fn Collector.new(take view: View?) -> Collector { Collector { view } }
+  // It has the matches of each of these searches, for a row with these looks.
+  pub finished: Set<(Search, List<Look>)> = Set(),
+}
+
+pub fn Collector.new(view: View, keeping: Keeping) -> Collector { Collector { view, keeping } }
 
 pub fn Collector.add(edit self, take row: Row) {
-  claim @given == old @given + [old row] and @view == old @view
-
   @given = proof_only(@given + [row])
-  if @view is some(view) {
-    if view.ranges.all(range => range.admits(row)) {
-      _ = @selected.add(selection(row, view.columns))
+  match @keeping {
+    :every_row => @whole.push(row)
+    :one_of_each_look => if @looks.add(@view.looks(row)) { @whole.push(row) }
+    :what_is_shown => if @view.ranges.all(range => range.admits(row)) {
+      _ = @selected.add(selection(row, @view.columns))
     }
-  } else {
-    @whole.push(row)
   }
 }
 
 // Returns the selected cells, in rising order.
 pub fn Collector.sorted(self) -> List<Row> {
-  claim if @view is some(view) { shows(result, @given, view) }
+  claim if @keeping is :what_is_shown { shows(result, @given, @view) }
   claim every later in 0..result.size {
     every at in 0..later { result[at] != result[later] }
   }

@@ -17,6 +17,9 @@ pub data Answer {
 
 pub fn Answer.work_of(self, step: Step) -> Work { @work.get(step.goal.id) else Work {} }
 
+// Up to this much effort, it's about as quick to repeat a search as to remember it.
+const short_search = 16
+
 // `broader` has the properties that lead from a topic to a broader one.
 pub fn run(take catalog: Store, asked: Query, broader: [Term]) -> Answer {
   // The rows are the engine's, for the plan that was chosen for this query's goals.
@@ -31,8 +34,8 @@ pub fn run(take catalog: Store, asked: Query, broader: [Term]) -> Answer {
   }
 
   (expanded, expansions) = goals.expand(edit catalog, asked.group, broader)
-  chosen = plan.choose(edit catalog, expanded)
-  var runner = Engine(catalog)
+  chosen = plan.choose(edit catalog, expanded, asked.hides_variables())
+  var runner = if asked.hides_variables() { Engine(catalog, short_search) } else { Engine(catalog) }
   found = runner.answer(asked, chosen)
   Answer {
     columns: asked.selected.map(variable => copy asked.variables[variable]),

@@ -191,6 +191,7 @@ test "a select's work is in step with the items and its rows, and not with their
 
     answer = search.run(store.open("db"), asked, ["broader"])
     expect not answer.rows.is_empty()
-    expect (text, total_work(answer) < 40 * count) == (text, true)
+    Log.line("{text}")
+    expect total_work(answer) < 40 * count
   }
 }
