@@ -25,7 +25,7 @@ pub type Engine {
   max_effort: Int,  // A search that takes more effort is remembered.
 
   // Counts each lookup, fact or recalled ending but the first that a row leads to.
-  pub readonly effort: Int = 0,
+  effort: Int = 0,
   pub readonly work: Map<Size, Work> = Map(),
 }
 

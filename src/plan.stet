@@ -15,6 +15,7 @@ pub data Plan { steps: List<Step>, optionals: List<Plan> }
 // What the steps so far tell us about a row.
 data Knowledge {
   shares_searches: Bool,
+  rows: F64 = 1.0,  // How many we expect so far.
   goals: List<Goal> = [],
   bound: Set<Variable> = Set(),
   stars: Map<Variable, Star> = Map(),
@@ -48,22 +49,24 @@ fn choose_after(edit catalog: Store, goals: Goals, outer: Knowledge) -> Plan {
   var known = copy outer, steps = List<Step>()
   around = outer.goals + goals.required
   var waiting = goals.required.map(goal => Profile(edit catalog, goal, around))
-  while waiting.find_min_by(profile => known.burden(profile)) is some(best) {
+  while waiting.find_min_by(profile => known.burden(profile, waiting)) is some(best) {
     invariant is_permutation(
       steps.map(step => step.goal) + waiting.map(profile => profile.goal),
       goals.required,
     )
 
+    yield = known.yield(waiting[best], waiting)
     next = waiting.remove(best)
     way = known.cheapest_access(next)
     steps.push(Step {
       goal: next.goal,
       access: way,
       fallbacks: way.fallbacks(next.goal, known.bound),
-      yield: known.yield(next),
+      yield,
     })
 
     known.learn(catalog, next)
+    known.rows *= yield.rows
   }
 
   var optionals = List<Plan>()
@@ -98,13 +101,13 @@ fn steps_needed(group: Plan, steps: [Step], outer: Set<Variable>) -> Int {
 
 // A goal is judged by the rows that it should leave. But one that shares no variable with the steps
 // before it repeats the same search for every row, so each lookup after the first counts as a row.
-fn Knowledge.burden(self, profile: Profile) -> F64 {
-  rows = @yield(profile).rows
+fn Knowledge.burden(self, profile: Profile, waiting: [Profile]) -> F64 {
+  rows = @yield(profile, waiting).rows
   if @bound.is_empty() or @bound.has_any(Set.of(profile.goal.variables())) { return rows }
   rows + cost(profile, @cheapest_access(profile)) / lookup_cost - 1.0
 }
 
-fn Knowledge.yield(self, profile: Profile) -> Yield {
+fn Knowledge.yield(self, profile: Profile, waiting: [Profile]) -> Yield {
   parts = Part.all.filter(part => profile.goal.at(part).is_known(@bound))
   expected = match profile.goal.at(:subject) {
     :variable(subject) => profile.yield(parts, @stars.get(subject))
@@ -116,10 +119,20 @@ fn Knowledge.yield(self, profile: Profile) -> Yield {
 
   var rows = expected.rows
   for earlier in @goals {
-    if profile.paired_rows.get(earlier.id) is some(paired) { rows = max(rows, paired) }
+    paired = profile.paired_rows.get(earlier.id) else continue
+    rows = max(rows, min(paired, @most_paired_rows(profile, waiting)))
   }
 
   Yield { ..expected, rows }
+}
+
+// If the waiting goals need just one of a row's values, all the rows that have it can share a
+// search. Each of the property's facts then makes about one row, however many it pairs with.
+fn Knowledge.most_paired_rows(self, profile: Profile, waiting: [Profile]) -> F64 {
+  if not @shares_searches { return F64.infinity() }
+
+  needed = @bound.count(variable => waiting.any(other => other.goal.uses(variable)))
+  if needed == 1 { profile.facts_matching([:property]) / max(@rows, 1.0) } else { F64.infinity() }
 }
 
 // Looking up more parts isn't always better. It's quicker to read a known book's three topics than
