@@ -4,6 +4,8 @@ import ./goals { Goal }
 import ./plan { Plan, Step }
 import ./rows { Row, extends, is_join }
 
+part proofs/meaning
+
 // The fact fits the goal, and `next` is `row` with the goal's variables set to the fact's terms.
 pub spec fn fits(goal: Goal, fact: Fact, row: Row, next: Row) -> Bool {
   extends(next, row)
@@ -40,6 +42,42 @@ pub spec fn is_match(held: [Fact], plan: Plan, done: Int, row: Row, whole: Row) 
     meets_steps(held, plan.steps, done, row, met)
       and joins_optionals(held, plan.optionals, plan.optionals.size, met, whole)
   }
+}
+
+// Like `is_match`, but for just the first `count` of the optional groups.
+pub spec fn completes(
+  held: [Fact],
+  plan: Plan,
+  done: Int,
+  count: Int,
+  row: Row,
+  whole: Row,
+) -> Bool {
+  opaque
+  any met: Row {
+    meets_steps(held, plan.steps, done, row, met)
+      and joins_optionals(held, plan.optionals, count, met, whole)
+  }
+}
+
+pub spec fn goal_uses(goal: Goal, at: Int) -> Bool {
+  any want in goal.wants { want is :variable(variable) and variable == at }
+}
+
+pub spec fn steps_use(steps: [Step], done: Int, variable: Int) -> Bool {
+  any at in 0..steps.size { at >= done and goal_uses(steps[at].goal, variable) }
+}
+
+pub spec fn groups_use(optionals: [Plan], count: Int, variable: Int) -> Bool {
+  any at in 0..optionals.size { at < count and plan_uses(optionals[at], variable) }
+}
+
+pub spec fn plan_uses(plan: Plan, variable: Int) -> Bool {
+  steps_use(plan.steps, 0, variable) or groups_use(plan.optionals, plan.optionals.size, variable)
+}
+
+pub spec fn rest_uses(plan: Plan, done: Int, count: Int, variable: Int) -> Bool {
+  steps_use(plan.steps, done, variable) or groups_use(plan.optionals, count, variable)
 }
 
 // `whole` is `row` joined with a match of each of the first `count` groups that has any.
