@@ -91,6 +91,17 @@ pub fn Engine.answer(edit self, query: Query, plan: Plan) -> List<Row> {
   view = View { columns: query.selected, ranges: query.ranges }
   var found = Collector(view, :what_is_shown), known = Memo(plan)
   @collect_matches(plan, all_of(plan), blank_row(query), edit known, edit found)
+  prove every held: List<Fact> {
+    every met: Row {
+      any whole: Row {
+        joins_optionals(held, plan.optionals, plan.optionals.size, met, whole)
+          and extends(whole, met)
+      }
+    }
+  } by {
+    meaning.groups_keep_row(held, plan, plan.optionals.size, met)
+  }
+
   found.sorted()
 }
 
@@ -105,6 +116,16 @@ fn Engine.collect_matches(
   edit known: Memo,
   edit found: Collector,
 ) {
+  claim found.view == old found.view and found.keeping == old found.keeping
+  claim every whole in old found.given { found.given.has(whole) }
+  claim every held: List<Fact> {
+    if succeeds and steps_agree_with(held) and (old known).agrees(old found, held, plan) {
+      known.agrees(found, held, plan)
+        and rest.only_adds(held, plan, row, old found.given, found.given)
+        and rest.is_covered(held, plan, row, found.given, found.view)
+    }
+  }
+
   if not known.long[rest.done].is_empty() {
     core = rest.core(plan, row).search_from(plan, row)
     if known.long[rest.done].has(core) {
@@ -113,6 +134,14 @@ fn Engine.collect_matches(
       // No optional group is matched for a row that's going to be dropped.
       if not known.endings[core].is_empty() {
         @recall_matches(plan, rest, row, edit known, edit found)
+      } else {
+        prove every held: List<Fact> {
+          if known.is_right(held, plan, found.view) {
+            rest.is_covered(held, plan, row, found.given, found.view)
+          }
+        } by {
+          memo.no_ending_no_match(held, plan, core, rest, row, known.endings[core], found.view)
+        }
       }
 
       return
@@ -135,13 +164,36 @@ fn Engine.find_matches(
   edit known: Memo,
   edit found: Collector,
 ) {
+  claim found.view == old found.view and found.keeping == old found.keeping
+  claim every whole in old found.given { found.given.has(whole) }
+  claim every held: List<Fact> {
+    if succeeds and steps_agree_with(held) and (old known).agrees(old found, held, plan) {
+      known.agrees(found, held, plan)
+        and rest.only_adds(held, plan, row, old found.given, found.given)
+        and rest.is_covered(held, plan, row, found.given, found.view)
+    }
+  }
+
   if plan.steps.get(rest.done) is some(step) {
     later = Rest { ..rest, done: rest.done + 1 }
-    for next in @run_step(step, row) { @collect_matches(plan, later, next, edit known, edit found) }
-  } else {
-    for completed in take @with_optionals(plan, rest.groups, row, found.view, edit known) {
-      found.add(completed)
+    extended = @run_step(step, row)
+    for at, next in extended {
+      invariant found.view == old found.view and found.keeping == old found.keeping
+      invariant every whole in old found.given { found.given.has(whole) }
+      invariant every held: List<Fact> {
+        if steps_agree_with(held) and (old known).agrees(old found, held, plan) {
+          known.agrees(found, held, plan)
+            and rest.only_adds(held, plan, row, old found.given, found.given)
+            and every earlier in 0..at {
+              later.is_covered(held, plan, extended[earlier], found.given, found.view)
+            }
+        }
+      }
+
+      @collect_matches(plan, later, next, edit known, edit found)
     }
+  } else {
+    found.add_all(@with_optionals(plan, rest.groups, row, found.view, edit known))
   }
 }
 
@@ -154,31 +206,108 @@ fn Engine.recall_matches(
   edit known: Memo,
   edit found: Collector,
 ) {
+  claim found.view == old found.view and found.keeping == old found.keeping
+  claim every whole in old found.given { found.given.has(whole) }
+  claim every held: List<Fact> {
+    if succeeds and steps_agree_with(held) and (old known).agrees(old found, held, plan) {
+      known.agrees(found, held, plan)
+        and rest.only_adds(held, plan, row, old found.given, found.given)
+        and rest.is_covered(held, plan, row, found.given, found.view)
+    }
+  }
+
   search = rest.search_from(plan, row)
   visit = (copy search, found.view.looks(row))
   if found.finished.has(visit) { return }
 
   if rest.can_split(plan, row) {
     others = Rest { ..rest, groups: rest.groups - 1 }
-    for next in left_join([row], @match_group(plan, others.groups, row, found.view, edit known)) {
+    var extended = @match_group(plan, others.groups, row, found.view, edit known)
+    spec matches = extended
+    if extended.is_empty() { extended.push(row) }
+    prove every held: List<Fact> {
+      if steps_agree_with(held) and (old known).agrees(old found, held, plan) {
+        rest.goes_through(held, plan, row, others, extended, found.view)
+      }
+    } by {
+      memo.splits(held, plan, rest, others, row, matches, extended, found.view)
+    }
+
+    for at, next in extended {
+      invariant found.view == old found.view and found.keeping == old found.keeping
+      invariant every whole in old found.given { found.given.has(whole) }
+      invariant every held: List<Fact> {
+        if steps_agree_with(held) and (old known).agrees(old found, held, plan) {
+          known.agrees(found, held, plan)
+            and rest.only_adds(held, plan, row, old found.given, found.given)
+            and every earlier in 0..at {
+              others.is_covered(held, plan, extended[earlier], found.given, found.view)
+            }
+        }
+      }
+
       @recall_matches(plan, others, next, edit known, edit found)
+    }
+
+    prove every held: List<Fact> {
+      if steps_agree_with(held) and (old known).agrees(old found, held, plan) {
+        rest.is_covered(held, plan, row, found.given, found.view)
+      }
+    } by {
+      memo.is_covered_through(held, plan, rest, others, row, extended, found.given, found.view)
     }
   } else {
     @learn_endings(plan, search, found.view, edit known)
-    endings = known.endings[search]
-    for ending in endings { found.add(filled(ending, row)) }
-    @add_effort(endings.size)
+    completions = known.endings[search].map(ending => filled(ending, row))
+    prove every held: List<Fact> {
+      if known.is_right(held, plan, found.view) {
+        rest.ends_in(held, plan, row, completions, found.view)
+      }
+    } by {
+      memo.endings_fit(held, plan, search, row, known.endings[search], completions, found.view)
+    }
+
+    @add_effort(completions.size)
+    found.add_all(completions)
+  }
+
+  prove every held: List<Fact> {
+    if steps_agree_with(held) and (old known).agrees(old found, held, plan) {
+      known.agrees(found, held, plan) and rest.is_covered(held, plan, row, found.given, found.view)
+    }
+  }
+
+  prove every held: List<Fact> {
+    if rest.is_covered(held, plan, row, found.given, found.view) {
+      search.is_finished(held, plan, visit.1, found.given, found.view)
+    }
+  } by {
+    memo.finishes(held, plan, search, row, visit.1, found.given, found.view)
   }
 
   _ = found.finished.add(visit)
 }
 
 fn Engine.learn_endings(edit self, plan: Plan, search: Search, view: View, edit known: Memo) {
+  claim if succeeds { known.endings.has(search) }
+  claim every held: List<Fact> {
+    if succeeds and steps_agree_with(held) and (old known).is_right(held, plan, view) {
+      known.is_right(held, plan, view)
+    }
+  }
+
   if known.endings.has(search) { return }
 
   var endings = Collector(view, :one_of_each_look)
   @find_matches(plan, search.rest, search.start, edit known, edit endings)
-  known.endings[search] = endings.whole
+  prove every held: List<Fact> {
+    if steps_agree_with(held) and (old known).is_right(held, plan, view) {
+      known.is_right(held, plan, view)
+        and search.rest.ends_in(held, plan, search.start, endings.whole, view)
+    }
+  }
+
+  known.keep_endings(search, endings.whole)
 }
 
 // Joins the plan's first `count` optional groups. They share no variable that `row` lacks, so each
@@ -191,9 +320,36 @@ fn Engine.with_optionals(
   view: View,
   edit known: Memo,
 ) -> List<Row> {
+  // Whatever the optional groups find, the row is still there, with all its values.
+  claim if succeeds {
+    result.size >= 1 and every completed in result { extends(completed, row) }
+  }
+
+  // It gets the values of each group that matches.
+  claim every held: List<Fact> {
+    if succeeds and steps_agree_with(held) and (old known).is_right(held, plan, view) {
+      known.is_right(held, plan, view) and memo.are_joins(held, plan, count, row, result, view)
+    }
+  }
+
   var joined: List<Row> = [row]
   for done in 0..count {
-    joined = left_join(joined, @match_group(plan, done, row, view, edit known))
+    invariant every held: List<Fact> {
+      if steps_agree_with(held) and (old known).is_right(held, plan, view) {
+        known.is_right(held, plan, view) and memo.are_joins(held, plan, done, row, joined, view)
+      }
+    }
+
+    matches = @match_group(plan, done, row, view, edit known)
+    spec before = joined
+    joined = left_join(joined, matches)
+    prove every held: List<Fact> {
+      if steps_agree_with(held) and (old known).is_right(held, plan, view) {
+        memo.are_joins(held, plan, done + 1, row, joined, view)
+      }
+    } by {
+      memo.joins_one_more(held, plan, done, row, before, matches, joined, view)
+    }
   }
 
   joined
@@ -207,6 +363,14 @@ fn Engine.match_group(
   view: View,
   edit known: Memo,
 ) -> List<Row> {
+  claim if succeeds { at < plan.optionals.size }
+  claim every held: List<Fact> {
+    if succeeds and steps_agree_with(held) and (old known).is_right(held, plan, view) {
+      known.is_right(held, plan, view)
+        and memo.are_matches(held, plan.optionals[at], row, result, view)
+    }
+  }
+
   group = plan.optionals[at]
   var matches = Collector(view, :every_row)
   @collect_matches(group, all_of(group), row, edit known.groups[at], edit matches)

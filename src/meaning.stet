@@ -102,36 +102,6 @@ pub spec fn joins_optionals(
   }
 }
 
-// Restates `joins_optionals` for lists of the rows so far, and of the next group's matches.
-pub proof fn joins_one_more(
-  held: [Fact],
-  optionals: [Plan],
-  done: Int,
-  row: Row,
-  joined: List<Row>,
-  matches: List<Row>,
-) {
-  require 0 <= done < optionals.size
-  require every whole: Row {
-    joined.has(whole) == joins_optionals(held, optionals, done, row, whole)
-  }
-
-  require every whole: Row {
-    matches.has(whole) == is_match(held, optionals[done], 0, row, whole)
-  }
-
-  claim every whole: Row {
-    joins_optionals(held, optionals, done + 1, row, whole)
-      == if matches.is_empty() {
-        joined.has(whole)
-      } else {
-        any earlier in joined {
-          any addition in matches { is_join(whole, earlier, addition) }
-        }
-      }
-  }
-}
-
 // A group that has a match never leaves its fields blank.
 pub proof fn found_values_are_shown(
   held: [Fact],

@@ -34,10 +34,12 @@ pub spec fn is_within(row: [Term?], ranges: [Range]) -> Bool {
 }
 
 spec fn Range.rules_out(self, row: [Term?]) -> Bool {
-  @variable < row.size
-    and row[@variable] is some(value)
-    and not (numbers.is_whole(value.bytes)
-      and @low.value() <= value_of_digits(value.bytes, 10) <= @high.value())
+  @variable < row.size and row[@variable] is some(value) and not @includes(value)
+}
+
+pub spec fn Range.includes(self, value: Term) -> Bool {
+  numbers.is_whole(value.bytes)
+    and @low.value() <= value_of_digits(value.bytes, 10) <= @high.value()
 }
 
 // A range only judges a value, since a missing optional field never removes a result.

@@ -38,6 +38,15 @@ pub fn filled(row: Row, addition: Row) -> Row {
   List.filled_by(row.size, at => if row[at] is none { copy addition[at] } else { copy row[at] })
 }
 
+pub spec fn has_each_join(joined: [Row], rows: [Row], matches: [Row]) -> Bool {
+  opaque
+  every row in rows {
+    every addition in matches {
+      any whole in joined { is_join(whole, row, addition) }
+    }
+  }
+}
+
 // Joins each row with each match of an optional group. Without a match, the rows stay as they are.
 pub fn left_join(take rows: List<Row>, matches: [Row]) -> List<Row> {
   claim if matches.is_empty() { result == old rows }
@@ -54,6 +63,8 @@ pub fn left_join(take rows: List<Row>, matches: [Row]) -> List<Row> {
       }
     }
   }
+
+  claim has_each_join(result, old rows, matches)
 
   if matches.is_empty() { return rows }
 
@@ -83,7 +94,52 @@ pub data View { columns: List<Size>, ranges: List<Range> }
 // All that a view can tell about a cell. Rows that look alike can stand in for each other.
 pub type Look = blank | out_of_range | hidden | shown(Term)
 
+spec fn View.look(self, at: Int, cell: Term?) -> Look {
+  term = cell else return :blank
+  if any range in @ranges { range.variable == at and not range.includes(term) } {
+    return :out_of_range
+  }
+
+  if any column in @columns { column == at } { :shown(term) } else { :hidden }
+}
+
+pub spec fn View.are_looks(self, looks: [Look], row: [Term?]) -> Bool {
+  looks.size == row.size and every at in 0..row.size { looks[at] == @look(at, row[at]) }
+}
+
+pub spec fn View.are_alike(self, a: [Term?], b: [Term?]) -> Bool {
+  opaque
+  a.size == b.size and every at in 0..a.size { @look(at, a[at]) == @look(at, b[at]) }
+}
+
+pub spec fn View.has_alike(self, rows: [Row], row: Row) -> Bool {
+  any other in rows { @are_alike(other, row) }
+}
+
+// An answer can't tell such rows apart.
+proof fn alike_rows_show_alike(view: View, other: Row, row: Row) {
+  require view.are_alike(other, row), is_within(row, view.ranges)
+  claim is_within(other, view.ranges)
+  claim every column in view.columns { column >= row.size or other[column] == row[column] }
+}
+
+pub proof fn alike_rows_join_alike(
+  view: View,
+  a: Row,
+  b: Row,
+  joined: Row,
+  other_a: Row,
+  other_b: Row,
+  other: Row,
+) {
+  require view.are_alike(other_a, a), view.are_alike(other_b, b)
+  require is_join(joined, a, b), is_join(other, other_a, other_b)
+  claim view.are_alike(other, joined)
+}
+
 pub fn View.looks(self, row: Row) -> List<Look> {
+  claim @are_looks(result, row)
+
   List.filled_by(row.size, at => {
     term = row[at] else return Look.blank
     if @ranges.any(range => range.variable == at and not range.admits(row)) { return :out_of_range }
@@ -122,10 +178,36 @@ pub type Collector {
   // It has the matches of each of these searches, for a row with these looks.
   pub finished: Set<(Search, List<Look>)> = Set(),
 }
+  claim if @keeping is :every_row { @whole == @given }
+  claim if @keeping is :what_is_shown { shows(@selected.keys(), @given, @view) }
+  claim if @keeping is :one_of_each_look {
+    (every row in @whole { @given.has(row) })
+      and (every row in @given { @view.has_alike(@whole, row) })
+      and every looks in @looks {
+        any row in @whole { @view.are_looks(looks, row) }
+      }
+  }
+
+  // A proof's lists may be longer than code's, but these came from code.
+  claim every row in @given {
+    any real: Row { real == row }
+  }
 
 pub fn Collector.new(view: View, keeping: Keeping) -> Collector { Collector { view, keeping } }
 
-pub fn Collector.add(edit self, take row: Row) {
+pub fn Collector.add_all(edit self, take rows: List<Row>) {
+  claim @given == old @given + old rows and @view == old @view and @keeping == old @keeping
+
+  for at, row in take rows {
+    invariant @given == old @given + (old rows)[..at]
+
+    @add(row)
+  }
+}
+
+fn Collector.add(edit self, take row: Row) {
+  claim @given == old @given + [old row] and @view == old @view and @keeping == old @keeping
+
   @given = proof_only(@given + [row])
   match @keeping {
     :every_row => @whole.push(row)
@@ -139,8 +221,29 @@ pub fn Collector.add(edit self, take row: Row) {
 // Returns the selected cells, in rising order.
 pub fn Collector.sorted(self) -> List<Row> {
   claim if @keeping is :what_is_shown { shows(result, @given, @view) }
+
+  // A row is shown just as well by one that looks like it.
+  claim every row: Row {
+    if @keeping is :what_is_shown
+        and @view.has_alike(@given, row)
+        and is_within(row, @view.ranges) {
+      any cells in result { is_selection(cells, row, @view.columns) }
+    }
+  }
+
   claim every later in 0..result.size {
     every at in 0..later { result[at] != result[later] }
+  }
+
+  prove every other: Row {
+    every row: Row {
+      if @view.are_alike(other, row) and is_within(row, @view.ranges) {
+        is_within(other, @view.ranges)
+          and every column in @view.columns { column >= row.size or other[column] == row[column] }
+      }
+    }
+  } by {
+    alike_rows_show_alike(@view, other, row)
   }
 
   var distinct = @selected.keys()

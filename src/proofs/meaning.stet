@@ -293,7 +293,7 @@ pub spec fn completes_after_last(
   }
 }
 
-proof fn group_moves(held: [Fact], group: Plan, from: Row, to: Row, next: Row) {
+pub proof fn group_moves(held: [Fact], group: Plan, from: Row, to: Row, next: Row) {
   require joins_group(held, group, from, next), from.size == to.size
   require every at in 0..from.size { from[at] == to[at] or not plan_uses(group, at) }
   claim joins_group(held, group, to, moved(next, from, to))
