@@ -178,8 +178,6 @@ fn Engine.find_matches(
     later = Rest { ..rest, done: rest.done + 1 }
     extended = @run_step(step, row)
     for at, next in extended {
-      invariant found.view == old found.view and found.keeping == old found.keeping
-      invariant every whole in old found.given { found.given.has(whole) }
       invariant every held: List<Fact> {
         if steps_agree_with(held) and (old known).agrees(old found, held, plan) {
           known.agrees(found, held, plan)
@@ -234,8 +232,6 @@ fn Engine.recall_matches(
     }
 
     for at, next in extended {
-      invariant found.view == old found.view and found.keeping == old found.keeping
-      invariant every whole in old found.given { found.given.has(whole) }
       invariant every held: List<Fact> {
         if steps_agree_with(held) and (old known).agrees(old found, held, plan) {
           known.agrees(found, held, plan)

@@ -116,27 +116,6 @@ pub spec fn View.has_alike(self, rows: [Row], row: Row) -> Bool {
   any other in rows { @are_alike(other, row) }
 }
 
-// An answer can't tell such rows apart.
-proof fn alike_rows_show_alike(view: View, other: Row, row: Row) {
-  require view.are_alike(other, row), is_within(row, view.ranges)
-  claim is_within(other, view.ranges)
-  claim every column in view.columns { column >= row.size or other[column] == row[column] }
-}
-
-pub proof fn alike_rows_join_alike(
-  view: View,
-  a: Row,
-  b: Row,
-  joined: Row,
-  other_a: Row,
-  other_b: Row,
-  other: Row,
-) {
-  require view.are_alike(other_a, a), view.are_alike(other_b, b)
-  require is_join(joined, a, b), is_join(other, other_a, other_b)
-  claim view.are_alike(other, joined)
-}
-
 pub fn View.looks(self, row: Row) -> List<Look> {
   claim @are_looks(result, row)
 
@@ -198,11 +177,7 @@ pub fn Collector.new(view: View, keeping: Keeping) -> Collector { Collector { vi
 pub fn Collector.add_all(edit self, take rows: List<Row>) {
   claim @given == old @given + old rows and @view == old @view and @keeping == old @keeping
 
-  for at, row in take rows {
-    invariant @given == old @given + (old rows)[..at]
-
-    @add(row)
-  }
+  for row in take rows { @add(row) }
 }
 
 fn Collector.add(edit self, take row: Row) {
@@ -242,8 +217,6 @@ pub fn Collector.sorted(self) -> List<Row> {
           and every column in @view.columns { column >= row.size or other[column] == row[column] }
       }
     }
-  } by {
-    alike_rows_show_alike(@view, other, row)
   }
 
   var distinct = @selected.keys()

@@ -17,23 +17,13 @@ pub spec fn moved(whole: Row, from: Row, to: Row) -> Row {
   List.filled_by(whole.size, at => if from[at] == to[at] { whole[at] } else { to[at] })
 }
 
-proof fn goal_fills(held: [Fact], goal: Goal, row: Row, next: Row) {
-  require meets_goal(held, goal, row, next)
-  claim extends(next, row)
-  claim every at in 0..row.size { next[at] == row[at] or goal_uses(goal, at) }
-}
-
 proof fn goal_moves(held: [Fact], goal: Goal, from: Row, to: Row, next: Row) {
   require meets_goal(held, goal, from, next), from.size == to.size
   require every at in 0..from.size { from[at] == to[at] or not goal_uses(goal, at) }
   claim meets_goal(held, goal, to, moved(next, from, to))
-
-  prove every fact in held {
-    if fits(goal, fact, from, next) { fits(goal, fact, to, moved(next, from, to)) }
-  }
 }
 
-pub proof fn steps_fill(held: [Fact], steps: [Step], done: Int, row: Row, met: Row) {
+proof fn steps_fill(held: [Fact], steps: [Step], done: Int, row: Row, met: Row) {
   require meets_steps(held, steps, done, row, met)
   decreases steps.size - done
   claim fills_steps(steps, done, row, met)
@@ -45,7 +35,6 @@ pub proof fn steps_fill(held: [Fact], steps: [Step], done: Int, row: Row, met: R
         fills_steps(steps, done, row, met)
       }
     } by {
-      goal_fills(held, steps[done].goal, row, next)
       steps_fill(held, steps, done + 1, next, met)
     }
   }
@@ -68,14 +57,10 @@ proof fn steps_move(held: [Fact], steps: [Step], done: Int, from: Row, to: Row, 
         meets_steps(held, steps, done, to, moved(met, from, to))
       }
     } by {
-      goal_fills(held, steps[done].goal, from, next)
       goal_moves(held, steps[done].goal, from, to, next)
-      steps_fill(held, steps, done + 1, next, met)
       steps_move(held, steps, done + 1, next, moved(next, from, to), met)
       prove moved(met, next, moved(next, from, to)) == moved(met, from, to)
     }
-  } else {
-    prove moved(met, from, to) == to
   }
 }
 
@@ -89,7 +74,7 @@ pub spec fn fills_rest(plan: Plan, done: Int, count: Int, row: Row, whole: Row) 
     and every at in 0..row.size { whole[at] == row[at] or rest_uses(plan, done, count, at) }
 }
 
-pub proof fn groups_fill(held: [Fact], plan: Plan, count: Int, row: Row, whole: Row) {
+proof fn groups_fill(held: [Fact], plan: Plan, count: Int, row: Row, whole: Row) {
   require joins_optionals(held, plan.optionals, count, row, whole)
   claim fills_groups(plan.optionals, count, row, whole)
 
@@ -136,10 +121,7 @@ proof fn groups_move(held: [Fact], plan: Plan, count: Int, from: Row, to: Row, w
 
   claim joins_optionals(held, plan.optionals, count, to, moved(whole, from, to))
 
-  if not (0 < count <= plan.optionals.size) {
-    prove moved(whole, from, to) == to
-    return
-  }
+  if not (0 < count <= plan.optionals.size) { return }
 
   last = plan.optionals[count - 1]
   prove every at in 0..from.size { from[at] == to[at] or not plan_uses(last, at) }
@@ -191,7 +173,6 @@ pub proof fn rest_moves(
   } by {
     steps_fill(held, plan.steps, done, from, met)
     steps_move(held, plan.steps, done, from, to, met)
-    groups_fill(held, plan, count, met, whole)
     groups_move(held, plan, count, met, moved(met, from, to), whole)
     prove moved(whole, met, moved(met, from, to)) == moved(whole, from, to)
   }
@@ -204,10 +185,7 @@ pub proof fn groups_keep_row(held: [Fact], plan: Plan, count: Int, row: Row) {
     joins_optionals(held, plan.optionals, count, row, whole) and extends(whole, row)
   }
 
-  if not (0 < count <= plan.optionals.size) {
-    prove joins_optionals(held, plan.optionals, count, row, row)
-    return
-  }
+  if not (0 < count <= plan.optionals.size) { return }
 
   last = plan.optionals[count - 1]
   groups_keep_row(held, plan, count - 1, row)
@@ -224,7 +202,6 @@ pub proof fn groups_keep_row(held: [Fact], plan: Plan, count: Int, row: Row) {
   } by {
     rest_fills(held, last, 0, last.optionals.size, row, addition)
     prove is_join(moved(addition, row, earlier), earlier, addition)
-    prove joins_optionals(held, plan.optionals, count, row, moved(addition, row, earlier))
   }
 }
 
@@ -303,10 +280,8 @@ pub proof fn group_moves(held: [Fact], group: Plan, from: Row, to: Row, next: Ro
     rest_fills(held, group, 0, group.optionals.size, from, next)
     rest_moves(held, group, 0, group.optionals.size, from, to, next)
   } else {
-    prove moved(next, from, to) == to
     prove every addition: Row { not is_match(held, group, 0, to, addition) } by {
       rest_moves(held, group, 0, group.optionals.size, to, from, addition)
-      prove is_match(held, group, 0, from, moved(addition, to, from))
     }
   }
 }
@@ -323,12 +298,7 @@ proof fn joins_last(held: [Fact], plan: Plan, count: Int, row: Row, whole: Row) 
   }
 
   last = plan.optionals[count - 1]
-  if any addition: Row { is_match(held, last, 0, row, addition) } {
-    prove every next: Row {
-      joins_group(held, last, row, next) == is_match(held, last, 0, row, next)
-    }
-  } else {
-    prove joins_group(held, last, row, row)
+  if not any addition: Row { is_match(held, last, 0, row, addition) } {
     prove every earlier: Row {
       if joins_optionals(held, plan.optionals, count - 1, row, earlier) {
         is_join(whole, earlier, row) == (whole == earlier)

@@ -79,21 +79,6 @@ pub proof fn endings_fit(
     meaning.rest_fills(held, plan, rest.done, rest.groups, row, whole)
     meaning.rest_moves(held, plan, rest.done, rest.groups, row, start, whole)
     prove view.has_alike(endings, moved(whole, row, start))
-    prove every at in 0..endings.size {
-      if view.are_alike(endings[at], moved(whole, row, start)) {
-        view.are_alike(completions[at], whole)
-      }
-    } by {
-      rows.alike_rows_join_alike(
-        view,
-        moved(whole, row, start),
-        row,
-        whole,
-        endings[at],
-        row,
-        completions[at],
-      )
-    }
   }
 }
 
@@ -183,25 +168,6 @@ pub proof fn joins_one_more(
 
   if matches.is_empty() { return }
 
-  prove meaning.is_match(held, plan.optionals[done], 0, row, matches[0])
-  prove every earlier in before { joins_optionals(held, plan.optionals, done, row, earlier) }
-  prove every addition in matches {
-    meaning.is_match(held, plan.optionals[done], 0, row, addition)
-  }
-
-  prove every whole in joined {
-    every earlier in before {
-      every addition in matches {
-        if is_join(whole, earlier, addition) {
-          joins_optionals(held, plan.optionals, done + 1, row, whole)
-        }
-      }
-    }
-  } by {
-    joins_a_match(held, plan, done, row, earlier, addition, whole)
-  }
-
-  prove every whole in joined { joins_optionals(held, plan.optionals, done + 1, row, whole) }
   prove every whole: Row {
     every earlier: Row {
       every addition: Row {
@@ -217,21 +183,6 @@ pub proof fn joins_one_more(
   }
 }
 
-proof fn joins_a_match(
-  held: [Fact],
-  plan: Plan,
-  done: Int,
-  row: Row,
-  earlier: Row,
-  addition: Row,
-  whole: Row,
-) {
-  require 0 <= done < plan.optionals.size, joins_optionals(held, plan.optionals, done, row, earlier)
-  require meaning.is_match(held, plan.optionals[done], 0, row, addition),
-    is_join(whole, earlier, addition)
-  claim joins_optionals(held, plan.optionals, done + 1, row, whole)
-}
-
 proof fn has_alike_join(
   before: List<Row>,
   matches: List<Row>,
@@ -244,18 +195,6 @@ proof fn has_alike_join(
   require rows.has_each_join(joined, before, matches), is_join(whole, earlier, addition)
   require view.has_alike(before, earlier), view.has_alike(matches, addition)
   claim view.has_alike(joined, whole)
-
-  prove every a in before {
-    every b in matches {
-      every other in joined {
-        if view.are_alike(a, earlier) and view.are_alike(b, addition) and is_join(other, a, b) {
-          view.are_alike(other, whole)
-        }
-      }
-    }
-  } by {
-    rows.alike_rows_join_alike(view, earlier, addition, whole, a, b, other)
-  }
 }
 
 // Completing each of these rows by `later` is as good as completing `row` by this.
@@ -299,7 +238,6 @@ pub proof fn splits(
   claim rest.goes_through(held, plan, row, others, extended, view)
 
   last = plan.optionals[others.groups]
-  prove every next in extended { joins_group(held, last, row, next) }
   prove every next: Row {
     if joins_group(held, last, row, next) { view.has_alike(extended, next) }
   }
