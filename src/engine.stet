@@ -1,4 +1,5 @@
-// Runs a plan. It goes depth first, so it never holds all the rows of a join at once.
+// Runs a plan. It goes depth first, so it never holds all the rows of a join at once, and it can
+// share a search among the rows that call for the same one (see memo.stet).
 import ./access { Access }
 import ./facts { Fact, Part, Term }
 import ./goals { Goal }
@@ -368,9 +369,13 @@ fn Engine.match_group(
   }
 
   group = plan.optionals[at]
+  effort_before = @effort
   var matches = Collector(view, :every_row)
   @collect_matches(group, all_of(group), row, edit known.groups[at], edit matches)
   if matches.whole.is_empty() { @work_of(group.steps[0]).rows_kept_unmatched += 1 }
+
+  // Sharing a search wouldn't save the effort of its short groups, since those are split off.
+  if @effort - effort_before <= @max_effort { @effort = effort_before }
   matches.whole
 }
 

@@ -10,6 +10,9 @@ import ./rows { Collector, Look, Row, View, is_join }
 
 part proofs/memo
 
+// A search of up to this many facts is about as quick to repeat as to remember.
+pub const short_search = 16
+
 // What's left of a plan: its steps from `done` on, and the first `groups` of its optional groups.
 pub data Rest { done: Size, groups: Size }
 
@@ -22,7 +25,9 @@ pub fn Rest.uses(self, plan: Plan, variable: Variable) -> Bool {
     or plan.optionals[..@groups].any(group => all_of(group).uses(group, variable))
 }
 
-// Whether the last group can be matched first, as it shares no blank variable with the others.
+// Whether to match the last group first, so that more rows can share a search for the others. It
+// mustn't have a blank variable in common with them. A group that's all that's left, or that makes
+// many rows, is itself the search that's worth sharing.
 pub fn Rest.can_split(self, plan: Plan, row: Row) -> Bool {
   claim if result { last_is_apart(plan, @done, @groups, row) }
 
@@ -30,6 +35,8 @@ pub fn Rest.can_split(self, plan: Plan, row: Row) -> Bool {
 
   others = Rest { done: @done, groups: @groups - 1 }
   last = plan.optionals[others.groups]
+  if last.makes_many_rows() { return false }
+
   for variable, cell in row {
     if cell is none and all_of(last).uses(last, variable) and others.uses(plan, variable) {
       return false
@@ -74,82 +81,6 @@ pub data Memo {
   long: List<Set<Search>>,  // By the number of steps that were done.
   endings: Map<Search, List<Row>> = Map(),
   groups: List<Memo>,  // One for each of the plan's optional groups.
-}
-
-pub spec fn Rest.completes(self, held: [Fact], plan: Plan, row: Row, whole: Row) -> Bool {
-  completes(held, plan, @done, @groups, row, whole)
-}
-
-// Each way to complete the row looks like one of these.
-pub spec fn Rest.is_covered(
-  self,
-  held: [Fact],
-  plan: Plan,
-  row: Row,
-  found: [Row],
-  view: View,
-) -> Bool {
-  every whole: Row {
-    if @completes(held, plan, row, whole) { view.has_alike(found, whole) }
-  }
-}
-
-// These all complete the row, and any other way to do that looks like one of them.
-pub spec fn Rest.ends_in(
-  self,
-  held: [Fact],
-  plan: Plan,
-  row: Row,
-  endings: List<Row>,
-  view: View,
-) -> Bool {
-  opaque
-  @is_covered(held, plan, row, endings, view)
-    and every ending in endings { @completes(held, plan, row, ending) }
-}
-
-// The collector has kept the rows that it had, and gained nothing but ways to complete this one.
-pub spec fn Rest.only_adds(
-  self,
-  held: [Fact],
-  plan: Plan,
-  row: Row,
-  before: [Row],
-  after: [Row],
-) -> Bool {
-  every whole in after {
-    before.has(whole) or any real: Row { real == whole and @completes(held, plan, row, real) }
-  }
-}
-
-// What the memo and the collector remember is true.
-pub spec fn Memo.agrees(self, found: Collector, held: [Fact], plan: Plan) -> Bool {
-  @is_right(held, plan, found.view) and every visit in found.finished {
-    visit.0.is_finished(held, plan, visit.1, found.given, found.view)
-  }
-}
-
-pub spec fn Search.is_finished(
-  self,
-  held: [Fact],
-  plan: Plan,
-  looks: [Look],
-  found: [Row],
-  view: View,
-) -> Bool {
-  every row: Row {
-    if @is_for(plan, row) and view.are_looks(looks, row) {
-      @rest.is_covered(held, plan, row, found, view)
-    }
-  }
-}
-
-pub spec fn Memo.is_right(self, held: [Fact], plan: Plan, view: View) -> Bool {
-  (every search, endings in @endings {
-    search.rest.ends_in(held, plan, search.start, endings, view)
-  })
-    and @groups.size == plan.optionals.size
-    and every at, inner in @groups { inner.is_right(held, plan.optionals[at], view) }
 }
 
 pub fn Memo.new(plan: Plan) -> Memo {

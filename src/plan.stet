@@ -3,7 +3,7 @@ import ./access { Access, lookup_cost, possible_accesses }
 import ./estimates { Profile, Star, Yield }
 import ./facts { Part }
 import ./goals { Goal, Goals }
-import ./memo { all_of }
+import ./memo { all_of, short_search }
 import ./query { Variable }
 import ./store { Store }
 
@@ -80,8 +80,10 @@ fn choose_after(edit catalog: Store, goals: Goals, outer: Knowledge) -> Plan {
 
   optionals.sort_by(optional => optional.rows_as_optional())
   if known.shares_searches {
-    // Groups are split off a search from the last, so those that need the fewest steps go there.
-    optionals.sort_by(optional => -steps_needed(optional, steps, outer.bound))
+    // Groups are split off a search from the end, so the first that can be goes last.
+    optionals.sort_by(
+      group => (not group.makes_many_rows(), -steps_needed(group, steps, outer.bound))
+    )
   }
 
   Plan { steps, optionals }
@@ -166,3 +168,5 @@ pub fn Plan.rows_as_optional(self) -> F64 {
   for optional in @optionals { rows *= optional.rows_as_optional() }
   rows + (1.0 - chance)
 }
+
+pub fn Plan.makes_many_rows(self) -> Bool { @rows_as_optional() > F64(short_search) }

@@ -2,6 +2,7 @@
 import ./engine { Engine, Work }
 import ./facts { Term }
 import ./goals { Expansion }
+import ./memo { short_search }
 import ./plan { Plan, Step }
 import ./query { Query }
 import ./rows { Row }
@@ -16,9 +17,6 @@ pub data Answer {
 }
 
 pub fn Answer.work_of(self, step: Step) -> Work { @work.get(step.goal.id) else Work {} }
-
-// Up to this much effort, it's about as quick to repeat a search as to remember it.
-const short_search = 16
 
 // `broader` has the properties that lead from a topic to a broader one.
 pub fn run(take catalog: Store, asked: Query, broader: [Term]) -> Answer {

@@ -195,3 +195,11 @@ test "a select's work is in step with the items and its rows, and not with their
     expect total_work(answer) < 40 * count
   }
 }
+
+test "a select doesn't match a small optional group again for each row of a large one" {
+  given(n => "b{n} topic t{n / 100}, t{n / 100} broader science, b{n} grade 7, b{n} year 2020")
+  groups = `optional { ?other topic ?t }, optional { ?b grade ?g }, optional { ?b year ?y }`
+  answer = answer_to("select ?b ?other ?g ?y where ?t broader science, ?b topic ?t, {groups}")
+  expect answer.rows.size == 100 * items
+  expect total_work(answer) < 30 * items
+}

@@ -1,5 +1,81 @@
-// Lemmas for the engine's claims, which say that sharing a search loses no row that can be seen.
+// Terms and lemmas for the engine's claims, which say that sharing a search changes no answer.
 part of memo
+
+pub spec fn Rest.completes(self, held: [Fact], plan: Plan, row: Row, whole: Row) -> Bool {
+  completes(held, plan, @done, @groups, row, whole)
+}
+
+// Each way to complete the row looks like one of these.
+pub spec fn Rest.is_covered(
+  self,
+  held: [Fact],
+  plan: Plan,
+  row: Row,
+  found: [Row],
+  view: View,
+) -> Bool {
+  every whole: Row {
+    if @completes(held, plan, row, whole) { view.has_alike(found, whole) }
+  }
+}
+
+// These all complete the row, and any other way to do that looks like one of them.
+pub spec fn Rest.ends_in(
+  self,
+  held: [Fact],
+  plan: Plan,
+  row: Row,
+  endings: List<Row>,
+  view: View,
+) -> Bool {
+  opaque
+  @is_covered(held, plan, row, endings, view)
+    and every ending in endings { @completes(held, plan, row, ending) }
+}
+
+// The collector has gained nothing but ways to complete this row.
+pub spec fn Rest.only_adds(
+  self,
+  held: [Fact],
+  plan: Plan,
+  row: Row,
+  before: [Row],
+  after: [Row],
+) -> Bool {
+  every whole in after {
+    before.has(whole) or any real: Row { real == whole and @completes(held, plan, row, real) }
+  }
+}
+
+// What the memo and the collector remember is true.
+pub spec fn Memo.agrees(self, found: Collector, held: [Fact], plan: Plan) -> Bool {
+  @is_right(held, plan, found.view) and every visit in found.finished {
+    visit.0.is_finished(held, plan, visit.1, found.given, found.view)
+  }
+}
+
+pub spec fn Search.is_finished(
+  self,
+  held: [Fact],
+  plan: Plan,
+  looks: [Look],
+  found: [Row],
+  view: View,
+) -> Bool {
+  every row: Row {
+    if @is_for(plan, row) and view.are_looks(looks, row) {
+      @rest.is_covered(held, plan, row, found, view)
+    }
+  }
+}
+
+pub spec fn Memo.is_right(self, held: [Fact], plan: Plan, view: View) -> Bool {
+  (every search, endings in @endings {
+    search.rest.ends_in(held, plan, search.start, endings, view)
+  })
+    and @groups.size == plan.optionals.size
+    and every at, inner in @groups { inner.is_right(held, plan.optionals[at], view) }
+}
 
 // A row can stand in for another that looks like it, if they agree on what the rest uses.
 proof fn stands_in(
