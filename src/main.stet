@@ -124,9 +124,12 @@ claim before store.remove_old_pages(_, _) {
   store.save_head returned _ or io.Folder.sync returned _
 }
 
-// No file is removed unless the catalog reserves its name.
+// No file is removed unless the catalog reserves its name, nor the present pages file until a new
+// head is saved.
 claim before io.Folder.remove(_, name, _) {
-  any store.read_head(_) returned found { found.reserves(name) }
+  any store.read_head(_) returned found {
+    found.is_leftover(name) or (found.names(name) and store.save_head returned _)
+  }
 }
 
 // A mistake in what the user gave us.

@@ -114,12 +114,16 @@ const head_name = "catalog.head"
 
 fn pages_name(generation: Int) -> Text { "catalog-{generation}.pages" }
 
-// A compaction can leave a pages file on either side of the present one.
-pub spec fn Head.reserves(self, name: Str) -> Bool {
-  any pages_name(number) returned reserved {
-    name == reserved and @generation - 1 <= number <= @generation + 1
-  }
+spec fn is_pages_name(name: Str, generation: Int) -> Bool {
+  any pages_name(number) returned made { number == generation and made == name }
 }
+
+// A compaction can leave a pages file on either side of the present one.
+pub spec fn Head.is_leftover(self, name: Str) -> Bool {
+  is_pages_name(name, @generation - 1) or is_pages_name(name, @generation + 1)
+}
+
+pub spec fn Head.names(self, name: Str) -> Bool { is_pages_name(name, @generation) }
 
 // Without a head, there's no telling which number the pages file has.
 fn may_hold_pages(entry: io.Entry) -> Bool {
