@@ -3,8 +3,8 @@
 ## Open questions
 - Should the reserved names stay put? They follow the pages file's number, as the ticket allows, so
   a document named `catalog-5.pages` is safe in a new catalog, but not after three compactions.
-- Should `init` work in a folder that holds only a document named like `catalog-2026.pages`? It looks
-  just like a catalog that has lost its head, so it's reported as one, and the document stays.
+- Should `init` work in a folder that holds only a document named like `catalog-2026.pages`? It
+  looks just like a catalog that has lost its head, so it's reported as one, and the document stays.
 
 ## Rules that must always hold
 1. After any crash, all three indexes hold exactly the same facts.
@@ -28,7 +28,7 @@
     in the same order.
 15. A command never harms another catalog, even one that shares its files by hard links, or takes
     its folder's place while it runs.
-16. A command never harms a file whose name the catalog doesn't reserve. README.md lists those names.
+16. A command never harms a file whose name the catalog doesn't reserve. README.md lists those.
 
 Surviving a power cut isn't promised on FAT or exFAT.
 

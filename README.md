@@ -157,6 +157,11 @@ pattern into the group, or before it.
 
 No row is printed twice. A book with two authors has a row for each, if you ask for its author.
 
+A `select` that leaves variables out shares a long search among the rows that call for it. So
+`select ?t where ?b type book, ?b topic ?t, ?l type lesson, ?l topic ?t` takes time in step with the
+items, and not with their pairs: about a third of a second for 60,000. Its explanation counts the
+lookups, facts and rows of the searches that were made, while "expected rows" still counts pairs.
+
 ### Ranges
 
     tmp/main data query --range g=6..10 '?b title ?t, ?b grade ?g'
@@ -181,7 +186,7 @@ and each one applies.
   has no grade stays, and one that only has grades outside the range goes. To leave out both, make
   the pattern required.
 - With `--explain`, the number of matches is the number of rows printed. The rest describes the
-  search, which a range doesn't change or shorten.
+  search, which a range doesn't narrow. In a `select`, it can change the counts.
 
 A NAME that isn't in the query, a range of another form and LOW above HIGH all exit 2.
 
@@ -201,6 +206,9 @@ occurs with those already matched (src/estimates.stet). Optional groups come las
 src/engine.stet runs the plan. If a step meets many facts that don't fit, it looks up more parts of
 its pattern, and the explanation says so. Ranges (src/ranges.stet) judge each finished match, before
 its columns are selected.
+
+If a `select` meets a long search for a second time, it keeps what that finds, and uses it from then
+on (src/memo.stet). Of the rows that the answer can't tell apart, only one is completed.
 
 A million facts load in about a second, using 250 MB of memory, and take 45 MB on disk. A narrow
 query on them takes about a tenth of a second or less. A load, an answer and `check` each hold their
@@ -241,6 +249,8 @@ Only tested:
 - A change is saved if its own pages fit, and a full disk leaves no unfinished copy. That's tried on
   a simulated disk, with amounts of room on both sides of what each step needs.
 - Commands that run at once act as if they took turns.
+- Writing to a catalog leaves its hard-linked copies as they were, and so too a catalog that takes
+  its folder's place, and the files in its folder whose names it doesn't reserve.
 - Damage is reported, and isn't taken for a missing fact or hidden by a compaction.
 
 ### Donors
@@ -282,7 +292,8 @@ Proved:
 Proved, provided that each step of the plan finds just the facts that fit its pattern
 (src/meaning.stet):
 - The answer has every match of the chosen plan that's within all the ranges, and nothing else. So
-  a range never adds or alters a row. That every plan has the same matches is only tested.
+  a range never adds or alters a row, and sharing searches changes none. That every plan has the
+  same matches is only tested.
 - Whatever meets the required patterns is in the answer, with or without its optional fields, unless
   a range rules out a value that it has.
 - An optional group that has a match never leaves its fields blank.
@@ -298,8 +309,9 @@ Only tested:
   generated catalogs and random plans, and with SQLite's on about 40,000 facts. Both comparisons use
   indexes of many pages, removals, compactions, `under a|b` and several `--broader` properties.
   Answers with ranges are compared with the model's on small catalogs, and not with SQLite's.
-- That a query stays quick when one term has most of the facts. That's tried on a few kinds of
-  query, and a bad estimate can still make another slow.
+- That a query stays quick when one term has most of the facts, and that a `select` doesn't go
+  through every pair. That's tried on a few kinds of query, and a bad estimate can still make
+  another slow, such as one that pairs items by two things at once.
 - The counts of shapes, the estimates and the planner's choices.
 
 ### Loading
