@@ -1,5 +1,6 @@
 import system { FakeDisk }
 import ./facts { Fact }
+import ./fixtures { given_facts }
 import ./query
 
 with Fs, Disk, FileInfo, FileControl = FakeDisk.new()
@@ -15,8 +16,7 @@ fn school() -> Store {
     for value in ["x", "y"] { batch.push(Fact { subject, property: "topic", value }) }
   }
 
-  store.create("db")
-  _ = store.change(store.hold("db"), :add(batch))
+  given_facts(batch)
   store.open("db")
 }
 

@@ -1,5 +1,6 @@
 import system { FakeDisk }
 import ./facts { Fact }
+import ./fixtures { given_facts }
 
 with Fs, Disk, FileInfo, FileControl = FakeDisk.new()
 
@@ -17,8 +18,7 @@ fn plan_for(text: Str) -> Plan {
     }
   }
 
-  store.create("db")
-  _ = store.change(store.hold("db"), :add(batch))
+  given_facts(batch)
   var catalog = store.open("db")
   (expanded, _) = goals.expand(edit catalog, query.parse(text).group, ["broader"])
   choose(edit catalog, expanded)

@@ -1,23 +1,11 @@
 import random
 import scan
 import system { FakeDisk }
+import ./fixtures { answer_to, answer_to_parsed, given }
 import ./pages { Damaged }
 import ./ranges
 
 with Fs, Disk, FileInfo, FileControl = FakeDisk.new()
-
-// Saves facts of three words each, with commas between them.
-fn given(text: Str) {
-  batch = text.split(',').map(line => {
-    [subject, property, value] = line.words().list() else panic("a fact has three words")
-    facts.fact(subject, property, value) else panic("a word is a term")
-  })
-
-  store.create("db")
-  _ = store.change(store.hold("db"), :add(batch))
-}
-
-fn answer_to(text: Str) -> Answer { run(store.open("db"), query.parse(text), ["broader"]) }
 
 fn ask(text: Str) -> Text {
   answer_to(text).rows
@@ -52,7 +40,7 @@ test "a range never adds, alters or moves a row, or removes one for a missing fi
   var asked = query.parse(text)
   low = rng.below(12)
   asked.ranges.push(ranges.parse("g={low}..{rng.between(low, 12)}", asked.variables))
-  left = run(store.open("db"), asked, ["broader"]).rows
+  left = answer_to_parsed(asked).rows
   expect left == answer_to(text).rows.filter(row => left.has(row))
   expect left.any(row => row.has("ungraded"))
 }
@@ -123,7 +111,7 @@ test "an item under several narrower topics appears once, even if they form a lo
 test "damage isn't taken for a missing optional field, or a missing link" {
   given("b1 is book, b1 by ann, b2 by bat, book broader thing")
   asked = query.parse(`?b is under thing, optional { ?b ?p ?v }`)
-  chosen = run(store.open("db"), asked, ["broader"]).plan
+  chosen = answer_to_parsed(asked).plan
 
   // The file begins with spo's only page, which just the optional group reads.
   Fs.files["db/catalog-1.pages"][0] ^= 1

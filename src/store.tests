@@ -2,6 +2,7 @@ import file_details
 import random
 import sim
 import system { FakeDisk }
+import ./fixtures { given_facts }
 
 with Fs, Disk, FileInfo, FileControl = FakeDisk.new()
 
@@ -42,9 +43,8 @@ test "after any changes, each index holds what a plain set does" (changes: [Step
 }
 
 test "a reader keeps its view while the catalog is changed and compacted" {
-  create("db")
   fact = fact_from((:a, :b, :ab))
-  _ = change(hold("db"), :add([fact]))
+  given_facts([fact])
   var reader = open("db")
   _ = change(hold("db"), :remove([fact]))
   _ = compact(hold("db"))
@@ -235,9 +235,8 @@ test "a run clears away the catalog's leftovers, and touches no name that isn't 
 }
 
 test "check notices an index with a fact missing or replaced" {
-  create("db")
   fact = fact_from((:a, :b, :ab))
-  _ = change(hold("db"), :add([fact]))
+  given_facts([fact])
   var store = open_locked(hold("db"), to_write: true)
   order = each(Order.all)
   others = [fact_from((:a, :b, :b))].first_items(each(0, 1))
@@ -247,8 +246,7 @@ test "check notices an index with a fact missing or replaced" {
 }
 
 test "check notices a wrong census" {
-  create("db")
-  _ = change(hold("db"), :add([fact_from((:a, :b, :ab))]))
+  given_facts([fact_from((:a, :b, :ab))])
   var store = open("db")
   store.head.census = Census {}
   expect store.check() fails Damaged { what: "the counts of shapes don't match the facts" }

@@ -2,35 +2,27 @@
 // one term has a large share of the facts, which no average describes.
 import random
 import system { FakeDisk }
-import ./facts { Fact, Part }
+import ./facts { Part }
+import ./fixtures { answer_to, answer_to_parsed, given }
 import ./query
 import ./ranges
 import ./search { Answer }
-import ./store
 
 with Fs, Disk, FileInfo, FileControl = FakeDisk.new()
 
 const items = 200
 
-// Saves the facts that `about` gives for each item, as three words each with commas between them.
-fn given(about: fn(Int) -> Text, count: Int = items) {
-  batch = List.filled_by(count, about).join(",").split(',').map(line => {
-    [subject, property, value] = line.words().list() else panic("a fact has three words")
-    Fact { subject, property, value }
-  })
-
-  store.create("db")
-  _ = store.change(store.hold("db"), :add(batch))
+// Saves the facts that `about` writes for each item.
+fn given_items(about: fn(Int) -> Text, count: Int = items) {
+  given(List.filled_by(count, about).join(","))
 }
-
-fn answer_to(text: Str) -> Answer { search.run(store.open("db"), query.parse(text), ["broader"]) }
 
 fn total_work(answer: Answer) -> Int {
   answer.work.values().sum(work => work.lookups + work.facts_read)
 }
 
 test "a collection's facts aren't all read again for each of its books" {
-  given(n => "gift contains b{n}, b{n} title t{n}, gift title Gift")
+  given_items(n => "gift contains b{n}, b{n} title t{n}, gift title Gift")
   answer = answer_to("?c contains ?b, optional \{ ?c {each("donor", "title|нэр")} ?n }")
   expect answer.rows.size == items
   expect total_work(answer) < 30 * items
@@ -52,7 +44,9 @@ test "a step reads few facts that don't fit, whichever term is crowded" (
   hub_at: Part,
   is_optional: Bool,
 ) {
-  given(n => "hub holds b{n}, b{n} hub yes, b{n} in hub, b{n} title t{n}, t{n % 5} broader t0")
+  given_items(
+    n => "hub holds b{n}, b{n} hub yes, b{n} in hub, b{n} title t{n}, t{n % 5} broader t0"
+  )
   first = match crowded {
     :subject => "?hub holds ?b"
     :property => "?b ?hub yes"
@@ -75,7 +69,7 @@ test "a step reads few facts that don't fit, whichever term is crowded" (
 }
 
 test "a broad topic isn't searched again for each row, ahead of the pattern that leads to it" {
-  given(n => "b{n} title t{n}, b{n} author p{n}, p{n} field art, topic{n} broader science")
+  given_items(n => "b{n} title t{n}, b{n} author p{n}, p{n} field art, topic{n} broader science")
   answer = answer_to(`?b title ?t, optional { ?b author ?a, ?a field under science }`)
   expect answer.rows.size == items
   expect total_work(answer) < 30 * items
@@ -85,7 +79,7 @@ test "a broad topic isn't searched again for each row, ahead of the pattern that
 test "an optional group's work follows its links, however many topics it asks for" (seed: u32) {
   var rng = random.new(seed)
   (links, fitting, topics) = (rng.between(1, 3), rng.below(3), rng.between(1, items))
-  given(n => {
+  given_items(n => {
     field = if n < fitting { "topic0" } else { "art{n % 3}" }
     chain = List.filled_by(links, at => "v{at}.{n} link{at} v{at + 1}.{n}").join(", ")
     "v0.{n} is book, {chain}, v{links}.{n} field {field}, topic{n % topics} broader science"
@@ -100,7 +94,7 @@ test "an optional group's work follows its links, however many topics it asks fo
 }
 
 test "looking for a book that was given twice doesn't pair all those of unknown authors" {
-  given(n => "b{n} title t{n / 3}, b{n} author {if n % 2 == 0 { "unknown" } else { "p{n}" }}")
+  given_items(n => "b{n} title t{n / 3}, b{n} author {if n % 2 == 0 { "unknown" } else { "p{n}" }}")
   answer = answer_to("select ?a ?b where ?a author ?p, ?a title ?t, ?b author ?p, ?b title ?t")
   expect total_work(answer) < 30 * items
 }
@@ -110,7 +104,7 @@ test "two items are paired by what few share, and not by what most do" (seed: u3
   var rng = random.new(seed)
   (set_size, large_lot) = (rng.between(2, 4), rng.between(items / 2, items))
   is_subject = [rng.chance(0.5), rng.chance(0.5)]
-  given(n => {
+  given_items(n => {
     lot = if n < large_lot { "lot" } else { "lot{n}" }
     "{tie("b{n}", "set", "set{n / set_size}", is_subject[0])}, {tie("b{n}", "lot", lot, is_subject[1])}"
   })
@@ -132,7 +126,7 @@ fn tie(item: Str, property: Str, other: Str, is_subject: Bool) -> Text {
 }
 
 test "finding the topics that have a book and a lesson doesn't pair each book with each lesson" {
-  given(n => "{n} type {if n % 2 == 1 { "book" } else { "lesson" }}, {n} topic t{n / 100}")
+  given_items(n => "{n} type {if n % 2 == 1 { "book" } else { "lesson" }}, {n} topic t{n / 100}")
   answer = answer_to("select ?t where ?b type book, ?b topic ?t, ?l type lesson, ?l topic ?t")
   expect answer.rows.size == 2
   expect total_work(answer) < 30 * items
@@ -159,7 +153,7 @@ test "a select's work is in step with the items and its rows, and not with their
 
   // There are two large topics, or else one, and a topic for each of the other items.
   (count, is_skewed, kinds) = (1200, rng.chance(0.5), rng.between(2, 6))
-  given(count: count, about: n => {
+  given_items(count: count, about: n => {
     topic = if is_skewed { max(n, count * 3 / 4) } else { 2 * n / count }
     kind = if n % kinds == 0 { "lesson" } else { "book" }
     grade = if n % 7 == 0 { "" } else { ", {n} grade {n % 11}" }
@@ -189,7 +183,7 @@ test "a select's work is in step with the items and its rows, and not with their
       }
     }
 
-    answer = search.run(store.open("db"), asked, ["broader"])
+    answer = answer_to_parsed(asked)
     expect not answer.rows.is_empty()
     Log.line("{text}")
     expect total_work(answer) < 40 * count
@@ -197,7 +191,9 @@ test "a select's work is in step with the items and its rows, and not with their
 }
 
 test "a select doesn't match a small optional group again for each row of a large one" {
-  given(n => "b{n} topic t{n / 100}, t{n / 100} broader science, b{n} grade 7, b{n} year 2020")
+  given_items(
+    n => "b{n} topic t{n / 100}, t{n / 100} broader science, b{n} grade 7, b{n} year 2020"
+  )
   groups = `optional { ?other topic ?t }, optional { ?b grade ?g }, optional { ?b year ?y }`
   answer = answer_to("select ?b ?other ?g ?y where ?t broader science, ?b topic ?t, {groups}")
   expect answer.rows.size == 100 * items
