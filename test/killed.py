@@ -3,26 +3,22 @@
 import os
 import pathlib
 import shutil
-import subprocess
 
-COMMAND = [os.environ["PROGRAM"], "library"]
+from program import run, start
+
 HEAD = pathlib.Path("library/catalog.head")
 ATTEMPTS = 20  # On a busy machine, the program may get past a moment before we see it.
 
 
-def run(*arguments):
-    return subprocess.check_output([*COMMAND, *arguments], encoding="utf-8", timeout=120)
-
-
 def facts_in_every_index():
     run("check")
-    spo, pos, osp = (set(run("dump", "--index", i).splitlines()) for i in ["spo", "pos", "osp"])
+    spo, pos, osp = (set(run("dump", "--index", i)) for i in ["spo", "pos", "osp"])
     assert spo == pos == osp
     return spo
 
 
 def gifts_of_every_fact():
-    gifts = set(run("dump", "--donors").splitlines())
+    gifts = set(run("dump", "--donors"))
     assert {gift.rpartition("\t")[0] for gift in gifts} == facts_in_every_index()
     return gifts
 
@@ -41,12 +37,12 @@ def size_of(path):
 
 def kill_when(is_time, *arguments):
     """Runs a command, kills it once is_time() is true, and returns its exit code."""
-    with subprocess.Popen([*COMMAND, *arguments], stdout=subprocess.DEVNULL) as process:
+    with start(*arguments) as process:
         while process.poll() is None and not is_time():
             pass
         process.kill()
+        assert process.wait() in (0, -9), process.stderr.read()
 
-    assert process.returncode in (0, -9)
     return process.returncode
 
 

@@ -1,14 +1,8 @@
 #!/usr/bin/env python3
 """Runs each command of $PROGRAM on a million facts, whose 20,000 topics form one long loop."""
-import os
-import subprocess
+from program import run
 
 ITEMS, TOPICS = 220_000, 20_000
-
-
-def run(*arguments):
-    command = [os.environ["PROGRAM"], "library", *arguments]
-    return subprocess.check_output(command, encoding="utf-8", timeout=120).splitlines()
 
 
 def author(item):

@@ -1,19 +1,13 @@
 #!/usr/bin/env python3
 """Asks $PROGRAM for selects over a billion pairs, which would run out of time one by one."""
-import os
-import subprocess
+from program import run
 
 ITEMS, TOPICS = 200_000, 10
-
-
-def run(*arguments, lines=()):
-    command = [os.environ["PROGRAM"], "library", *arguments]
-    text = "\n".join(lines)
-    return subprocess.check_output(command, input=text, encoding="utf-8", timeout=45).splitlines()
+SECONDS = 45  # For each command.
 
 
 def ask(shown, patterns, *options):
-    return run("query", "--tabs", f"select {shown} where {patterns}", *options)[1:]
+    return run("query", "--tabs", f"select {shown} where {patterns}", *options, timeout=SECONDS)[1:]
 
 
 def row(item):
@@ -24,9 +18,10 @@ def row(item):
 
 topics = [f"t{topic}" for topic in range(TOPICS)]
 books, lessons = (sorted(map(str, range(first, ITEMS, 2))) for first in [1, 0])
-run("init")
-run("load", "--format", "commas", "-", lines=["id,type,topic,grade", *map(row, range(ITEMS))])
-run("load", "-", lines=[f"{topic}\tbroader\tmath" for topic in topics[:7]])
+table = ["id,type,topic,grade", *map(row, range(ITEMS))]
+run("init", timeout=SECONDS)
+run("load", "--format", "commas", "-", lines=table, timeout=SECONDS)
+run("load", "-", lines=[f"{topic}\tbroader\tmath" for topic in topics[:7]], timeout=SECONDS)
 
 book, lesson = "?b type book, ?b topic ?t", "?l type lesson, ?l topic ?t"
 both = f"{book}, {lesson}"

@@ -1,9 +1,9 @@
 #!/usr/bin/env python3
 """Compares $PROGRAM's printed answers with SQLite's, as a catalog of many pages changes."""
-import os
 import random
 import sqlite3
-import subprocess
+
+from program import run
 
 ITEMS, TOPICS, PEOPLE = 8000, 300, 200
 
@@ -39,12 +39,6 @@ rng = random.Random(1)
 database = sqlite3.connect(":memory:")
 database.execute("create table facts (s, p, o, primary key (s, p, o))")
 database.execute("create index by_value on facts (o, p)")
-
-
-def run(*arguments, lines=()):
-    command = [os.environ["PROGRAM"], "library", *arguments]
-    text = "\n".join(lines)
-    return subprocess.check_output(command, input=text, encoding="utf-8", timeout=120).splitlines()
 
 
 def any_of(kind, count):
