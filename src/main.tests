@@ -24,10 +24,20 @@ fn refusal(exit_code: Int, message: Str) -> CommandResult {
   CommandResult { exit_code, stderr: "catalog: {message}\n" }
 }
 
+// Runs a scene on a machine that has the program, and no catalog.
+fn with_no_catalog(scene: fn()) { scenarios.run(main, autostart: false, scene: scene) }
+
+// Runs a scene on a machine whose catalog, db, has no facts.
+fn with_empty_catalog(scene: fn()) {
+  with_no_catalog(() => {
+    expect output_of("db init") == ""
+    scene()
+  })
+}
+
 // Runs a scene on a machine whose catalog, db, has two facts.
 fn with_catalog(scene: fn()) {
-  scenarios.run(main, autostart: false, scene: () => {
-    _ = output_of("db init")
+  with_empty_catalog(() => {
     _ = output_of("db add b1 topic algebra")
     _ = output_of("db add b2 title Geometry")
     scene()
@@ -183,8 +193,7 @@ fn AwkwardTerm.written(self) -> Text { "{@first.text}я{@middle.text}1".trim() }
 test "a dump gives back its facts or is refused, whatever it's called" (
   dumped: [[AwkwardTerm; 3]; 2],
 ) with scenarios {
-  scenarios.run(main, autostart: false, scene: () => {
-    _ = output_of("db init")
+  with_empty_catalog(() => {
     for terms in dumped {
       _ = output_of("db add {terms.map(term => "'{term.written()}'").join(" ")}")
     }
@@ -215,8 +224,7 @@ test "a table is read as it was written, or is refused" (
     value: row[1].written(),
   })
 
-  scenarios.run(main, autostart: false, scene: () => {
-    _ = output_of("db init")
+  with_empty_catalog(() => {
     scenarios.write_file("gift.csv", saved)
     loaded = (run_command("db load gift.csv").exit_code, output_of("db dump"))
     expect loaded == (0, expected) or loaded == (2, "")
@@ -336,6 +344,30 @@ test "mistakes are refused" with scenarios {
   })
 }
 
+// Damages the byte of this file that `choose` picks.
+fn flip_bit(path: Str, choose: fn([u8]) -> Int) {
+  var contents = scenarios.read_file_bytes(path) else panic("the catalog has this file")
+  at = choose(contents)
+  contents[at] ^= 4
+  scenarios.write_file(path, contents)
+}
+
+// The position of the last byte before the padding.
+fn last_in_use(contents: [u8]) -> Int {
+  contents.find_last_where(byte => byte != 0) else panic("the file isn't all padding")
+}
+
+// Damages the file where these bytes first come.
+fn damage_at(path: Str, found: Str) {
+  flip_bit(path, contents => contents.find_bytes(found) else panic("a page has these bytes"))
+}
+
+// A compacted file has no old pages, and the order of the others is spo, pos, osp and the ledger.
+fn compact_and_damage_at(found: Str) {
+  _ = output_of("db compact")
+  damage_at("db/catalog-2.pages", found)
+}
+
 test "a lost or damaged head is never taken for an empty catalog" with scenarios {
   with_catalog(() => {
     scenarios.write_file("db/catalog.head", "")
@@ -374,10 +406,7 @@ test "a damaged byte is reported, or else changes no answer" (position: u16) wit
 
     // The live pages are at the start of the file's second block.
     (path, start) = each(("db/catalog.head", 0), ("db/catalog-1.pages", 4096))
-    var contents = scenarios.read_file_bytes(path) else panic("the catalog has this file")
-    last = contents.find_last_where(byte => byte != 0) else panic("the file isn't all padding")
-    contents[start + Int(position) % (last + 1 - start)] ^= 4
-    scenarios.write_file(path, contents)
+    flip_bit(path, contents => start + Int(position) % (last_in_use(contents) + 1 - start))
 
     expect run_command("db check").exit_code == 3
     for at, command in whole_state {
@@ -399,11 +428,7 @@ test "a damaged page never gives a query a wrong answer, and isn't compacted awa
     ]
 
     before = reads.map(command => output_of(command))
-    path = "db/catalog-2.pages"
-    var contents = scenarios.read_file_bytes(path) else panic("the catalog has this file")
-    last = contents.find_last_where(byte => byte != 0) else panic("the file isn't all padding")
-    contents[last * each(0..=24) / 24] ^= 4
-    scenarios.write_file(path, contents)
+    flip_bit("db/catalog-2.pages", contents => last_in_use(contents) * each(0..=24) / 24)
 
     // Compacting mustn't give the damage a new checksum, or drop the page and go on.
     expect run_command("db compact").exit_code == 3
@@ -427,11 +452,7 @@ test "a pages file that's cut short or lost is reported" with scenarios {
 }
 
 test "whatever fails, init makes a whole catalog or none" with scenarios {
-  scenarios.run(
-    main,
-    autostart: false,
-    scene: () => check_all_or_nothing("db init", reads: whole_state),
-  )
+  with_no_catalog(() => check_all_or_nothing("db init", reads: whole_state))
 }
 
 test "whatever fails, all three indexes have a change or none does" with scenarios {
@@ -536,10 +557,7 @@ test "a change or a compaction that doesn't fit leaves no unfinished copy" with 
 test "damage that a change only meets while compacting is reported" with scenarios {
   with_catalog(() => {
     bulky = load_bulky_fact()
-    path = "db/catalog-1.pages"
-    var contents = scenarios.read_file_bytes(path) else panic("the catalog has this file")
-    contents[contents.find_bytes("50 50") else panic("lesson50 has a summary")] ^= 4
-    scenarios.write_file(path, contents)
+    damage_at("db/catalog-1.pages", "50 50")  // This is in the summary of lesson50.
     before = output_of("db dump --index pos")
 
     expect run_command("db unload -", input: bulky).exit_code == 3
@@ -598,8 +616,7 @@ test "a fact that's removed loses all its donors, and one that's added is the sc
 }
 
 test "donors are listed by code point, with escaped names and plain digits" with scenarios {
-  scenarios.run(main, autostart: false, scene: () => {
-    _ = output_of("db init")
+  with_empty_catalog(() => {
     expect output_of("db donors") == ""
     names = ["😀", "ｚ", "я", `a\tb`, "a b", "Z"]
     listed =
@@ -640,7 +657,7 @@ test "a dump with donors gives back the same gifts, and isn't read as anything e
 
 // Runs a scene on a machine whose catalog, db, has the gifts of two donors who both number from 1.
 fn with_two_donors(scene: fn()) {
-  scenarios.run(main, autostart: false, scene: () => {
+  with_empty_catalog(() => {
     for (name, contents) in [
       ("nom.csv", "id,title,topic,next\n1,Алгебр,алгебр,2\n2,Бутархай,бутархай,\n"),
       ("nom-topics.tsv", "алгебр\tbroader\tматематик\nбутархай\tbroader\tматематик\n"),
@@ -650,7 +667,6 @@ fn with_two_donors(scene: fn()) {
       scenarios.write_file(name, contents)
     }
 
-    expect output_of("db init") == ""
     expect output_of("db load --donor nom --link next nom.csv nom-topics.tsv") == "added 7 facts\n"
     expect output_of("db load --donor gerel gerel.tsv") == "added 2 facts\n"
     scene()
@@ -699,9 +715,8 @@ test "the options decide what's renamed, on the way in and on the way out" with 
     ("--donor nom --shared-names --link next", "1 next 2, 1 see 3, a broader b, c in d"),
   )
 
-  scenarios.run(main, autostart: false, scene: () => {
+  with_empty_catalog(() => {
     typed = "1\tnext\t2\n1\tsee\t3\na\tbroader\tb\nc\tin\td\n"
-    _ = output_of("db init")
     expect output_of("db load {options} -", typed) == "added 4 facts\n"
     expect output_of("db dump").replace("\t", " ").lines().join(", ") == expected
     expect output_of("db load {options} --replace -", typed) == "added 0 facts\nremoved 0 facts\n"
@@ -782,21 +797,11 @@ test "wherever the disk fills up, a new edition is saved whole or not at all" wi
   })
 }
 
-// Compacts db, and flips a bit where these bytes first come. The order of the pages is then spo,
-// pos, osp and the ledger.
-fn damage_at(found: Str) {
-  _ = output_of("db compact")
-  path = "db/catalog-2.pages"
-  var contents = scenarios.read_file_bytes(path) else panic("the catalog has this file")
-  contents[contents.find_bytes(found) else panic("a page has these bytes")] ^= 4
-  scenarios.write_file(path, contents)
-}
-
 test "damage to the record of donors is reported, and doesn't stop a query" with scenarios {
   with_two_donors(() => {
     reads = ["db dump", "db shapes", "db query '?b topic under математик'"]
     before = reads.map(command => output_of(command))
-    damage_at("Тэгшитгэл\0gerel")
+    compact_and_damage_at("Тэгшитгэл\0gerel")
     for command in ["db check", "db donors", "db dump --donors", "db add a b c"]
         + DonorChange.all.map(each => Str(each.arguments)) {
       ran = run_command(command)
@@ -811,7 +816,7 @@ test "with one index damaged, another can be dumped with its donors" with scenar
   with_two_donors(() => {
     _ = output_of("db add b1 topic algebra")
     before = output_of("db dump --donors")
-    damage_at("Тэгшитгэл")
+    compact_and_damage_at("Тэгшитгэл")
     expect run_command("db dump --donors").exit_code == 3
     _ = output_of("new init")
     _ = output_of("new load --format donors -", output_of("db dump --donors --index pos"))
@@ -834,10 +839,9 @@ const graded_books = """
   """
 
 fn with_graded_books(scene: fn()) {
-  scenarios.run(main, autostart: false, scene: () => {
+  with_empty_catalog(() => {
     scenarios.write_file("books.csv", graded_books)
     scenarios.write_file("topics.tsv", "алгебр\tbroader\tматематик\nбутархай\tbroader\tматематик\n")
-    expect output_of("db init") == ""
     expect output_of("db load books.csv topics.tsv") == "added 35 facts\n"
     scene()
   })
@@ -1035,7 +1039,7 @@ test "whenever its folder is replaced, a command only writes to the one that it 
 }
 
 test "whenever a catalog takes the place of an empty folder, init leaves it alone" with scenarios {
-  scenarios.run(main, autostart: false, scene: () => {
+  with_no_catalog(() => {
     io.make_folders("db")
     for step in ["init", "add n1 title A"] { _ = output_of("new {step}") }
     replacement = files_of("new")
@@ -1068,9 +1072,8 @@ test "a lost head is reported whatever the pages file's number, but a folder isn
 }
 
 test "a query is refused if a variable is optional and then required" with scenarios {
-  scenarios.run(main, autostart: false, scene: () => {
+  with_empty_catalog(() => {
     books = "id,title,author,born\nb1,A,Bat,\nb2,B,Dorj,\nBat,,,1950\nDorj,,,1960\n"
-    _ = output_of("db init")
     _ = output_of("db load --format commas -", books)
     for text in [
       `b1 title ?t, optional { b1 author ?a }, ?a born ?y`,
