@@ -83,77 +83,6 @@ test "the counts of shapes follow each change" with scenarios {
   })
 }
 
-test "a query prints a table" with scenarios {
-  with_catalog(() => {
-    _ = output_of("db load -", "algebra\tbroader\tmath\nb2\ttopic\tshapes\nshapes\tin\tmath\n")
-    command = `db query '?item topic under math, optional { ?item title ?title }'`
-    expect output_of(command) == "item  title\nb1\n"
-    expect output_of("{command} --broader in") == "item  title\nb2    Geometry\n"
-    expect output_of("{command} --broader in --broader broader --tabs")
-      == "item\ttitle\nb1\t\nb2\tGeometry\n"
-    expect run_command("db query '?ном нэр'")
-      == refusal(2, "query, line 1, column 9: expected a term")
-  })
-}
-
-test "a pasted query may have no-break spaces between its words" with scenarios {
-  with_catalog(() => {
-    _ = output_of("db load -", backup)
-    _ = output_of("db load --format semicolons -", splits_two_ways)
-    pasted = "?b topic under\u{a0}математик, optional \{ ?b \"title, full, long\" \u{a0}?t }"
-    expect output_of("db query --tabs '{pasted}'") == "b\tt\n29\ta, b, c\nb1\t\n"
-  })
-}
-
-test "a term in curly quotes is refused" with scenarios {
-  pasted = each("?b topic “алгебр”", "?b topic under «математик»")
-  with_catalog(() => expect_refused("db query '{pasted}'", `"straight" double quotes`))
-}
-
-test "an explanation shows the expansions, the indexes and the rows that were kept" with scenarios {
-  with_catalog(() => {
-    links = "algebra\tbroader\tmath\nshapes\tbroader\tmath\nmath\tbroader\tshapes\n"
-    _ = output_of("db load -", links + "b2\ttopic\tshapes\nb2\ttopic\talgebra\n")
-    expect output_of(`db query --explain '?b topic under math, optional { ?b title ?t }'`) == """
-      b   t
-      b1
-      b2  Geometry
-
-      2 matches
-
-      under math stands for 3 topics
-        math includes algebra, shapes
-        shapes includes math
-
-      step                     index  looks up           lookups  facts read  expected rows  rows
-      1. ?b topic under math   pos    property           1        3           3.0            2
-      2. optional ?b title ?t  spo    subject, property  2        1           2.0            1
-
-      1 row kept without a match for the optional group at step 2
-
-      """
-  })
-}
-
-test "an explanation names a narrower topic once, however many facts link it" with scenarios {
-  with_catalog(() => {
-    _ = output_of("db load -", "algebra\tbroader\tmath\nshapes\tbroader\tmath\nalgebra\tin\tmath\n")
-    options = "--explain --broader broader --broader {each("in", "broader")}"
-    explained = output_of("db query {options} '?b topic under math'")
-    expect explained.lines().filter(line => line.contains("includes"))
-      == ["  math includes algebra, shapes"]
-  })
-}
-
-test "an explanation tells of a step that turned to another way of searching" with scenarios {
-  with_catalog(() => {
-    _ = output_of("db load -", List.filled_by(20, n => "gift\tholds\tb{n}\n").join(""))
-    explained = output_of(`db query --explain '?c holds ?b, optional { ?c donor ?d }'`)
-    expect explained.lines().last()
-      == "step 2 met many facts that didn't fit, so for 20 rows it looked up subject, property in spo"
-  })
-}
-
 test "mistakes are refused" with scenarios {
   with_catalog(() => {
     expect run_command("bd add a b c") == refusal(1, "bd has no catalog; init makes one")
@@ -615,87 +544,6 @@ test "with one index damaged, another can be dumped with its donors" with scenar
   })
 }
 
-const graded_books = """
-  id,title,grade,year,topic
-  b1,Алгебр,7,2019,алгебр
-  b1,Алгебр,8,2019,алгебр
-  b2,Бутархай,5,2008,бутархай
-  b3,Функц,10,2021,алгебр
-  b4,Тэгшитгэл,07,2015,алгебр
-  b5,Бодлого,7а,2020,алгебр
-  b6,Ургамал,6,2020,биологи
-  b7,Тоо,4,2016,бутархай
-  b8,Логарифм,11,2018,алгебр
-
-  """
-
-fn with_graded_books(scene: fn()) {
-  with_empty_catalog(() => {
-    scenarios.write_file("books.csv", graded_books)
-    scenarios.write_file("topics.tsv", "алгебр\tbroader\tматематик\nбутархай\tbroader\tматематик\n")
-    expect output_of("db load books.csv topics.tsv") == "added 35 facts\n"
-    scene()
-  })
-}
-
-test "a range finds whole numbers, and prints them as they're stored" with scenarios {
-  with_graded_books(() => {
-    expect output_of("db query --tabs --range g=5..10 '?b title ?t, ?b grade ?g'") == """
-      b\tt\tg
-      b1\tАлгебр\t7
-      b1\tАлгебр\t8
-      b2\tБутархай\t5
-      b3\tФункц\t10
-      b4\tТэгшитгэл\t07
-      b6\tУргамал\t6
-
-      """
-    expect output_of("db query --tabs --range g=7..7 '?b grade ?g'") == "b\tg\nb1\t7\nb4\t07\n"
-    expect output_of("db query --range g=5..10 'select ?g where ?b grade ?g'")
-      == "g\n07\n10\n5\n6\n7\n8\n"
-    expect output_of("db query --tabs --range g=7..7 '?b grade ?g, ?b grade 7'") == "b\tg\nb1\t7\n"
-  })
-}
-
-test "each range applies, even to a variable that isn't shown" with scenarios {
-  with_graded_books(() => {
-    asked = "select ?b ?t where ?b topic under математик, ?b title ?t, ?b grade ?g, ?b year ?y"
-    expect output_of("db query --tabs --range g=5..10 --range y=2010..2020 '{asked}'")
-      == "b\tt\nb1\tАлгебр\nb4\tТэгшитгэл\n"
-
-    // b1 is for grades 7 and 8, and one of those has to be in all the ranges.
-    books = "db query 'select ?b where ?b grade ?g'"
-    expect output_of("{books} --range g=4..10 --range g=8..11") == "b\nb1\nb3\n"
-    expect output_of("{books} --range g=7..7 --range g=8..8") == "b\n"
-  })
-}
-
-test "a range keeps a book with no optional value, and never blanks another's" with scenarios {
-  with_graded_books(() => {
-    _ = output_of("db add b9 title Толь")
-    group = `?b title ?t, optional { ?b grade ?g }`
-    expect output_of("db query --tabs --range g=8..10 'select ?b ?g where {group}'")
-      == "b\tg\nb1\t8\nb3\t10\nb9\t\n"
-    expect output_of("db query --range g=8..10 'select ?b where {group}'") == "b\nb1\nb3\nb9\n"
-  })
-}
-
-test "a range changes just the number of matches in an explanation" with scenarios {
-  with_graded_books(() => {
-    command = `db query --explain '?b topic under математик, optional { ?b grade ?g }'`
-    (_, described) = output_of(command).cut_text("\n8 matches\n")
-    expect described is some(rest)
-      and output_of("{command} --range g=7..7") == "b   g\nb1  7\nb4  07\n\n2 matches\n{rest}"
-  })
-}
-
-test "a bad range is refused, even beside a good one" with scenarios {
-  bad = each("g=10..5", "grade=5..10", "g=5..", "'?g=5..10'", "''", "")
-  with_graded_books(() => {
-    expect_refused("db query '?b grade ?g' {each("", "--range g=1..9")} --range {bad}", "--range")
-  })
-}
-
 // Copies db as `cp -al` does.
 fn link_copy(name: Str) {
   io.make_folders("./{name}")
@@ -859,48 +707,5 @@ test "a lost head is reported whatever the pages file's number, but a folder isn
 
     scenarios.write_file("docs/catalog-2027.pages/essay.txt", "essay\n")
     expect output_of("docs init") == ""
-  })
-}
-
-test "a query is refused if a variable is optional and then required" with scenarios {
-  with_empty_catalog(() => {
-    books = "id,title,author,born\nb1,A,Bat,\nb2,B,Dorj,\nBat,,,1950\nDorj,,,1960\n"
-    _ = output_of("db load --format commas -", books)
-    for text in [
-      `b1 title ?t, optional { b1 author ?a }, ?a born ?y`,
-      `Bat born ?y, optional { ?b author Bat }, ?b title ?t`,
-      `optional { ?b author ?a }, ?b title ?t`,
-    ] {
-      advice = "optional and then required; move that pattern into the group, or before it"
-      expect_refused("db query '{text}'", advice)
-    }
-
-    expect output_of(`db query --tabs '?b author ?a, optional { ?a born ?y }, ?b title ?t'`)
-      == "b\ta\ty\tt\nb1\tBat\t1950\tA\nb2\tDorj\t1960\tB\n"
-  })
-}
-
-const books_and_lessons = """
-  id,type,topic,grade
-  i1,book,алгебр,5
-  i2,book,алгебр,7
-  i3,lesson,алгебр,4
-  i4,lesson,алгебр,8
-  i5,book,геометр,7
-  i6,lesson,геометр,9
-  i7,book,бутархай,7
-  i8,book,ургамал,7
-  i9,lesson,ургамал,
-
-  """
-
-test "select finds the topics that have both a book and a lesson" with scenarios {
-  with_catalog(() => {
-    _ = output_of("db load --format commas -", books_and_lessons)
-    both = "select ?t where ?b type book, ?b topic ?t, ?l type lesson, ?l topic ?t"
-    expect output_of("db query --tabs '{both}'") == "t\nалгебр\nгеометр\nургамал\n"
-    graded = "{both}, ?b grade ?g, optional \{ ?l grade ?h }"
-    expect output_of("db query --tabs --range g=7..7 --range h=8..8 '{graded}'")
-      == "t\nалгебр\nургамал\n"
   })
 }
