@@ -3,7 +3,7 @@ import file_details
 import sim
 import server/scenarios { CommandResult, check_all_or_nothing, check_concurrent, run_command }
 
-const whole_state: List<Text> = [
+pub const whole_state: List<Text> = [
   "db dump --index spo",
   "db dump --index pos",
   "db dump --index osp",
@@ -92,113 +92,6 @@ test "mistakes are refused" with scenarios {
   })
 }
 
-// Damages the byte of this file that `choose` picks.
-fn flip_bit(path: Str, choose: fn([u8]) -> Int) {
-  var contents = scenarios.read_file_bytes(path) else panic("the catalog has this file")
-  at = choose(contents)
-  contents[at] ^= 4
-  scenarios.write_file(path, contents)
-}
-
-// The position of the last byte before the padding.
-fn last_in_use(contents: [u8]) -> Int {
-  contents.find_last_where(byte => byte != 0) else panic("the file isn't all padding")
-}
-
-// Damages the file where these bytes first come.
-fn damage_at(path: Str, found: Str) {
-  flip_bit(path, contents => contents.find_bytes(found) else panic("a page has these bytes"))
-}
-
-// A compacted file has no old pages, and the order of the others is spo, pos, osp and the ledger.
-fn compact_and_damage_at(found: Str) {
-  _ = output_of("db compact")
-  damage_at("db/catalog-2.pages", found)
-}
-
-test "a lost or damaged head is never taken for an empty catalog" with scenarios {
-  with_catalog(() => {
-    scenarios.write_file("db/catalog.head", "")
-    for command in ["db init", "db add a b c", "db dump"] {
-      expect run_command(command) == refusal(3, "db is damaged: the head file can't be read")
-    }
-
-    scenarios.remove_file("db/catalog.head")
-    for command in ["db init", "db check"] {
-      expect run_command(command) == refusal(3, "db is damaged: the head file is missing")
-    }
-  })
-}
-
-test "every command reports damage if either file is lost or emptied" with scenarios {
-  with_catalog(() => {
-    path = each("db/catalog.head", "db/catalog-1.pages")
-    if each(true, false) { scenarios.remove_file(path) } else { scenarios.write_file(path, "") }
-    for command in whole_state + [
-      "db init",
-      "db add a b c",
-      "db remove a b c",
-      "db load -",
-      "db unload -",
-      "db compact",
-      "db query '?a ?b ?c'",
-    ] {
-      expect (command, run_command(command).exit_code) == (command, 3)
-    }
-  })
-}
-
-test "a damaged byte is reported, or else changes no answer" (position: u16) with scenarios {
-  with_catalog(() => {
-    before = whole_state.map(command => output_of(command))
-
-    // The live pages are at the start of the file's second block.
-    (path, start) = each(("db/catalog.head", 0), ("db/catalog-1.pages", 4096))
-    flip_bit(path, contents => start + Int(position) % (last_in_use(contents) + 1 - start))
-
-    expect run_command("db check").exit_code == 3
-    for at, command in whole_state {
-      ran = run_command(command)
-      expect ran == CommandResult { stdout: before[at] }
-        or (ran.exit_code == 3 and ran.stdout == "")
-    }
-  })
-}
-
-test "a damaged page never gives a query a wrong answer, and isn't compacted away" with scenarios {
-  with_catalog(() => {
-    _ = output_of("db load -", summaries(50) + "algebra\tbroader\tmath\nb1\ttitle\tAlgebra\n")
-    _ = output_of("db compact")
-    reads = [
-      `db query '?b topic under math, optional { ?b title ?t }'`,
-      `db query 'select ?b ?p where ?b summary ?s, optional { ?b ?p ?s }'`,
-      `db query 'select ?b where ?b ?p ?v'`,
-    ]
-
-    before = reads.map(command => output_of(command))
-    flip_bit("db/catalog-2.pages", contents => last_in_use(contents) * each(0..=24) / 24)
-
-    // Compacting mustn't give the damage a new checksum, or drop the page and go on.
-    expect run_command("db compact").exit_code == 3
-    expect run_command("db check").exit_code == 3
-    for at, command in reads {
-      ran = run_command(command)
-      expect ran == CommandResult { stdout: before[at] }
-        or (ran.exit_code == 3 and ran.stdout == "")
-    }
-  })
-}
-
-test "a pages file that's cut short or lost is reported" with scenarios {
-  with_catalog(() => {
-    command = each("db query '?a ?b ?c'", "db add a b c", "db compact")
-    scenarios.write_file("db/catalog-1.pages", "")
-    expect run_command(command) == refusal(3, "db is damaged: the pages file is cut short")
-    scenarios.remove_file("db/catalog-1.pages")
-    expect run_command(command) == refusal(3, "db is damaged: catalog-1.pages is missing")
-  })
-}
-
 test "whatever fails, init makes a whole catalog or none" with scenarios {
   with_no_catalog(() => check_all_or_nothing("db init", reads: whole_state))
 }
@@ -209,7 +102,7 @@ test "whatever fails, all three indexes have a change or none does" with scenari
 }
 
 // Returns lines to load. About 20 of these facts fill a page.
-fn summaries(count: Int) -> Text {
+pub fn summaries(count: Int) -> Text {
   List.filled_by(count, n => "lesson{n}\tsummary\t{"{n} ".repeat(60)}.\n").join("")
 }
 
@@ -260,66 +153,16 @@ test "whatever fails, a change that also compacts is whole or absent" with scena
   })
 }
 
-fn set_room(bytes: Int) {
-  scenarios.main_host().edit_disk(disk => { disk.free_bytes = bytes })
-}
-
-fn catalog_files() -> List<Text> {
+pub fn catalog_files() -> List<Text> {
   paths = scenarios.main_host().edit_disk(disk => disk.files.keys())
   paths.filter(path => path.starts_with("db/")).sorted()
 }
 
 // Returns a fact's line. Unloading it takes under 20,000 bytes, and then compacting takes more.
-fn load_bulky_fact() -> Text {
+pub fn load_bulky_fact() -> Text {
   bulky = "zine\ttext\t{"z".repeat(50_000)}\n"
   _ = output_of("db load -", summaries(100) + bulky)
   bulky
-}
-
-test "with no room to compact, a change is saved, and a later one compacts" with scenarios {
-  with_catalog(() => {
-    bulky = load_bulky_fact()
-    set_room(20_000)
-    expect output_of("db unload -", bulky) == "removed 1 fact\n"
-    expect catalog_files() == ["db/catalog-1.pages", "db/catalog.head"]
-
-    set_room(1_000_000)
-    expect output_of("db add b3 title Physics") == "added 1 fact\n"
-    expect catalog_files() == ["db/catalog-2.pages", "db/catalog.head"]
-    expect output_of("db check") == "all three indexes hold the same 103 facts\n"
-  })
-}
-
-test "a change or a compaction that doesn't fit leaves no unfinished copy" with scenarios {
-  with_catalog(() => {
-    bulky = load_bulky_fact()
-    before = output_of("db dump")
-    set_room(2_000)
-    ran = run_command(each("db unload -", "db compact"), input: bulky)
-    expect (ran.exit_code, ran.stdout) == (1, "")
-    expect catalog_files() == ["db/catalog-1.pages", "db/catalog.head"]
-    expect output_of("db dump") == before
-  })
-}
-
-test "damage that a change only meets while compacting is reported" with scenarios {
-  with_catalog(() => {
-    bulky = load_bulky_fact()
-    damage_at("db/catalog-1.pages", "50 50")  // This is in the summary of lesson50.
-    before = output_of("db dump --index pos")
-
-    expect run_command("db unload -", input: bulky).exit_code == 3
-    expect catalog_files() == ["db/catalog-1.pages", "db/catalog.head"]
-    expect output_of("db dump --index pos") == before
-  })
-}
-
-test "whatever fails, a change with no room to compact is whole or absent" with scenarios {
-  with_catalog(() => {
-    bulky = load_bulky_fact()
-    set_room(40_000)
-    check_all_or_nothing("db unload -", input: bulky, reads: whole_state)
-  })
 }
 
 table Concurrent | arguments: Str {
@@ -352,13 +195,13 @@ pub fn with_two_donors(scene: fn()) {
   })
 }
 
-table DonorChange | arguments: Str {
-  give            | "db load --donor gerel nom.csv nom-topics.tsv"
-  take_back       | "db unload --donor nom nom.csv nom-topics.tsv"
-  replace         | "db load --donor nom --replace nom-new.csv"
-  withdraw        | "db withdraw gerel"
-  remove          | "db remove алгебр broader математик"
-  compact         | "db compact"
+pub table DonorChange | arguments: Str {
+  give                | "db load --donor gerel nom.csv nom-topics.tsv"
+  take_back           | "db unload --donor nom nom.csv nom-topics.tsv"
+  replace             | "db load --donor nom --replace nom-new.csv"
+  withdraw            | "db withdraw gerel"
+  remove              | "db remove алгебр broader математик"
+  compact             | "db compact"
 }
 
 test "whatever fails, the facts and their donors change together or not at all" with scenarios {
@@ -371,56 +214,8 @@ test "donors' changes at once act as if one ran after the other" with scenarios 
   with_two_donors(() => check_concurrent(first.arguments, second.arguments, reads: whole_state))
 }
 
-test "wherever the disk fills up, a new edition is saved whole or not at all" with scenarios {
-  // The change's own pages take under 40,000 bytes, and the copy that it then makes about 90,000.
-  (room, is_saved, pages) =
-    each((2_000, false, 1), (20_000, false, 1), (50_000, true, 1), (200_000, true, 2))
-  with_catalog(() => {
-    _ = output_of("db load --donor gerel -", summaries(100))
-    others = output_of("db dump --donors")
-    _ = output_of("db load --donor zaya -", "zine\ttext\t{"z".repeat(50_000)}\n")
-    before = output_of("db dump --donors")
-
-    set_room(room)
-    ran = run_command("db load --donor zaya --replace -", input: "zine\ttext\tz\n")
-    expect (ran.exit_code, ran.stdout)
-      == if is_saved { (0, "added 1 fact\nremoved 1 fact\n") } else { (1, "") }
-    expect catalog_files() == ["db/catalog-{pages}.pages", "db/catalog.head"]
-    expect output_of("db dump --donors")
-      == if is_saved { others + "zaya/zine\ttext\tz\tzaya\n" } else { before }
-    expect output_of("db check") == "all three indexes hold the same 103 facts\n"
-  })
-}
-
-test "damage to the record of donors is reported, and doesn't stop a query" with scenarios {
-  with_two_donors(() => {
-    reads = ["db dump", "db shapes", "db query '?b topic under математик'"]
-    before = reads.map(command => output_of(command))
-    compact_and_damage_at("Тэгшитгэл\0gerel")
-    for command in ["db check", "db donors", "db dump --donors", "db add a b c"]
-        + DonorChange.all.map(each => Str(each.arguments)) {
-      ran = run_command(command)
-      expect (command, ran.exit_code, ran.stdout) == (command, 3, "")
-    }
-
-    expect reads.map(command => output_of(command)) == before
-  })
-}
-
-test "with one index damaged, another can be dumped with its donors" with scenarios {
-  with_two_donors(() => {
-    _ = output_of("db add b1 topic algebra")
-    before = output_of("db dump --donors")
-    compact_and_damage_at("Тэгшитгэл")
-    expect run_command("db dump --donors").exit_code == 3
-    _ = output_of("new init")
-    _ = output_of("new load --format donors -", output_of("db dump --donors --index pos"))
-    expect output_of("new dump --donors") == before
-  })
-}
-
 // Copies db as `cp -al` does.
-fn link_copy(name: Str) {
+pub fn link_copy(name: Str) {
   io.make_folders("./{name}")
   for file in io.list_names("db") { file_details.make_hard_link("db/{file}", "./{name}/{file}") }
   io.sync("./{name}")
@@ -438,7 +233,7 @@ test "a hard-linked copy is a separate catalog" with scenarios {
   })
 }
 
-const both_catalogs: List<Text> = ["db dump", "db check", "copy dump", "copy check"]
+pub const both_catalogs: List<Text> = ["db dump", "db check", "copy dump", "copy check"]
 
 test "whatever fails, a change to a hard-linked copy is whole or absent, and only its own"
     with scenarios {
@@ -476,19 +271,6 @@ test "hard-linked copies can both change at once" with scenarios {
     expect ran == CommandResult { stdout: "added 1 fact\n" }
     expect output_of("db dump") == before + "b3\ttitle\tB\n"
     expect output_of("copy dump") == before + added
-  })
-}
-
-test "with no room for a copy of its own, a hard-linked catalog stays as it was" with scenarios {
-  with_catalog(() => {
-    _ = output_of("db load -", summaries(100))
-    link_copy("copy")
-    before = both_catalogs.map(command => output_of(command))
-    set_room(30_000)
-    ran = run_command("db add b3 title B")
-    expect (ran.exit_code, ran.stdout) == (1, "")
-    expect catalog_files() == ["db/catalog-1.pages", "db/catalog.head"]
-    expect both_catalogs.map(command => output_of(command)) == before
   })
 }
 
@@ -570,17 +352,5 @@ test "documents that are named like pages files stay as they are" with scenarios
     _ = output_of(each("db add b3 title B", "db compact"))
     expect output_of("db load db/catalog-2026.pages") == "added 1 fact\n"
     expect scenarios.read_file("db/catalog-2027.pages/essay.txt") == "essay\n"
-  })
-}
-
-test "a lost head is reported whatever the pages file's number, but a folder isn't such a file"
-    with scenarios {
-  with_catalog(() => {
-    for _ in 0..3 { _ = output_of("db compact") }
-    scenarios.remove_file("db/catalog.head")
-    expect run_command("db init") == refusal(3, "db is damaged: the head file is missing")
-
-    scenarios.write_file("docs/catalog-2027.pages/essay.txt", "essay\n")
-    expect output_of("docs init") == ""
   })
 }
