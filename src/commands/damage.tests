@@ -2,7 +2,7 @@
 import server/scenarios { CommandResult, run_command }
 import /src/main {
   DonorChange, catalog_files, load_bulky_fact, output_of, refusal, summaries, whole_state,
-  with_catalog, with_two_donors,
+  with_catalog, with_empty_catalog, with_two_donors,
 }
 
 test "a lost or damaged head is never taken for an empty catalog" with scenarios {
@@ -28,6 +28,14 @@ test "a lost head is reported whatever the pages file's number, but a folder isn
 
     scenarios.write_file("docs/catalog-2027.pages/essay.txt", "essay\n")
     expect output_of("docs init") == ""
+  })
+}
+
+test "a catalog that has never held a fact and loses its head is no catalog" with scenarios {
+  with_empty_catalog(() => {
+    scenarios.remove_file("db/catalog.head")
+    expect run_command("db dump") == refusal(1, "db has no catalog; init makes one")
+    expect output_of("db init") == ""
   })
 }
 

@@ -112,6 +112,15 @@ test "options that don't fit are refused, by load and by unload" with scenarios 
   with_two_donors(() => expect_refused("db {each("load", "unload")} {options} gerel.tsv", advice))
 }
 
+test "an option can only be given twice if no donor is named" with scenarios {
+  (verb, printed) = each(("load", "added 2 facts\n"), ("unload", "removed 1 fact\n"))
+  with_two_donors(() => {
+    command = "db {verb} --format donors --format facts gerel.tsv"
+    expect_refused("{command} --donor nom", "--format was given twice")
+    expect output_of(command) == printed
+  })
+}
+
 test "a bad donor's name, or a new edition with no facts, is refused" with scenarios {
   with_two_donors(() => {
     expect_refused("db withdraw {each("''", "nom/1")}", "a donor's name can't")

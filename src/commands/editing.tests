@@ -21,8 +21,9 @@ test "facts are added once, removed, and listed in each order" with scenarios {
 test "mistakes are refused" with scenarios {
   with_catalog(() => {
     expect run_command("bd add a b c") == refusal(1, "bd has no catalog; init makes one")
-    expect run_command("bd add a ' ' c").exit_code == 2
-    expect run_command("db add a ' ' c")
+
+    // A mistake in the input comes before a missing catalog.
+    expect run_command("{each("db", "nowhere")} add b1 ' ' A")
       == refusal(2, "a subject, a property or a value can't be blank or hold a zero byte")
   })
 }
