@@ -386,7 +386,7 @@ fn Engine.add_effort(edit self, count: Int) {
 fn Engine.work_of(edit self, step: Step) -> edit Work { @work.get_or_insert(step.goal.id, Work {}) }
 
 fn Engine.run_step(edit self, step: Step, row: Row) -> List<Row> {
-  var found = @search(step, row, step.access, step.fallbacks)
+  var found = @read_index(step, row, step.access, step.fallbacks)
 
   // An item that's under several of the topics goes through the later steps only once.
   if step.goal.wants.any(want => want.choices() > 1) {
@@ -402,7 +402,13 @@ type Crowded {}
 
 // The plan goes by averages, but one term may have most of the facts. So a search starts again by
 // the next fallback, once the facts that don't fit have cost more than its lookups would.
-fn Engine.search(edit self, step: Step, row: Row, way: Access, fallbacks: [Access]) -> List<Row> {
+fn Engine.read_index(
+  edit self,
+  step: Step,
+  row: Row,
+  way: Access,
+  fallbacks: [Access],
+) -> List<Row> {
   max_misses = fallbacks.first().map(next => next.cost_of_lookups(step.goal)) else F64.infinity()
   var found = List<Row>(), lookups = 0, facts_read = 0, is_crowded = false
   each_lookup(step.goal, way.parts(), row, [], leading => {
@@ -423,7 +429,7 @@ fn Engine.search(edit self, step: Step, row: Row, way: Access, fallbacks: [Acces
   if not is_crowded { return found }
 
   work.fallbacks.increment(fallbacks[0])
-  @search(step, row, fallbacks[0], fallbacks[1..])
+  @read_index(step, row, fallbacks[0], fallbacks[1..])
 }
 
 // Visits `leading` followed by each choice of terms for these parts.

@@ -6,7 +6,7 @@ import ./facts { Term }
 import ./goals { Expansion }
 import ./lines
 import ./plan { Plan, Step }
-import ./search { Answer }
+import ./answers { Answer }
 
 const headings: List<Text> = [
   "step", "index", "looks up", "lookups", "facts read", "expected rows", "rows",

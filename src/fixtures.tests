@@ -1,7 +1,7 @@
 // Fills a catalog and asks it questions, for tests that run on a FakeDisk.
 import ./facts { Fact }
 import ./query { Query }
-import ./search { Answer }
+import ./answers { Answer }
 import ./store
 
 // Adds these facts to the catalog in "db", which is made if it isn't there yet.
@@ -20,4 +20,6 @@ pub fn given(text: Str) {
 
 pub fn answer_to(text: Str) -> Answer { answer_to_parsed(query.parse(text)) }
 
-pub fn answer_to_parsed(asked: Query) -> Answer { search.run(store.open("db"), asked, ["broader"]) }
+pub fn answer_to_parsed(asked: Query) -> Answer {
+  answers.find(store.open("db"), asked, ["broader"])
+}

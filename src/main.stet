@@ -15,7 +15,7 @@ import ./pages { Damaged }
 import ./query
 import ./ranges { Range }
 import ./rows
-import ./search { Answer }
+import ./answers { Answer }
 import ./sources
 import ./store
 
@@ -29,13 +29,14 @@ type Command =
   // add the facts in .csv files, or in others with a fact on each line
   | load(files: Files, Input, Edition)
   | unload(files: Files, Input)  // remove the facts in such files
-  | withdraw(name: Text)  // take back all that a donor gives
-  | query(text: Text, Search)  // find matches, as in '?book topic under math, ?book title ?title'
+  | withdraw(name: Text)         // take back all that a donor gives
+  // find matches, as in '?book topic under math, ?book title ?title'
+  | query(text: Text, QueryOptions)
   | dump(Dump)  // print every fact
-  | donors  // count the facts that each donor gives, and those that nobody else does
-  | shapes  // count the sets of properties that occur together
-  | check  // verify the pages, and that the indexes and the record of donors agree
-  | compact  // give back the space of old pages
+  | donors      // count the facts that each donor gives, and those that nobody else does
+  | shapes      // count the sets of properties that occur together
+  | check       // verify the pages, and that the indexes and the record of donors agree
+  | compact     // give back the space of old pages
 
 type Files = List<cli.FileOrDash> where it.size > 0
 
@@ -53,7 +54,7 @@ data Edition {
   replace: Bool,  // make these facts all that the donor gives
 }
 
-data Search {
+data QueryOptions {
   explain: Bool,        // also show the expansions and the indexes that were used
   broader: List<Text>,  // a property that leads to a broader topic (default: broader)
   range: List<Text>,    // leave out a match if its ?NAME isn't a whole number from LOW to HIGH
@@ -74,7 +75,7 @@ Input is cli.Cli {
   link as "--link PROPERTY"
 }
 
-Search is cli.Cli {
+QueryOptions is cli.Cli {
   broader as "--broader PROPERTY"
   range as "--range NAME=LOW..HIGH"
 }
@@ -244,10 +245,10 @@ fn read_range(text: Str, variables: [Text]) -> Range {
   }
 }
 
-fn run_query(folder: Path, text: Str, options: Search) {
+fn run_query(folder: Path, text: Str, options: QueryOptions) {
   // What's printed is the answer that was found.
   claim if succeeds {
-    last search.run returned found
+    last answers.find returned found
       and last print_matches(shown, _) returned _
       and shown.rows == found.rows
   }
@@ -264,7 +265,7 @@ fn run_query(folder: Path, text: Str, options: Search) {
 
   asked.ranges = options.range.map(range => read_range(range, asked.variables))
   broader = read_broader(options.broader)
-  answer = search.run(store.open(folder), asked, broader)
+  answer = answers.find(store.open(folder), asked, broader)
   print_matches(answer, options.tabs)
   if options.explain { Console.print("\n{explain.explanation(answer).trim_end()}") }
 }

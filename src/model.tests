@@ -10,7 +10,7 @@ import ./plan { Plan, Step }
 import ./query { Query, Variable }
 import ./ranges
 import ./rows { Row }
-import ./search
+import ./answers
 import ./store
 import ./tree { Action }
 
@@ -192,7 +192,7 @@ fn Trial.ask(edit self, count: Int) {
   for _ in 0..count {
     question = @any_question()
     broader = question.broader.map(word => @term(word))
-    @expect_answer(question, search.run(store.open("db"), @parsed(question), broader).rows)
+    @expect_answer(question, answers.find(store.open("db"), @parsed(question), broader).rows)
   }
 }
 

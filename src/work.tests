@@ -6,7 +6,7 @@ import ./facts { Part }
 import ./fixtures { answer_to, answer_to_parsed, given }
 import ./query
 import ./ranges
-import ./search { Answer }
+import ./answers { Answer }
 
 with Fs, Disk, FileInfo, FileControl = FakeDisk.new()
 

@@ -19,7 +19,7 @@ pub data Answer {
 pub fn Answer.work_of(self, step: Step) -> Work { @work.get(step.goal.id) else Work {} }
 
 // `broader` has the properties that lead from a topic to a broader one.
-pub fn run(take catalog: Store, asked: Query, broader: [Term]) -> Answer {
+pub fn find(take catalog: Store, asked: Query, broader: [Term]) -> Answer {
   // The rows are the engine's, for the plan that was chosen for this query's goals.
   claim if succeeds {
     last goals.expand(_, group, links) returned (wanted, _)
