@@ -2,7 +2,7 @@
 import ./engine { Engine, Work }
 import ./facts { Term }
 import ./goals { Expansion }
-import ./memo { short_search }
+import ./memo
 import ./plan { Plan, Step }
 import ./query { Query }
 import ./rows { Row }
@@ -32,8 +32,9 @@ pub fn find(take catalog: Store, asked: Query, broader: [Term]) -> Answer {
   }
 
   (expanded, expansions) = goals.expand(edit catalog, asked.group, broader)
-  chosen = plan.choose(edit catalog, expanded, asked.hides_variables())
-  var runner = if asked.hides_variables() { Engine(catalog, short_search) } else { Engine(catalog) }
+  sharing = memo.sharing_for(asked)
+  chosen = plan.choose(edit catalog, expanded, sharing)
+  var runner = Engine(catalog, sharing)
   found = runner.answer(asked, chosen)
   Answer {
     columns: asked.selected.map(variable => copy asked.variables[variable]),

@@ -4,7 +4,7 @@ import ./access { Access }
 import ./facts { Fact, Part, Term }
 import ./goals { Goal }
 import ./meaning { fits, is_match, joins_optionals, meets_goal, meets_steps }
-import ./memo { Memo, Rest, Search, all_of }
+import ./memo { Memo, Rest, Search, Sharing, all_of }
 import ./plan { Plan, Step }
 import ./query { Query }
 import ./ranges { is_within }
@@ -23,15 +23,13 @@ pub data Work {
 // `work` is keyed by a goal's id, and has no entry for a step that no row reached.
 pub type Engine {
   catalog: Store,
-  max_effort: Int,  // A search that takes more effort is remembered.
-
-  // Counts each lookup, fact or recalled ending but the first that a row leads to.
-  effort: Int = 0,
+  sharing: Sharing,
+  effort: Int = 0,  // A running count, whose growth during a search says whether that was long.
   pub readonly work: Map<Size, Work> = Map(),
 }
 
-pub fn Engine.new(take catalog: Store, max_effort: Int = Int.max_value()) -> Engine {
-  Engine { catalog, max_effort }
+pub fn Engine.new(take catalog: Store, sharing: Sharing = :off) -> Engine {
+  Engine { catalog, sharing }
 }
 
 // Each step so far has found just the rows that these facts give. That's only tested, so the claims
@@ -151,7 +149,7 @@ fn Engine.collect_matches(
 
   effort_before = @effort
   @find_matches(plan, rest, row, edit known, edit found)
-  if @effort - effort_before > @max_effort {
+  if @sharing.is_long(@effort - effort_before) {
     _ = known.long[rest.done].add(rest.core(plan, row).search_from(plan, row))
   }
 }
@@ -375,10 +373,13 @@ fn Engine.match_group(
   if matches.whole.is_empty() { @work_of(group.steps[0]).rows_kept_unmatched += 1 }
 
   // Sharing a search wouldn't save the effort of its short groups, since those are split off.
-  if @effort - effort_before <= @max_effort { @effort = effort_before }
+  if not @sharing.is_long(@effort - effort_before) { @effort = effort_before }
   matches.whole
 }
 
+// Counts the lookups, facts or endings that one row led to. The first is free, since it only
+// carries the row on, and sharing only pays where a row fans out. Otherwise a chain of steps that
+// each find one fact would count as a long search.
 fn Engine.add_effort(edit self, count: Int) {
   if count > 1 { @effort += count - 1 }
 }

@@ -5,13 +5,23 @@
 import ./facts { Fact }
 import ./meaning { completes, joins_group, joins_optionals, last_is_apart, moved, rest_uses }
 import ./plan { Plan }
-import ./query { Variable }
+import ./query { Query, Variable }
 import ./rows { Collector, Look, Row, View, is_join }
 
 part proofs/memo
 
 // A search of up to this many facts is about as quick to repeat as to remember.
 pub const short_search = 16
+
+// Whether rows share searches, and if so, the effort above which a search counts as long.
+pub type Sharing = off | above(effort: Int)
+
+// If every variable is shown, each match needs a row of its own, so sharing would save little.
+pub fn sharing_for(asked: Query) -> Sharing {
+  if asked.hides_variables() { :above(short_search) } else { :off }
+}
+
+pub fn Sharing.is_long(self, effort: Int) -> Bool { self is :above(limit) and effort > limit }
 
 // What's left of a plan: its steps from `done` on, and the first `groups` of its optional groups.
 pub data Rest { done: Size, groups: Size }

@@ -6,6 +6,7 @@ import ./engine { Engine }
 import ./estimates { Yield }
 import ./facts { Fact, Term }
 import ./goals { Goals }
+import ./memo { Sharing }
 import ./plan { Plan, Step }
 import ./query { Query, Variable }
 import ./ranges
@@ -261,12 +262,12 @@ fn Trial.any_plan(edit self, take wanted: Goals, outer: Set<Variable>) -> Plan {
   Plan { steps, optionals: wanted.optionals.map(inner => @any_plan(inner, bound)) }
 }
 
-fn Trial.ask_by_any_plan(edit self, max_effort: Int) {
+fn Trial.ask_by_any_plan(edit self, sharing: Sharing) {
   question = @any_question()
   (asked, broader) = (@parsed(question), question.broader.map(word => @term(word)))
   var catalog = store.open("db")
   (wanted, _) = goals.expand(edit catalog, asked.group, broader)
-  var runner = Engine(catalog, max_effort)
+  var runner = Engine(catalog, sharing)
   @expect_answer(question, runner.answer(asked, @any_plan(wanted, Set())))
 }
 
@@ -274,7 +275,7 @@ test "any order of the patterns, on any indexes, gives the model's answer" (seed
   store.create("db")
   var trial = Trial { rng: random.new(seed), word_count: 4, max_variables: 4 }
   trial.change(:add, trial.any_triples(trial.rng.below(40)))
-  for _ in 0..10 { trial.ask_by_any_plan(max_effort: Int.max_value()) }
+  for _ in 0..10 { trial.ask_by_any_plan(:off) }
 }
 
 test "sharing searches gives the model's answer, for any plan and ranges" (seed: u32) {
@@ -289,6 +290,6 @@ test "sharing searches gives the model's answer, for any plan and ranges" (seed:
   trial.change(:add, trial.any_triples(trial.rng.below(40)))
   for _ in 0..10 {
     trial.range_count = trial.rng.below(3)
-    trial.ask_by_any_plan(max_effort: trial.rng.between(-1, 2))
+    trial.ask_by_any_plan(:above(trial.rng.between(-1, 2)))
   }
 }

@@ -3,7 +3,7 @@ import ./access { Access, lookup_cost, possible_accesses }
 import ./estimates { Profile, Star, Yield }
 import ./facts { Part }
 import ./goals { Goal, Goals }
-import ./memo { all_of, short_search }
+import ./memo { Sharing, all_of, short_search }
 import ./query { Variable }
 import ./store { Store }
 
@@ -14,7 +14,7 @@ pub data Plan { steps: List<Step>, optionals: List<Plan> }
 
 // What the steps so far tell us about a row.
 data Knowledge {
-  shares_searches: Bool,
+  sharing: Sharing,
   rows: F64 = 1.0,  // How many we expect so far.
   goals: List<Goal> = [],
   bound: Set<Variable> = Set(),
@@ -36,9 +36,9 @@ spec fn has_steps_for(steps: [Step], required: [Goal]) -> Bool {
   is_permutation(steps.map(step => step.goal), required)
 }
 
-// `shares_searches` says whether the engine will remember its long searches (see memo.stet).
-pub fn choose(edit catalog: Store, goals: Goals, shares_searches: Bool = false) -> Plan {
-  choose_after(edit catalog, goals, Knowledge { shares_searches })
+// `sharing` is what the engine will run the plan with (see memo.stet).
+pub fn choose(edit catalog: Store, goals: Goals, sharing: Sharing = :off) -> Plan {
+  choose_after(edit catalog, goals, Knowledge { sharing })
 }
 
 // Each step is the goal with the least burden. A tie goes to the earlier one.
@@ -79,7 +79,7 @@ fn choose_after(edit catalog: Store, goals: Goals, outer: Knowledge) -> Plan {
   }
 
   optionals.sort_by(optional => optional.rows_as_optional())
-  if known.shares_searches {
+  if known.sharing is not :off {
     // Groups are split off a search from the end, so the first that can be goes last.
     optionals.sort_by(
       group => (not group.makes_many_rows(), -steps_needed(group, steps, outer.bound))
@@ -131,7 +131,7 @@ fn Knowledge.yield(self, profile: Profile, waiting: [Profile]) -> Yield {
 // If the waiting goals need just one of a row's values, all the rows that have it can share a
 // search. Each of the property's facts then makes about one row, however many it pairs with.
 fn Knowledge.most_paired_rows(self, profile: Profile, waiting: [Profile]) -> F64 {
-  if not @shares_searches { return F64.infinity() }
+  if @sharing is :off { return F64.infinity() }
 
   needed = @bound.count(variable => waiting.any(other => other.goal.uses(variable)))
   if needed == 1 { profile.facts_matching([:property]) / max(@rows, 1.0) } else { F64.infinity() }
