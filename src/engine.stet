@@ -1,14 +1,15 @@
 // Runs a plan. It goes depth first, so it never holds all the rows of a join at once, and it can
 // share a search among the rows that call for the same one (see memo.stet).
 import ./access { Access }
+import ./collectors
 import ./facts { Fact, Part, Term }
 import ./goals { Goal }
 import ./meaning { fits, is_match, joins_optionals, meets_goal, meets_steps }
-import ./memo { Memo, Rest, Search, Sharing, all_of }
+import ./memo { Memo, Progress, Rest, Search, Sharing, all_of }
 import ./plan { Plan, Step }
 import ./query { Query }
 import ./ranges { is_within }
-import ./rows { Collector, Row, View, extends, filled, is_before, is_selection, left_join }
+import ./rows { Row, View, extends, filled, is_before, is_selection, left_join }
 import ./store { Store }
 
 // What one step has done. An optional group's unmatched rows are counted on its first step.
@@ -88,8 +89,8 @@ pub fn Engine.answer(edit self, query: Query, plan: Plan) -> List<Row> {
   // Ranges only judge finished matches. Inside an optional group, one would blank a field that's
   // out of range, and so make a new row.
   view = View { columns: query.selected, ranges: query.ranges }
-  var found = Collector(view, :what_is_shown), known = Memo(plan)
-  @collect_matches(plan, all_of(plan), blank_row(query), edit known, edit found)
+  var progress = Progress { found: collectors.of_what_is_shown(view) }, known = Memo(plan)
+  @collect_matches(plan, all_of(plan), blank_row(query), edit known, edit progress)
   prove every held: List<Fact> {
     every met: Row {
       any whole: Row {
@@ -101,7 +102,7 @@ pub fn Engine.answer(edit self, query: Query, plan: Plan) -> List<Row> {
     meaning.groups_keep_row(held, plan, plan.optionals.size, met)
   }
 
-  found.sorted()
+  progress.found.into_rows()
 }
 
 fn blank_row(query: Query) -> Row { List<Term?>.filled(query.variables.size, none) }
@@ -113,33 +114,40 @@ fn Engine.collect_matches(
   rest: Rest,
   row: Row,
   edit known: Memo,
-  edit found: Collector,
+  edit progress: Progress,
 ) {
-  claim found.view == old found.view and found.keeping == old found.keeping
-  claim every whole in old found.given { found.given.has(whole) }
+  claim progress.found.follows(old progress.found)
   claim every held: List<Fact> {
-    if succeeds and steps_agree_with(held) and (old known).agrees(old found, held, plan) {
-      known.agrees(found, held, plan)
-        and rest.only_adds(held, plan, row, old found.given, found.given)
-        and rest.is_covered(held, plan, row, found.given, found.view)
+    if succeeds and steps_agree_with(held) and (old known).agrees(old progress, held, plan) {
+      known.agrees(progress, held, plan)
+        and rest.only_adds(held, plan, row, old progress.found.given, progress.found.given)
+        and rest.is_covered(held, plan, row, progress.found.given, progress.found.view)
     }
   }
 
   if not known.long[rest.done].is_empty() {
     core = rest.core(plan, row).search_from(plan, row)
     if known.long[rest.done].has(core) {
-      @learn_endings(plan, core, found.view, edit known)
+      @learn_endings(plan, core, progress.found.view, edit known)
 
       // No optional group is matched for a row that's going to be dropped.
       if not known.endings[core].is_empty() {
-        @recall_matches(plan, rest, row, edit known, edit found)
+        @recall_matches(plan, rest, row, edit known, edit progress)
       } else {
         prove every held: List<Fact> {
-          if known.is_right(held, plan, found.view) {
-            rest.is_covered(held, plan, row, found.given, found.view)
+          if known.is_right(held, plan, progress.found.view) {
+            rest.is_covered(held, plan, row, progress.found.given, progress.found.view)
           }
         } by {
-          memo.no_ending_no_match(held, plan, core, rest, row, known.endings[core], found.view)
+          memo.no_ending_no_match(
+            held,
+            plan,
+            core,
+            rest,
+            row,
+            known.endings[core],
+            progress.found.view,
+          )
         }
       }
 
@@ -148,7 +156,7 @@ fn Engine.collect_matches(
   }
 
   effort_before = @effort
-  @find_matches(plan, rest, row, edit known, edit found)
+  @find_matches(plan, rest, row, edit known, edit progress)
   if @sharing.is_long(@effort - effort_before) {
     _ = known.long[rest.done].add(rest.core(plan, row).search_from(plan, row))
   }
@@ -161,15 +169,14 @@ fn Engine.find_matches(
   rest: Rest,
   row: Row,
   edit known: Memo,
-  edit found: Collector,
+  edit progress: Progress,
 ) {
-  claim found.view == old found.view and found.keeping == old found.keeping
-  claim every whole in old found.given { found.given.has(whole) }
+  claim progress.found.follows(old progress.found)
   claim every held: List<Fact> {
-    if succeeds and steps_agree_with(held) and (old known).agrees(old found, held, plan) {
-      known.agrees(found, held, plan)
-        and rest.only_adds(held, plan, row, old found.given, found.given)
-        and rest.is_covered(held, plan, row, found.given, found.view)
+    if succeeds and steps_agree_with(held) and (old known).agrees(old progress, held, plan) {
+      known.agrees(progress, held, plan)
+        and rest.only_adds(held, plan, row, old progress.found.given, progress.found.given)
+        and rest.is_covered(held, plan, row, progress.found.given, progress.found.view)
     }
   }
 
@@ -178,19 +185,25 @@ fn Engine.find_matches(
     extended = @run_step(step, row)
     for at, next in extended {
       invariant every held: List<Fact> {
-        if steps_agree_with(held) and (old known).agrees(old found, held, plan) {
-          known.agrees(found, held, plan)
-            and rest.only_adds(held, plan, row, old found.given, found.given)
+        if steps_agree_with(held) and (old known).agrees(old progress, held, plan) {
+          known.agrees(progress, held, plan)
+            and rest.only_adds(held, plan, row, old progress.found.given, progress.found.given)
             and every earlier in 0..at {
-              later.is_covered(held, plan, extended[earlier], found.given, found.view)
+              later.is_covered(
+                held,
+                plan,
+                extended[earlier],
+                progress.found.given,
+                progress.found.view,
+              )
             }
         }
       }
 
-      @collect_matches(plan, later, next, edit known, edit found)
+      @collect_matches(plan, later, next, edit known, edit progress)
     }
   } else {
-    found.add_all(@with_optionals(plan, rest.groups, row, found.view, edit known))
+    progress.found.add_all(@with_optionals(plan, rest.groups, row, progress.found.view, edit known))
   }
 }
 
@@ -201,86 +214,102 @@ fn Engine.recall_matches(
   rest: Rest,
   row: Row,
   edit known: Memo,
-  edit found: Collector,
+  edit progress: Progress,
 ) {
-  claim found.view == old found.view and found.keeping == old found.keeping
-  claim every whole in old found.given { found.given.has(whole) }
+  claim progress.found.follows(old progress.found)
   claim every held: List<Fact> {
-    if succeeds and steps_agree_with(held) and (old known).agrees(old found, held, plan) {
-      known.agrees(found, held, plan)
-        and rest.only_adds(held, plan, row, old found.given, found.given)
-        and rest.is_covered(held, plan, row, found.given, found.view)
+    if succeeds and steps_agree_with(held) and (old known).agrees(old progress, held, plan) {
+      known.agrees(progress, held, plan)
+        and rest.only_adds(held, plan, row, old progress.found.given, progress.found.given)
+        and rest.is_covered(held, plan, row, progress.found.given, progress.found.view)
     }
   }
 
   search = rest.search_from(plan, row)
-  visit = (copy search, found.view.looks(row))
-  if found.finished.has(visit) { return }
+  visit = (copy search, progress.found.view.looks(row))
+  if progress.finished.has(visit) { return }
 
   if rest.can_split(plan, row) {
     others = Rest { ..rest, groups: rest.groups - 1 }
-    var extended = @match_group(plan, others.groups, row, found.view, edit known)
+    var extended = @match_group(plan, others.groups, row, progress.found.view, edit known)
     spec matches = extended
     if extended.is_empty() { extended.push(row) }
     prove every held: List<Fact> {
-      if steps_agree_with(held) and (old known).agrees(old found, held, plan) {
-        rest.goes_through(held, plan, row, others, extended, found.view)
+      if steps_agree_with(held) and (old known).agrees(old progress, held, plan) {
+        rest.goes_through(held, plan, row, others, extended, progress.found.view)
       }
     } by {
-      memo.splits(held, plan, rest, others, row, matches, extended, found.view)
+      memo.splits(held, plan, rest, others, row, matches, extended, progress.found.view)
     }
 
     for at, next in extended {
       invariant every held: List<Fact> {
-        if steps_agree_with(held) and (old known).agrees(old found, held, plan) {
-          known.agrees(found, held, plan)
-            and rest.only_adds(held, plan, row, old found.given, found.given)
+        if steps_agree_with(held) and (old known).agrees(old progress, held, plan) {
+          known.agrees(progress, held, plan)
+            and rest.only_adds(held, plan, row, old progress.found.given, progress.found.given)
             and every earlier in 0..at {
-              others.is_covered(held, plan, extended[earlier], found.given, found.view)
+              others.is_covered(
+                held,
+                plan,
+                extended[earlier],
+                progress.found.given,
+                progress.found.view,
+              )
             }
         }
       }
 
-      @recall_matches(plan, others, next, edit known, edit found)
+      @recall_matches(plan, others, next, edit known, edit progress)
     }
 
     prove every held: List<Fact> {
-      if steps_agree_with(held) and (old known).agrees(old found, held, plan) {
-        rest.is_covered(held, plan, row, found.given, found.view)
+      if steps_agree_with(held) and (old known).agrees(old progress, held, plan) {
+        rest.is_covered(held, plan, row, progress.found.given, progress.found.view)
       }
     } by {
-      memo.is_covered_through(held, plan, rest, others, row, extended, found.given, found.view)
+      memo.is_covered_through(
+        held, plan, rest, others, row, extended, progress.found.given, progress.found.view,
+      )
     }
   } else {
-    @learn_endings(plan, search, found.view, edit known)
+    @learn_endings(plan, search, progress.found.view, edit known)
     completions = known.endings[search].map(ending => filled(ending, row))
     prove every held: List<Fact> {
-      if known.is_right(held, plan, found.view) {
-        rest.ends_in(held, plan, row, completions, found.view)
+      if known.is_right(held, plan, progress.found.view) {
+        rest.ends_in(held, plan, row, completions, progress.found.view)
       }
     } by {
-      memo.endings_fit(held, plan, search, row, known.endings[search], completions, found.view)
+      memo.endings_fit(
+        held,
+        plan,
+        search,
+        row,
+        known.endings[search],
+        completions,
+        progress.found.view,
+      )
     }
 
     @add_effort(completions.size)
-    found.add_all(completions)
+    progress.found.add_all(completions)
   }
 
   prove every held: List<Fact> {
-    if steps_agree_with(held) and (old known).agrees(old found, held, plan) {
-      known.agrees(found, held, plan) and rest.is_covered(held, plan, row, found.given, found.view)
+    if steps_agree_with(held) and (old known).agrees(old progress, held, plan) {
+      known.agrees(progress, held, plan)
+        and rest.is_covered(held, plan, row, progress.found.given, progress.found.view)
     }
   }
 
   prove every held: List<Fact> {
-    if rest.is_covered(held, plan, row, found.given, found.view) {
-      search.is_finished(held, plan, visit.1, found.given, found.view)
+    if rest.is_covered(held, plan, row, progress.found.given, progress.found.view) {
+      search.is_finished(held, plan, visit.1, progress.found.given, progress.found.view)
     }
   } by {
-    memo.finishes(held, plan, search, row, visit.1, found.given, found.view)
+    memo.finishes(held, plan, search, row, visit.1, progress.found.given, progress.found.view)
   }
 
-  _ = found.finished.add(visit)
+  _ = progress.finished.add(visit)
 }
 
 fn Engine.learn_endings(edit self, plan: Plan, search: Search, view: View, edit known: Memo) {
@@ -293,16 +322,22 @@ fn Engine.learn_endings(edit self, plan: Plan, search: Search, view: View, edit 
 
   if known.endings.has(search) { return }
 
-  var endings = Collector(view, :one_of_each_look)
-  @find_matches(plan, search.rest, search.start, edit known, edit endings)
+  var progress = Progress { found: collectors.of_each_look(view) }
+  @find_matches(plan, search.rest, search.start, edit known, edit progress)
+  spec given = progress.found.given
+  endings = progress.found.into_rows()
+  prove every row: Row {
+    if view.has_alike(given, row) { view.has_alike(endings, row) }
+  }
+
   prove every held: List<Fact> {
     if steps_agree_with(held) and (old known).is_right(held, plan, view) {
       known.is_right(held, plan, view)
-        and search.rest.ends_in(held, plan, search.start, endings.whole, view)
+        and search.rest.ends_in(held, plan, search.start, endings, view)
     }
   }
 
-  known.keep_endings(search, endings.whole)
+  known.keep_endings(search, endings)
 }
 
 // Joins the plan's first `count` optional groups. They share no variable that `row` lacks, so each
@@ -368,13 +403,14 @@ fn Engine.match_group(
 
   group = plan.optionals[at]
   effort_before = @effort
-  var matches = Collector(view, :every_row)
-  @collect_matches(group, all_of(group), row, edit known.groups[at], edit matches)
-  if matches.whole.is_empty() { @work_of(group.steps[0]).rows_kept_unmatched += 1 }
+  var progress = Progress { found: collectors.of_every_row(view) }
+  @collect_matches(group, all_of(group), row, edit known.groups[at], edit progress)
+  matches = progress.found.into_rows()
+  if matches.is_empty() { @work_of(group.steps[0]).rows_kept_unmatched += 1 }
 
   // Sharing a search wouldn't save the effort of its short groups, since those are split off.
   if not @sharing.is_long(@effort - effort_before) { @effort = effort_before }
-  matches.whole
+  matches
 }
 
 // Counts the lookups, facts or endings that one row led to. The first is free, since it only

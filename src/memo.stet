@@ -2,11 +2,12 @@
 //
 // The rest of a plan only depends on the variables that it uses. So all the books on one topic call
 // for the same search for lessons, and can share what it finds.
+import ./collectors { Collector }
 import ./facts { Fact }
 import ./meaning { completes, joins_group, joins_optionals, last_is_apart, moved, rest_uses }
 import ./plan { Plan }
 import ./query { Query, Variable }
-import ./rows { Collector, Look, Row, View, is_join }
+import ./rows { Look, Row, View, is_join }
 
 part proofs/memo
 
@@ -85,6 +86,10 @@ pub fn Rest.search_from(self, plan: Plan, row: Row) -> Search {
   start = List.filled_by(row.size, at => if @uses(plan, at) { copy row[at] } else { none })
   Search { rest: self, start }
 }
+
+// The matches so far of one plan or search. `found` already has all that each search in `finished`
+// gives for a row with those looks, so another such row can be skipped.
+pub data Progress { found: Collector, finished: Set<(Search, List<Look>)> = Set() }
 
 // Most searches are short or never come again, so endings are only kept for a long one that does.
 pub data Memo {

@@ -1,6 +1,5 @@
 // The rows that a query builds up.
 import ./facts { Term }
-import ./memo { Search }
 import ./ranges { Range, is_within }
 
 // A cell for each variable, which is none until the variable has a value.
@@ -82,7 +81,7 @@ pub spec fn is_selection(cells: [Term?], row: [Term?], columns: [Size]) -> Bool 
     and every at, column in columns { column < row.size and cells[at] == row[column] }
 }
 
-fn selection(row: Row, columns: [Size]) -> Row {
+pub fn selection(row: Row, columns: [Size]) -> Row {
   claim is_selection(result, row, columns)
 
   columns.map(column => copy row[column])
@@ -138,88 +137,4 @@ pub spec fn shows(shown: [Row], rows: [Row], view: View) -> Bool {
         is_within(row, view.ranges) and is_selection(cells, row, view.columns)
       }
     }
-}
-
-pub type Keeping =
-  | every_row
-  | one_of_each_look
-  | what_is_shown  // and that only once
-
-// Gathers the matches of one plan.
-pub type Collector {
-  pub readonly view: read View,
-  pub readonly keeping: Keeping,
-  pub readonly whole: List<Row> = [],
-  looks: Set<List<Look>> = Set(),
-  selected: Set<Row> = Set(),
-  pub readonly given: ProofOnly<List<Row>> = proof_only([]),
-
-  // It has the matches of each of these searches, for a row with these looks.
-  pub finished: Set<(Search, List<Look>)> = Set(),
-}
-  claim if @keeping is :every_row { @whole == @given }
-  claim if @keeping is :what_is_shown { shows(@selected.keys(), @given, @view) }
-  claim if @keeping is :one_of_each_look {
-    (every row in @whole { @given.has(row) })
-      and (every row in @given { @view.has_alike(@whole, row) })
-      and every looks in @looks {
-        any row in @whole { @view.are_looks(looks, row) }
-      }
-  }
-
-  // A proof's lists may be longer than code's, but these came from code.
-  claim every row in @given {
-    any real: Row { real == row }
-  }
-
-pub fn Collector.new(view: View, keeping: Keeping) -> Collector { Collector { view, keeping } }
-
-pub fn Collector.add_all(edit self, take rows: List<Row>) {
-  claim @given == old @given + old rows and @view == old @view and @keeping == old @keeping
-
-  for row in take rows { @add(row) }
-}
-
-fn Collector.add(edit self, take row: Row) {
-  claim @given == old @given + [old row] and @view == old @view and @keeping == old @keeping
-
-  @given = proof_only(@given + [row])
-  match @keeping {
-    :every_row => @whole.push(row)
-    :one_of_each_look => if @looks.add(@view.looks(row)) { @whole.push(row) }
-    :what_is_shown => if @view.ranges.all(range => range.admits(row)) {
-      _ = @selected.add(selection(row, @view.columns))
-    }
-  }
-}
-
-// Returns the selected cells, in rising order.
-pub fn Collector.sorted(self) -> List<Row> {
-  claim if @keeping is :what_is_shown { shows(result, @given, @view) }
-
-  // A row is shown just as well by one that looks like it.
-  claim every row: Row {
-    if @keeping is :what_is_shown
-        and @view.has_alike(@given, row)
-        and is_within(row, @view.ranges) {
-      any cells in result { is_selection(cells, row, @view.columns) }
-    }
-  }
-
-  claim every later in 0..result.size {
-    every at in 0..later { result[at] != result[later] }
-  }
-
-  prove every other: Row {
-    every row: Row {
-      if @view.are_alike(other, row) and is_within(row, @view.ranges) {
-        is_within(other, @view.ranges)
-          and every column in @view.columns { column >= row.size or other[column] == row[column] }
-      }
-    }
-  }
-
-  var distinct = @selected.keys()
-  distinct.sort_with(is_before)
-  distinct
 }

@@ -47,9 +47,10 @@ pub spec fn Rest.only_adds(
   }
 }
 
-// What the memo and the collector remember is true.
-pub spec fn Memo.agrees(self, found: Collector, held: [Fact], plan: Plan) -> Bool {
-  @is_right(held, plan, found.view) and every visit in found.finished {
+// What the memo and the progress remember is true.
+pub spec fn Memo.agrees(self, progress: Progress, held: [Fact], plan: Plan) -> Bool {
+  found = progress.found
+  @is_right(held, plan, found.view) and every visit in progress.finished {
     visit.0.is_finished(held, plan, visit.1, found.given, found.view)
   }
 }
