@@ -4,7 +4,7 @@ import ./access { Access }
 import ./collectors
 import ./facts { Fact, Part, Term }
 import ./goals { Goal }
-import ./meaning { fits, is_match, joins_optionals, meets_goal, meets_steps }
+import ./meaning { fits, is_match, joins_optionals, last_is_apart, meets_goal, meets_steps }
 import ./memo { Memo, Progress, Rest, Search, Sharing, all_of }
 import ./plan { Plan, Step }
 import ./query { Query }
@@ -90,7 +90,7 @@ pub fn Engine.answer(edit self, query: Query, plan: Plan) -> List<Row> {
   // out of range, and so make a new row.
   view = View { columns: query.selected, ranges: query.ranges }
   var progress = Progress { found: collectors.of_what_is_shown(view) }, known = Memo(plan)
-  @collect_matches(plan, all_of(plan), blank_row(query), edit known, edit progress)
+  @collect_either_way(plan, all_of(plan), blank_row(query), edit known, edit progress)
   prove every held: List<Fact> {
     every met: Row {
       any whole: Row {
@@ -107,8 +107,29 @@ pub fn Engine.answer(edit self, query: Query, plan: Plan) -> List<Row> {
 
 fn blank_row(query: Query) -> Row { List<Term?>.filled(query.variables.size, none) }
 
-// Collects each way for the rest of the plan to complete a row, or another that looks like it.
-fn Engine.collect_matches(
+// What each `collect_` method does. It finds each way for the rest of the plan to complete the row,
+// or another that looks like it, and nothing else. Whatever it remembers is true.
+spec fn has_collected(
+  plan: Plan,
+  rest: Rest,
+  row: Row,
+  known_before: Memo,
+  before: Progress,
+  known: Memo,
+  progress: Progress,
+) -> Bool {
+  every held: List<Fact> {
+    if steps_agree_with(held) and known_before.agrees(before, held, plan) {
+      known.agrees(progress, held, plan)
+        and progress.only_gains(before, held, plan, rest, row)
+        and progress.covers(held, plan, rest, row)
+    }
+  }
+}
+
+// Shares this row's search if it has been long before. Otherwise takes the next step, and notes
+// whether that turns out to be long.
+fn Engine.collect_either_way(
   edit self,
   plan: Plan,
   rest: Rest,
@@ -117,37 +138,24 @@ fn Engine.collect_matches(
   edit progress: Progress,
 ) {
   claim progress.found.follows(old progress.found)
-  claim every held: List<Fact> {
-    if succeeds and steps_agree_with(held) and (old known).agrees(old progress, held, plan) {
-      known.agrees(progress, held, plan)
-        and rest.only_adds(held, plan, row, old progress.found.given, progress.found.given)
-        and rest.is_covered(held, plan, row, progress.found.given, progress.found.view)
-    }
+  claim if succeeds {
+    has_collected(plan, rest, row, old known, old progress, known, progress)
   }
 
+  view = progress.found.view
   if not known.long[rest.done].is_empty() {
     core = rest.core(plan, row).search_from(plan, row)
     if known.long[rest.done].has(core) {
-      @learn_endings(plan, core, progress.found.view, edit known)
+      @learn_endings(plan, core, view, edit known)
 
       // No optional group is matched for a row that's going to be dropped.
       if not known.endings[core].is_empty() {
-        @recall_matches(plan, rest, row, edit known, edit progress)
+        @collect_by_sharing(plan, rest, row, edit known, edit progress)
       } else {
         prove every held: List<Fact> {
-          if known.is_right(held, plan, progress.found.view) {
-            rest.is_covered(held, plan, row, progress.found.given, progress.found.view)
-          }
+          if known.is_right(held, plan, view) { progress.covers(held, plan, rest, row) }
         } by {
-          memo.no_ending_no_match(
-            held,
-            plan,
-            core,
-            rest,
-            row,
-            known.endings[core],
-            progress.found.view,
-          )
+          memo.no_ending_no_match(held, plan, core, rest, row, known.endings[core], view)
         }
       }
 
@@ -156,14 +164,14 @@ fn Engine.collect_matches(
   }
 
   effort_before = @effort
-  @find_matches(plan, rest, row, edit known, edit progress)
+  @collect_by_next_step(plan, rest, row, edit known, edit progress)
   if @sharing.is_long(@effort - effort_before) {
     _ = known.long[rest.done].add(rest.core(plan, row).search_from(plan, row))
   }
 }
 
-// Collects a row's matches by taking the next step.
-fn Engine.find_matches(
+// Reads the indexes for the next step, or joins the optional groups if no step is left.
+fn Engine.collect_by_next_step(
   edit self,
   plan: Plan,
   rest: Rest,
@@ -172,43 +180,32 @@ fn Engine.find_matches(
   edit progress: Progress,
 ) {
   claim progress.found.follows(old progress.found)
-  claim every held: List<Fact> {
-    if succeeds and steps_agree_with(held) and (old known).agrees(old progress, held, plan) {
-      known.agrees(progress, held, plan)
-        and rest.only_adds(held, plan, row, old progress.found.given, progress.found.given)
-        and rest.is_covered(held, plan, row, progress.found.given, progress.found.view)
-    }
+  claim if succeeds {
+    has_collected(plan, rest, row, old known, old progress, known, progress)
   }
 
-  if plan.steps.get(rest.done) is some(step) {
-    later = Rest { ..rest, done: rest.done + 1 }
-    extended = @run_step(step, row)
-    for at, next in extended {
-      invariant every held: List<Fact> {
-        if steps_agree_with(held) and (old known).agrees(old progress, held, plan) {
-          known.agrees(progress, held, plan)
-            and rest.only_adds(held, plan, row, old progress.found.given, progress.found.given)
-            and every earlier in 0..at {
-              later.is_covered(
-                held,
-                plan,
-                extended[earlier],
-                progress.found.given,
-                progress.found.view,
-              )
-            }
-        }
-      }
+  step = plan.steps.get(rest.done) else {
+    joined = @with_optionals(plan, rest.groups, row, progress.found.view, edit known)
+    return progress.found.add_all(joined)
+  }
 
-      @collect_matches(plan, later, next, edit known, edit progress)
+  later = Rest { ..rest, done: rest.done + 1 }
+  extended = @run_step(step, row)
+  for at, next in extended {
+    invariant every held: List<Fact> {
+      if steps_agree_with(held) and (old known).agrees(old progress, held, plan) {
+        known.agrees(progress, held, plan)
+          and progress.only_gains(old progress, held, plan, rest, row)
+          and every earlier in 0..at { progress.covers(held, plan, later, extended[earlier]) }
+      }
     }
-  } else {
-    progress.found.add_all(@with_optionals(plan, rest.groups, row, progress.found.view, edit known))
+
+    @collect_either_way(plan, later, next, edit known, edit progress)
   }
 }
 
-// Collects a row's matches from the endings of its search, unless a row like it has given them.
-fn Engine.recall_matches(
+// Uses what the row's search found for other rows, or skips it if a row like it has been collected.
+fn Engine.collect_by_sharing(
   edit self,
   plan: Plan,
   rest: Rest,
@@ -217,101 +214,109 @@ fn Engine.recall_matches(
   edit progress: Progress,
 ) {
   claim progress.found.follows(old progress.found)
-  claim every held: List<Fact> {
-    if succeeds and steps_agree_with(held) and (old known).agrees(old progress, held, plan) {
-      known.agrees(progress, held, plan)
-        and rest.only_adds(held, plan, row, old progress.found.given, progress.found.given)
-        and rest.is_covered(held, plan, row, progress.found.given, progress.found.view)
-    }
+  claim if succeeds {
+    has_collected(plan, rest, row, old known, old progress, known, progress)
   }
 
-  search = rest.search_from(plan, row)
-  visit = (copy search, progress.found.view.looks(row))
+  view = progress.found.view
+  visit = (rest.search_from(plan, row), view.looks(row))
   if progress.finished.has(visit) { return }
 
   if rest.can_split(plan, row) {
-    others = Rest { ..rest, groups: rest.groups - 1 }
-    var extended = @match_group(plan, others.groups, row, progress.found.view, edit known)
-    spec matches = extended
-    if extended.is_empty() { extended.push(row) }
-    prove every held: List<Fact> {
-      if steps_agree_with(held) and (old known).agrees(old progress, held, plan) {
-        rest.goes_through(held, plan, row, others, extended, progress.found.view)
-      }
-    } by {
-      memo.splits(held, plan, rest, others, row, matches, extended, progress.found.view)
-    }
-
-    for at, next in extended {
-      invariant every held: List<Fact> {
-        if steps_agree_with(held) and (old known).agrees(old progress, held, plan) {
-          known.agrees(progress, held, plan)
-            and rest.only_adds(held, plan, row, old progress.found.given, progress.found.given)
-            and every earlier in 0..at {
-              others.is_covered(
-                held,
-                plan,
-                extended[earlier],
-                progress.found.given,
-                progress.found.view,
-              )
-            }
-        }
-      }
-
-      @recall_matches(plan, others, next, edit known, edit progress)
-    }
-
-    prove every held: List<Fact> {
-      if steps_agree_with(held) and (old known).agrees(old progress, held, plan) {
-        rest.is_covered(held, plan, row, progress.found.given, progress.found.view)
-      }
-    } by {
-      memo.is_covered_through(
-        held, plan, rest, others, row, extended, progress.found.given, progress.found.view,
-      )
-    }
+    @collect_by_last_group(plan, rest, row, edit known, edit progress)
   } else {
-    @learn_endings(plan, search, progress.found.view, edit known)
-    completions = known.endings[search].map(ending => filled(ending, row))
-    prove every held: List<Fact> {
-      if known.is_right(held, plan, progress.found.view) {
-        rest.ends_in(held, plan, row, completions, progress.found.view)
-      }
-    } by {
-      memo.endings_fit(
-        held,
-        plan,
-        search,
-        row,
-        known.endings[search],
-        completions,
-        progress.found.view,
-      )
-    }
-
-    @add_effort(completions.size)
-    progress.found.add_all(completions)
+    @collect_by_endings(plan, visit.0, row, edit known, edit progress)
   }
 
   prove every held: List<Fact> {
-    if steps_agree_with(held) and (old known).agrees(old progress, held, plan) {
-      known.agrees(progress, held, plan)
-        and rest.is_covered(held, plan, row, progress.found.given, progress.found.view)
-    }
-  }
-
-  prove every held: List<Fact> {
-    if rest.is_covered(held, plan, row, progress.found.given, progress.found.view) {
-      search.is_finished(held, plan, visit.1, progress.found.given, progress.found.view)
+    if progress.covers(held, plan, rest, row) {
+      visit.0.is_finished(held, plan, visit.1, progress.found.given, view)
     }
   } by {
-    memo.finishes(held, plan, search, row, visit.1, progress.found.given, progress.found.view)
+    memo.finishes(held, plan, visit.0, row, visit.1, progress.found.given, view)
   }
 
   _ = progress.finished.add(visit)
 }
 
+// Matches the last optional group first, so that more rows can share a search for what's left.
+fn Engine.collect_by_last_group(
+  edit self,
+  plan: Plan,
+  rest: Rest,
+  row: Row,
+  edit known: Memo,
+  edit progress: Progress,
+) {
+  proved require last_is_apart(plan, rest.done, rest.groups, row)
+  claim progress.found.follows(old progress.found)
+  claim if succeeds {
+    has_collected(plan, rest, row, old known, old progress, known, progress)
+  }
+
+  view = progress.found.view
+  others = Rest { ..rest, groups: rest.groups - 1 }
+  var extended = @match_group(plan, others.groups, row, view, edit known)
+  spec matches = extended
+  if extended.is_empty() { extended.push(row) }
+  prove every held: List<Fact> {
+    if steps_agree_with(held) and (old known).agrees(old progress, held, plan) {
+      rest.goes_through(held, plan, row, others, extended, view)
+    }
+  } by {
+    memo.splits(held, plan, rest, others, row, matches, extended, view)
+  }
+
+  for at, next in extended {
+    invariant every held: List<Fact> {
+      if steps_agree_with(held) and (old known).agrees(old progress, held, plan) {
+        known.agrees(progress, held, plan)
+          and progress.only_gains(old progress, held, plan, rest, row)
+          and every earlier in 0..at { progress.covers(held, plan, others, extended[earlier]) }
+      }
+    }
+
+    @collect_by_sharing(plan, others, next, edit known, edit progress)
+  }
+
+  prove every held: List<Fact> {
+    if steps_agree_with(held) and (old known).agrees(old progress, held, plan) {
+      progress.covers(held, plan, rest, row)
+    }
+  } by {
+    memo.is_covered_through(held, plan, rest, others, row, extended, progress.found.given, view)
+  }
+}
+
+// Completes the row with each of its search's endings.
+fn Engine.collect_by_endings(
+  edit self,
+  plan: Plan,
+  search: Search,
+  row: Row,
+  edit known: Memo,
+  edit progress: Progress,
+) {
+  proved require search.is_for(plan, row)
+  claim progress.found.follows(old progress.found)
+  claim if succeeds {
+    has_collected(plan, search.rest, row, old known, old progress, known, progress)
+  }
+
+  view = progress.found.view
+  @learn_endings(plan, search, view, edit known)
+  completions = known.endings[search].map(ending => filled(ending, row))
+  prove every held: List<Fact> {
+    if known.is_right(held, plan, view) { search.rest.ends_in(held, plan, row, completions, view) }
+  } by {
+    memo.endings_fit(held, plan, search, row, known.endings[search], completions, view)
+  }
+
+  @add_effort(completions.size)
+  progress.found.add_all(completions)
+}
+
+// Makes the search, unless its endings are known already.
 fn Engine.learn_endings(edit self, plan: Plan, search: Search, view: View, edit known: Memo) {
   claim if succeeds { known.endings.has(search) }
   claim every held: List<Fact> {
@@ -323,7 +328,7 @@ fn Engine.learn_endings(edit self, plan: Plan, search: Search, view: View, edit 
   if known.endings.has(search) { return }
 
   var progress = Progress { found: collectors.of_each_look(view) }
-  @find_matches(plan, search.rest, search.start, edit known, edit progress)
+  @collect_by_next_step(plan, search.rest, search.start, edit known, edit progress)
   spec given = progress.found.given
   endings = progress.found.into_rows()
   prove every row: Row {
@@ -404,7 +409,7 @@ fn Engine.match_group(
   group = plan.optionals[at]
   effort_before = @effort
   var progress = Progress { found: collectors.of_every_row(view) }
-  @collect_matches(group, all_of(group), row, edit known.groups[at], edit progress)
+  @collect_either_way(group, all_of(group), row, edit known.groups[at], edit progress)
   matches = progress.found.into_rows()
   if matches.is_empty() { @work_of(group.steps[0]).rows_kept_unmatched += 1 }
 

@@ -33,17 +33,22 @@ pub spec fn Rest.ends_in(
     and every ending in endings { @completes(held, plan, row, ending) }
 }
 
+pub spec fn Progress.covers(self, held: [Fact], plan: Plan, rest: Rest, row: Row) -> Bool {
+  rest.is_covered(held, plan, row, @found.given, @found.view)
+}
+
 // The collector has gained nothing but ways to complete this row.
-pub spec fn Rest.only_adds(
+pub spec fn Progress.only_gains(
   self,
+  before: Progress,
   held: [Fact],
   plan: Plan,
+  rest: Rest,
   row: Row,
-  before: [Row],
-  after: [Row],
 ) -> Bool {
-  every whole in after {
-    before.has(whole) or any real: Row { real == whole and @completes(held, plan, row, real) }
+  every whole in @found.given {
+    before.found.given.has(whole)
+      or any real: Row { real == whole and rest.completes(held, plan, row, real) }
   }
 }
 
