@@ -1,5 +1,6 @@
 // Facts, and the keys that sort them in three ways.
 import unicode
+import ./tree
 
 // A subject, a property or a value. It has no zero byte, since that ends a term in a key.
 pub type Term = Text where is_term(it)
@@ -127,9 +128,7 @@ pub fn Order.sorted_keys(self, facts: [Fact]) -> List<List<u8>> {
     any given in facts { key == @key_for(given) }
   }
 
-  claim every later in 0..result.size {
-    every at in 0..later { result[at] < result[later] }
-  }
+  claim tree.is_rising(result)
 
   var keys = facts.map(fact => @key(fact))
   keys.sort_by(key => key[..])

@@ -50,20 +50,18 @@ pub spec fn has_each_join(joined: [Row], rows: [Row], matches: [Row]) -> Bool {
 pub fn left_join(take rows: List<Row>, matches: [Row]) -> List<Row> {
   claim if matches.is_empty() { result == old rows }
   claim result.size == (old rows).size * max(matches.size, 1)
-  claim every joined in result {
-    any row in old rows { extends(joined, row) }
-  }
 
-  // Each row gets the values of each match, and no others.
+  // Each row gets the values of each match.
+  claim has_each_join(result, old rows, matches)
+
+  // It gets no others.
   claim if not matches.is_empty() {
-    every joined: Row {
-      result.has(joined) == any row in old rows {
+    every joined in result {
+      any row in old rows {
         any addition in matches { is_join(joined, row, addition) }
       }
     }
   }
-
-  claim has_each_join(result, old rows, matches)
 
   if matches.is_empty() { return rows }
 
