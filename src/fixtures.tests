@@ -7,7 +7,7 @@ import ./store
 // Adds these facts to the catalog in "db", which is made if it isn't there yet.
 pub fn given_facts(batch: [Fact]) {
   store.create("db")
-  _ = store.change(store.hold("db"), :add(batch))
+  _ = store.change(store.open_folder("db"), :add(batch))
 }
 
 // The same, for facts of three words each, with commas between them.

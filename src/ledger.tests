@@ -74,11 +74,14 @@ test "after any changes, the catalog has just the model's gifts, in order" (seed
   var trial = Trial { rng: random.new(seed), padding: "x".repeat(each(0, 280)) }
   for _ in 0..8 {
     change = trial.any_change()
-    expect store.change(store.hold("db"), change) == trial.apply(change)
+    expect store.change(store.open_folder("db"), change) == trial.apply(change)
 
     // A change that fills the disk while compacting may be made twice.
-    if trial.rng.chance(0.2) { expect store.change(store.hold("db"), change) == Counts {} }
-    if trial.rng.chance(0.2) { _ = store.compact(store.hold("db")) }
+    if trial.rng.chance(0.2) {
+      expect store.change(store.open_folder("db"), change) == Counts {}
+    }
+
+    if trial.rng.chance(0.2) { _ = store.compact(store.open_folder("db")) }
     order = Order.all[trial.rng.below(3)]
     expect saved_gifts(order) == trial.given.keys().sorted_by(gift => {
       (order.parts().map(part => copy gift.fact.at(part)), copy gift.donor)
@@ -114,9 +117,9 @@ test "the school gives all the facts in a catalog from before there were donors"
   b2 = Gift { fact: Fact { subject: "b2", property: "title", value: "Geometry" }, donor: "school" }
   expect saved_gifts(:spo) == [b1, b2]
 
-  expect store.change(store.hold("db"), :give([Gift { ..b1, donor: "nom" }])) == Counts {}
+  expect store.change(store.open_folder("db"), :give([Gift { ..b1, donor: "nom" }])) == Counts {}
   expect saved_gifts(:spo) == [Gift { ..b1, donor: "nom" }, b1, b2]
-  expect store.change(store.hold("db"), :withdraw("school")) == Counts { lost: 1 }
+  expect store.change(store.open_folder("db"), :withdraw("school")) == Counts { lost: 1 }
   expect saved_gifts(:spo) == [Gift { ..b1, donor: "nom" }]
 }
 
@@ -125,6 +128,6 @@ test "the ledger's pages don't count as old ones" {
   fact = Fact { subject: "b1", property: "text", value: "z".repeat(10_000) }
   var batch = List<Gift>()
   for n in 0..20 { batch.push(Gift { fact, donor: "{n}".repeat(10_000) }) }
-  _ = store.change(store.hold("db"), :give(batch))
+  _ = store.change(store.open_folder("db"), :give(batch))
   expect io.list_names("db") == ["catalog-1.pages", "catalog.head"]
 }

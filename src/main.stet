@@ -107,7 +107,7 @@ claim never uses files except [
   files.read,
   store.create,
   store.open,
-  store.hold,
+  store.open_folder,
   store.change,
   store.compact,
 ]
@@ -119,7 +119,7 @@ claim never uses io.open_to_write
 claim never uses io.create_new
 
 // Files are only removed to clear away an unfinished compaction, or once the head is durable.
-claim never uses io.Folder.remove except [store.open_locked, store.remove_old_pages]
+claim never uses io.Folder.remove except [store.discard_unfinished, store.remove_old_pages]
 
 claim before store.remove_old_pages(_, _) {
   store.save_head returned _ or io.Folder.sync returned _
@@ -148,7 +148,7 @@ fn change<E>(path: Path, read_change: fn() -> Change fails E) {
   claim before Console.print(_) { store.change returned _ }
 
   // The folder comes first, since another may take its place while the input is read.
-  folder = store.hold(path) catch failure {
+  folder = store.open_folder(path) catch failure {
     _ = read_change()  // A mistake in the input is the one to report.
     fail failure
   }
@@ -331,7 +331,7 @@ fn check(folder: Path) {
 }
 
 fn compact(folder: Path) {
-  (before, after) = store.compact(store.hold(folder))
+  (before, after) = store.compact(store.open_folder(folder))
   Console.print("compacted {before.with_commas()} bytes to {after.with_commas()}")
 }
 

@@ -105,7 +105,10 @@ fn Trial.change(edit self, action: Action, batch: [Triple]) {
     Fact { subject: @term(triple[0]), property: @term(triple[1]), value: @term(triple[2]) }
   })
 
-  _ = store.change(store.hold("db"), if action is :add { :add(changed) } else { :remove(changed) })
+  _ = store.change(
+    store.open_folder("db"),
+    if action is :add { :add(changed) } else { :remove(changed) },
+  )
 }
 
 // A group uses the variables of the groups around it, and new ones, which are added to `names`.
@@ -239,7 +242,7 @@ test "answers match the model's as deep indexes grow, shrink and are compacted" 
         (part, words) = (trial.rng.below(3), trial.any_words())
         trial.change(:remove, trial.triples.filter(triple => words.has(triple[part])))
       }
-      else => _ = store.compact(store.hold("db"))
+      else => _ = store.compact(store.open_folder("db"))
     }
 
     trial.ask(3)

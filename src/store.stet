@@ -165,42 +165,67 @@ fn read_head(folder: Folder) -> Head {
 }
 
 // Settles which catalog a change is for. It takes no lock, so other runs needn't wait yet.
-pub fn hold(path: Path) -> Folder {
+pub fn open_folder(path: Path) -> Folder {
   Folder.open_to_edit(path) catch io.Error { reason: :missing, .. } { fail NoCatalog {} }
 }
 
 // Whether the file has another name too, as it does after `cp -al`.
 fn is_hard_linked(file: io.File) -> Bool { file_details.metadata_of(file).links > 1 }
 
-// The caller holds the lock.
-fn open_locked(folder: Folder, to_write: Bool) -> Store {
-  head = read_head(folder)
+// Returns the name of the head's pages file, which has to be there.
+fn find_pages(folder: Folder, head: Head) -> Text {
   name = pages_name(head.generation)
   if not folder.exists(name) { fail Damaged { what: "{name} is missing" } }
-
-  file = if to_write { folder.open_to_write(name, create: false) } else { folder.open(name) }
-  if to_write {
-    // Take back the space of a compaction or a change that never finished. The removal comes first,
-    // since some disks need room even to shorten a file. A hard-linked file's end may be another
-    // catalog's.
-    folder.remove(pages_name(head.generation + 1), durable: false)
-    if file.size() > head.pages_size and not is_hard_linked(file) { file.resize(head.pages_size) }
-  }
-
-  Store { pages: Pages(file, head.pages_size), head }
+  name
 }
 
-// Gives back the space that a failed run took. If that fails too, the first failure is the one to
-// report, and the next change tries again.
-fn clear_unfinished(folder: Folder) {
-  _ = open_locked(folder, to_write: true) catch _ {}
+fn open_pages_to_read(folder: Folder, head: Head) -> io.File {
+  folder.open(find_pages(folder, head))
+}
+
+fn open_pages_to_write(folder: Folder, head: Head) -> io.File {
+  folder.open_to_write(find_pages(folder, head), create: false)
+}
+
+// Takes back the space of a compaction or a change that never finished. `file` is the head's pages
+// file.
+fn discard_unfinished(folder: Folder, head: Head, file: io.File) {
+  // The removal comes first, since some disks need room even to shorten a file.
+  folder.remove(pages_name(head.generation + 1), durable: false)
+
+  // A hard-linked file's end may be another catalog's.
+  if file.size() > head.pages_size and not is_hard_linked(file) { file.resize(head.pages_size) }
+}
+
+// Gives back the space that this run took before it failed. If that fails too, the first failure is
+// the one to report, and the next change tries again.
+fn clean_up_after_failure(folder: Folder) {
+  {
+    head = read_head(folder)
+    discard_unfinished(folder, head, open_pages_to_write(folder, head))
+  } catch _ {}
+}
+
+// The caller holds the lock.
+fn open_to_read(folder: Folder) -> Store {
+  head = read_head(folder)
+  Store { pages: Pages(open_pages_to_read(folder, head), head.pages_size), head }
+}
+
+// Takes the folder back to its last saved head, and opens that to be changed. The caller holds the
+// lock.
+fn recover(folder: Folder) -> Store {
+  head = read_head(folder)
+  file = open_pages_to_write(folder, head)
+  discard_unfinished(folder, head, file)
+  Store { pages: Pages(file, head.pages_size), head }
 }
 
 // Makes an empty catalog, unless the folder has one already.
 pub fn create(path: Path) {
   folder = Folder.open_or_create(path)
   _lock = folder.lock()
-  _ = open_locked(folder, to_write: false) catch NoCatalog(_) {
+  _ = open_to_read(folder) catch NoCatalog(_) {
     head = Head {}
     folder.save(pages_name(head.generation), [])
     return save_head(folder, head)
@@ -216,7 +241,7 @@ pub fn open(path: Path) -> Store {
 
   folder = Folder.open_to_read(path) catch io.Error { reason: :missing, .. } { fail NoCatalog {} }
   _lock = folder.lock(shared: true)
-  open_locked(folder, to_write: false)
+  open_to_read(folder)
 }
 
 // Makes all of this change or none of it.
@@ -252,7 +277,7 @@ pub fn change(folder: Folder, wanted: Change) -> Counts {
 
   _lock = folder.lock()
   change_locked(folder, wanted) catch failure {
-    clear_unfinished(folder)
+    clean_up_after_failure(folder)
     fail failure
   }
 }
@@ -260,30 +285,43 @@ pub fn change(folder: Folder, wanted: Change) -> Counts {
 spec fn ran_out_of_room() -> Bool { Store.commit failed io.Error { reason: :full, .. } }
 
 fn change_locked(folder: Folder, wanted: Change) -> Counts {
-  var store = open_locked(folder, to_write: true)
-
-  // Pages that were added to a hard-linked file could overwrite another catalog's.
-  needs_own_file = is_hard_linked(store.pages.file)
-  if needs_own_file { store.move_to_new_file(folder) }
+  var store = recover(folder)
+  if is_hard_linked(store.pages.file) { return store.change_own_copy(folder, wanted) }
 
   counts = store.apply(wanted)
-  if not needs_own_file and store.is_mostly_old_pages() {
-    {
-      store.move_to_new_file(folder)
-      store.commit(folder)
-      return counts
-    } catch io.Error { reason: :full, .. } {
-      // The head may or may not have been replaced, so start again from the one that's there. That
-      // removes the copy unless the head names it, and a change that's made twice does no harm.
-      store = open_locked(folder, to_write: true)
-      _ = store.apply(wanted)
-    }
+  if store.is_mostly_old_pages() {
+    store.commit_compacted_if_it_fits(folder, wanted)
+  } else {
+    // This is done even if nothing changed, since the run before may have been killed after its
+    // head was visible and before it was durable.
+    store.commit(folder)
   }
 
-  // This is done even if nothing changed, since the run before may have been killed after its head
-  // was visible and before it was durable.
-  store.commit(folder)
   counts
+}
+
+// Pages that were added to a hard-linked file could overwrite another catalog's.
+fn Store.change_own_copy(edit self, folder: Folder, wanted: Change) -> Counts {
+  @move_to_new_file(folder)
+  counts = @apply(wanted)
+  @commit(folder)
+  counts
+}
+
+// `applied` is the change that's being saved. If the disk fills up, it's saved without compacting.
+fn Store.commit_compacted_if_it_fits(edit self, folder: Folder, applied: Change) {
+  @commit_compacted(folder) catch io.Error { reason: :full, .. } {
+    // The head may or may not have been replaced, so start again from the one that's there. That
+    // removes the copy unless the head names it, and a change that's made twice does no harm.
+    self = recover(folder)
+    _ = @apply(applied)
+    @commit(folder)
+  }
+}
+
+fn Store.commit_compacted(edit self, folder: Folder) {
+  @move_to_new_file(folder)
+  @commit(folder)
 }
 
 fn Store.apply(edit self, wanted: Change) -> Counts {
@@ -484,13 +522,10 @@ pub fn compact(folder: Folder) -> (Size, Size) {
   claim never uses Folder.save except [save_head]
 
   _lock = folder.lock()
-  var store = open_locked(folder, to_write: true)
+  var store = recover(folder)
   size_before = store.pages.size()
-  {
-    store.move_to_new_file(folder)
-    store.commit(folder)
-  } catch failure {
-    clear_unfinished(folder)
+  store.commit_compacted(folder) catch failure {
+    clean_up_after_failure(folder)
     fail failure
   }
 

@@ -33,9 +33,9 @@ test "after any changes, each index holds what a plain set does" (changes: [Step
     }
 
     growth = expected.size - size_before
-    expect change(hold("db"), if step.action is :add { :add(batch) } else { :remove(batch) })
+    expect change(open_folder("db"), if step.action is :add { :add(batch) } else { :remove(batch) })
       == Counts { gained: max(growth, 0), lost: max(-growth, 0) }
-    if step.compacts { _ = compact(hold("db")) }
+    if step.compacts { _ = compact(open_folder("db")) }
     var store = open("db")
     store.check()
     for order in Order.all { expect store.facts_in(order) == expected }
@@ -46,8 +46,8 @@ test "a reader keeps its view while the catalog is changed and compacted" {
   fact = fact_from((:a, :b, :ab))
   given_facts([fact])
   var reader = open("db")
-  _ = change(hold("db"), :remove([fact]))
-  _ = compact(hold("db"))
+  _ = change(open_folder("db"), :remove([fact]))
+  _ = compact(open_folder("db"))
   expect reader.facts_in(:pos) == Set.of([fact])
 }
 
@@ -55,7 +55,7 @@ test "compacting leaves the same people able to read and change the catalog" {
   create("db")
   mode = each(0o600, 0o664)
   for name in io.list_names("db") { file_details.chmod("db/{name}", mode) }
-  _ = compact(hold("db"))
+  _ = compact(open_folder("db"))
   for name in io.list_names("db") {
     details = file_details.metadata("db/{name}", follow: true) else panic("a listed file exists")
     expect details.mode & 0o777 == mode
@@ -73,7 +73,7 @@ fn catalog_to_thin_out(fact_bytes: Size) -> (List<Fact>, List<Fact>) {
   unwanted: List<Fact> = [long_fact("book1a", 1), long_fact("zine", 8 * fact_bytes + 30_000)]
   for folder in ["db", "twin"] {
     create("./{folder}")
-    _ = change(hold("./{folder}"), :add(kept + unwanted))
+    _ = change(open_folder("./{folder}"), :add(kept + unwanted))
   }
 
   (kept, unwanted)
@@ -82,12 +82,12 @@ fn catalog_to_thin_out(fact_bytes: Size) -> (List<Fact>, List<Fact>) {
 // Returns the room that a removal's own pages need, and the room that a copy needs, by trying it on
 // the twin. A large change has written some of its own pages before the copy begins.
 fn room_to_remove(batch: [Fact]) -> (Int, Int) {
-  var store = open_locked(hold("twin"), to_write: true)
+  var store = recover(open_folder("twin"))
   _ = store.apply(:remove(batch))
-  written_early = hold("twin").open(pages_name(1)).size() - store.head.pages_size
+  written_early = open_folder("twin").open(pages_name(1)).size() - store.head.pages_size
   store.pages.sync()
   own_bytes = store.pages.size() - store.head.pages_size
-  store.move_to_new_file(hold("twin"))
+  store.move_to_new_file(open_folder("twin"))
   store.pages.sync()
   (own_bytes, written_early + store.pages.size())
 }
@@ -99,9 +99,9 @@ fn saved_facts(folder: Path = "db") -> Set<Fact> {
 }
 
 fn expect_nothing_unfinished() {
-  head = read_head(hold("db"))
+  head = read_head(open_folder("db"))
   expect io.list_names("db") == [pages_name(head.generation), "catalog.head"]
-  expect hold("db").open(pages_name(head.generation)).size() == head.pages_size
+  expect open_folder("db").open(pages_name(head.generation)).size() == head.pages_size
 }
 
 test "a change is saved if its own pages fit, and compacts if the copy does" {
@@ -114,13 +114,13 @@ test "a change is saved if its own pages fit, and compacts if the copy does" {
   room = each(own_bytes / 2, own_bytes, (own_bytes + copy_bytes) / 2, copy_bytes) + each(0, 1000)
   Fs.free_bytes = room
   if room > own_bytes {
-    expect change(hold("db"), :remove(unwanted)) == Counts { lost: 2 }
+    expect change(open_folder("db"), :remove(unwanted)) == Counts { lost: 2 }
   } else {
-    expect change(hold("db"), :remove(unwanted)) fails io.Error { reason: :full, .. }
+    expect change(open_folder("db"), :remove(unwanted)) fails io.Error { reason: :full, .. }
   }
 
   expect_nothing_unfinished()
-  expect read_head(hold("db")).generation == if room > copy_bytes { 2 } else { 1 }
+  expect read_head(open_folder("db")).generation == if room > copy_bytes { 2 } else { 1 }
   Disk.restart(0)
   expect saved_facts() == Set.of(if room > own_bytes { kept } else { kept + unwanted })
 }
@@ -131,7 +131,7 @@ fn check_removal_under_faults(spare_room: Int, replay: Str = "") {
   Fs.free_bytes = room_to_remove(unwanted).1 + spare_room
   removed: Int? = simulate(
     replay: replay,
-    () => some(change(hold("db"), :remove(unwanted)).lost) catch _ { none },
+    () => some(change(open_folder("db"), :remove(unwanted)).lost) catch _ { none },
   )
   expect removed is none | some(2)
 
@@ -169,9 +169,9 @@ fn write_to(folder: Path, fact: Fact?, edit rng: random.Rng) -> Bool {
   if loses_power { Disk.power_loss_after = rng.below(16) }
   is_done = {
     if fact is some(added) {
-      _ = change(hold(folder), :add([added]))
+      _ = change(open_folder(folder), :add([added]))
     } else {
-      _ = compact(hold(folder))
+      _ = compact(open_folder(folder))
     }
 
     true
@@ -220,7 +220,7 @@ test "a run clears away the catalog's leftovers, and touches no name that isn't 
   var rng = random.new(seed)
   create("db")
   for turn in 0..12 {
-    present = read_head(hold("db")).generation
+    present = read_head(open_folder("db")).generation
     numbers = [present - rng.between(2, 4), present + rng.between(2, 4), 2026]
     names: List<Text> = numbers.map(pages_name) + ["catalog-0{present}.pages", "catalog.head.bak"]
     documents = names.map(name => if rng.chance(0.5) { "{name}" } else { "{name}/essay" })
@@ -228,7 +228,7 @@ test "a run clears away the catalog's leftovers, and touches no name that isn't 
     io.sync_tree("db")
 
     is_done = write_to("db", if rng.chance(0.6) { none } else { long_fact("b{turn}", 1) }, edit rng)
-    for document in documents { expect hold("db").read_text(document) == document }
+    for document in documents { expect open_folder("db").read_text(document) == document }
     for name in names { io.remove_tree("db/{name}") }
     if is_done { expect_nothing_unfinished() }
   }
@@ -237,7 +237,7 @@ test "a run clears away the catalog's leftovers, and touches no name that isn't 
 test "check notices an index with a fact missing or replaced" {
   fact = fact_from((:a, :b, :ab))
   given_facts([fact])
-  var store = open_locked(hold("db"), to_write: true)
+  var store = recover(open_folder("db"))
   order = each(Order.all)
   others = [fact_from((:a, :b, :b))].first_items(each(0, 1))
   store.head.indexes[Int(order)] =
@@ -254,8 +254,8 @@ test "check notices a wrong census" {
 
 test "check notices a gift whose fact is missing, and a key that isn't a gift" {
   create("db")
-  _ = change(hold("db"), :give([Gift { fact: fact_from((:a, :b, :ab)), donor: "nom" }]))
-  var store = open_locked(hold("db"), to_write: true)
+  _ = change(open_folder("db"), :give([Gift { fact: fact_from((:a, :b, :ab)), donor: "nom" }]))
+  var store = recover(open_folder("db"))
   missing = Gift { fact: fact_from((:a, :b, :a)), donor: "nom" }
   key = each(missing.key(), Order.spo.key(fact_from((:a, :b, :ab))))
   store.head.ledger.tree = store.head.ledger.tree.changed(edit store.pages, :add, [key])
