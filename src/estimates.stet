@@ -4,6 +4,7 @@ import ./access { possible_accesses }
 import ./census { Census }
 import ./facts { Order, Part, Term }
 import ./goals { Goal, Want }
+import ./sampling
 import ./store { Store }
 
 // A larger set of terms is sampled, so that planning stays quick.
@@ -50,10 +51,17 @@ pub fn Profile.new(edit catalog: Store, goal: Goal, around: [Goal]) -> Profile {
   }
 
   (properties, values) = match goal.at(:property) {
-    :variable(_) => (catalog.estimate_distinct(:pos, []), catalog.estimate_distinct(:osp, []))
+    :variable(_) => (
+      sampling.estimate_distinct(edit catalog, :pos, []),
+      sampling.estimate_distinct(edit catalog, :osp, []),
+    )
     :one_of(terms) => (
       F64(terms.size),
-      sampled_sum(terms, max_sampled_properties, term => catalog.estimate_distinct(:pos, [term])),
+      sampled_sum(
+        terms,
+        max_sampled_properties,
+        term => sampling.estimate_distinct(edit catalog, :pos, [term]),
+      ),
     )
   }
 
@@ -81,7 +89,11 @@ fn paired_rows(edit catalog: Store, goal: Goal, around: [Goal], facts: F64) -> M
     })
 
     if partners.is_empty() { continue }
-    pairs = sampled_sum(terms, max_sampled_properties, term => catalog.estimate_pairs(order, term))
+    pairs = sampled_sum(
+      terms,
+      max_sampled_properties,
+      term => sampling.estimate_pairs(edit catalog, order, term),
+    )
     for partner in partners { rows[partner.id] = ratio(pairs, facts) }
   }
 

@@ -108,7 +108,6 @@ pub proof fn school_gives_old_facts(head: Head, disk: Contents, gift: Gift) {
 
 // Old pages are tolerated until they outweigh the live ones by this much.
 const spare_bytes = 64 << 10
-const max_samples = 64
 const head_magic = "catalog of facts\n"
 const head_name = "catalog.head"
 
@@ -622,43 +621,13 @@ pub fn Store.count(edit self, order: Order, leading: [Str]) -> Int {
   @head.index(order).count(edit @pages, facts.prefix_of(leading))
 }
 
-// Picks evenly spaced facts from those that `scan` would visit.
-fn Store.sample(edit self, order: Order, leading: [Str]) -> List<Fact> {
-  total = @count(order, leading)
-  start = @head.index(order).position_of(edit @pages, facts.prefix_of(leading))
-  samples = min(total, max_samples)
-  List.filled_by(samples, at => {
-    position = start + (2 * at + 1) * total / (2 * samples)
-    fact_of(order, @head.index(order).key_at(edit @pages, position))
-  })
+// Counts the facts that come before those that `scan` would visit.
+pub fn Store.position_of(edit self, order: Order, leading: [Str]) -> Int {
+  @head.index(order).position_of(edit @pages, facts.prefix_of(leading))
 }
 
-// Estimates how many different terms come next after these. Each of the n facts that share a term
-// counts for 1/n of it, so a sample of the facts gives a fair estimate.
-pub fn Store.estimate_distinct(edit self, order: Order, leading: [Str]) -> F64 {
-  require leading.size < 3
-
-  (total, sample) = (@count(order, leading), @sample(order, leading))
-  var distinct = 0.0
-  for fact in sample {
-    sharing = @count(order, leading + [fact.at(order.parts()[leading.size])[..]])
-    distinct += F64(total) / F64(sample.size * sharing)
-  }
-
-  distinct
-}
-
-// Estimates the pairs of a property's facts that have the same first two terms in this order. A
-// fact also pairs with itself.
-pub fn Store.estimate_pairs(edit self, order: Order, property: Str) -> F64 {
-  (total, sample) = (@count(:pos, [property]), @sample(:pos, [property]))
-  var pairs = 0.0
-  for fact in sample {
-    sharing = @count(order, [fact.at(order.first)[..], fact.at(order.second)[..]])
-    pairs += F64(total) * F64(sharing) / F64(sample.size)
-  }
-
-  pairs
+pub fn Store.fact_at(edit self, order: Order, position: Int) -> Fact {
+  fact_of(order, @head.index(order).key_at(edit @pages, position))
 }
 
 // Reads the whole catalog, and fails unless the indexes, the ledger and the census all agree.
