@@ -129,7 +129,8 @@ claim before store.remove_old_pages(_, _) {
 // head is saved.
 claim before io.Folder.remove(_, name, _) {
   any store.read_head(_) returned found {
-    found.is_leftover(name) or (found.names(name) and store.save_head returned _)
+    store.is_leftover(found, name)
+      or (store.is_present_pages(found, name) and store.save_head returned _)
   }
 }
 

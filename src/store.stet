@@ -4,8 +4,6 @@
 //
 // A command opens the folder once, and finds each file through that. Its path may come to name
 // another catalog at any moment.
-import bytes { Bytes }
-import crc
 import file_details
 import io { Folder }
 import ./census { Census, Outline }
@@ -13,79 +11,16 @@ import ./changes { Change, Counts }
 import ./contents { Contents }
 import ./facts { Fact, Order }
 import ./gifts { Donor, Gift, school }
-import ./ledger { Ledger }
+import ./heads { Head, decode_head, encode_head }
+import ./indexes { changed_index, each_outline, fact_of }
+import ./ledger
 import ./pages { Damaged, Pages }
 import ./tree { Action, Tree }
-
-data Head {
-  generation: Size = 1,  // The number in the pages file's name.
-  pages_size: Size = 0,
-  indexes: [Tree; 3] = [Tree {}, Tree {}, Tree {}],  // One for each Order.
-  census: Census = Census {},
-  ledger: Ledger = Ledger {},
-}
-
-Head is Bytes { is_saved = true }
 
 // The catalog as it was when it was opened. Later changes by other runs don't show in it.
 pub type Store { head: Head, pages: Pages }
 
 pub data NoCatalog {}
-
-spec fn Head.holds(self, disk: Contents, order: Order, fact: Fact) -> Bool {
-  @indexes[Int(order)].keys_on(disk).has(order.key_for(fact))
-}
-
-// The tree is sound, and each of its keys is some fact's.
-spec fn is_index(disk: Contents, index: Tree, order: Order) -> Bool {
-  index.is_sound(disk) and every key in index.keys_on(disk) {
-    any fact: Fact { key == order.key_for(fact) }
-  }
-}
-
-pub spec fn Head.indexes_agree(self, disk: Contents) -> Bool {
-  every order: Order {
-    is_index(disk, @indexes[Int(order)], order)
-      and every fact: Fact { @holds(disk, order, fact) == @holds(disk, :spo, fact) }
-  }
-}
-
-// Each index has gained or lost the facts in the batch, and no others.
-spec fn Head.follows(self, before: Head, disk: Contents, action: Action, batch: [Fact]) -> Bool {
-  every order: Order {
-    every fact: Fact {
-      @holds(disk, order, fact)
-        == if batch.has(fact) { action is :add } else { before.holds(disk, order, fact) }
-    }
-  }
-}
-
-// What a change does to the indexes, whatever the ledger holds. `has_made` says the rest.
-spec fn Head.has_indexed(self, before: Head, disk: Contents, wanted: Change) -> Bool {
-  @indexes_agree(disk) and match wanted {
-    :add(batch) => @follows(before, disk, :add, batch)
-    :remove(batch) => @follows(before, disk, :remove, batch)
-    else => true
-  }
-}
-
-pub spec fn Head.gives(self, disk: Contents, gift: Gift) -> Bool {
-  @ledger.records(disk, gift) or @ledger.implies(disk, @indexes[Int(Order.spo)], gift)
-}
-
-// The indexes agree, and they hold a fact exactly when some donor gives it.
-pub spec fn Head.is_whole(self, disk: Contents) -> Bool {
-  @indexes_agree(disk) and @ledger.tree.is_sound(disk) and every fact: Fact {
-    @holds(disk, :spo, fact) == any donor: Donor { @gives(disk, Gift { fact, donor }) }
-  }
-}
-
-// The change has given and taken back what it says, and nothing else.
-spec fn Head.has_made(self, before: Head, disk: Contents, wanted: Change) -> Bool {
-  @is_whole(disk) and every gift: Gift {
-    @gives(disk, gift) == wanted.leaves(gift, before.gives(disk, gift))
-  }
-}
 
 // What the claims about donors assume: pages read back, and searches find just what's in them.
 pub spec fn reads_are_right(disk: Contents) -> Bool {
@@ -98,17 +33,8 @@ pub spec fn reads_are_right(disk: Contents) -> Bool {
     }
 }
 
-// In a catalog from before there were donors, the school gives every fact, and nobody else gives
-// any.
-pub proof fn school_gives_old_facts(head: Head, disk: Contents, gift: Gift) {
-  require head.ledger == Ledger {} and head.indexes_agree(disk)
-  claim head.is_whole(disk)
-  claim head.gives(disk, gift) == (gift.donor == school and head.holds(disk, :spo, gift.fact))
-}
-
 // Old pages are tolerated until they outweigh the live ones by this much.
 const spare_bytes = 64 << 10
-const head_magic = "catalog of facts\n"
 const head_name = "catalog.head"
 
 fn pages_name(generation: Int) -> Text { "catalog-{generation}.pages" }
@@ -118,11 +44,11 @@ spec fn is_pages_name(name: Str, generation: Int) -> Bool {
 }
 
 // A compaction can leave a pages file on either side of the present one.
-pub spec fn Head.is_leftover(self, name: Str) -> Bool {
-  is_pages_name(name, @generation - 1) or is_pages_name(name, @generation + 1)
+pub spec fn is_leftover(head: Head, name: Str) -> Bool {
+  is_pages_name(name, head.generation - 1) or is_pages_name(name, head.generation + 1)
 }
 
-pub spec fn Head.names(self, name: Str) -> Bool { is_pages_name(name, @generation) }
+pub spec fn is_present_pages(head: Head, name: Str) -> Bool { is_pages_name(name, head.generation) }
 
 // Without a head, there's no telling which number the pages file has.
 fn may_hold_pages(entry: io.Entry) -> Bool {
@@ -136,20 +62,6 @@ fn save_head(folder: Folder, head: Head) {
   claim before Folder.save(_, _, saved, _, durable) { durable and encode_head(head) returned saved }
 
   folder.save(head_name, encode_head(head))
-}
-
-fn encode_head(head: Head) -> List<u8> {
-  claim decode_head(result) == head
-
-  body = bytes.encode(head)
-  concat([head_magic, crc.crc32c(0, body).be_bytes(), body])
-}
-
-fn decode_head(saved: [u8]) -> Head? {
-  checked = try saved.strip_prefix(head_magic)
-  checksum = try checked.be32(0)
-  if checksum != crc.crc32c(0, checked[4..]) { return none }
-  bytes.try_decode<Head>(checked[4..])
 }
 
 fn read_head(folder: Folder) -> Head {
@@ -419,7 +331,7 @@ fn Store.facts_from(edit self, donor: Donor) -> List<Fact> {
 // Changes the indexes and the census. Returns by how many facts the catalog changed.
 fn Store.change_facts(edit self, action: Action, batch: [Fact]) -> Int {
   old_index = copy @head.index(:spo)
-  @head.change_indexes(edit @pages, action, batch)
+  change_indexes(edit @head, edit @pages, action, batch)
   new_index = copy @head.index(:spo)
   var subjects = batch.map(fact => fact.subject[..])
   subjects.sort_by(subject => subject)
@@ -433,66 +345,18 @@ fn Store.change_facts(edit self, action: Action, batch: [Fact]) -> Int {
   (new_index.size() - old_index.size()).abs()
 }
 
-fn Head.change_indexes(edit self, edit pages: Pages, action: Action, batch: [Fact]) {
+fn change_indexes(edit head: Head, edit pages: Pages, action: Action, batch: [Fact]) {
   claim every disk: Contents {
-    if succeeds and disk.fits_every_page() and (old self).indexes_agree(disk) {
-      @indexes_agree(disk) and @follows(old self, disk, action, batch)
+    if succeeds and disk.fits_every_page() and (old head).indexes_agree(disk) {
+      head.indexes_agree(disk) and head.follows(old head, disk, action, batch)
     }
   }
 
-  @indexes = [
-    changed_index(@index(:spo), edit pages, :spo, action, batch),
-    changed_index(@index(:pos), edit pages, :pos, action, batch),
-    changed_index(@index(:osp), edit pages, :osp, action, batch),
+  head.indexes = [
+    changed_index(head.index(:spo), edit pages, :spo, action, batch),
+    changed_index(head.index(:pos), edit pages, :pos, action, batch),
+    changed_index(head.index(:osp), edit pages, :osp, action, batch),
   ]
-}
-
-fn changed_index(
-  index: Tree,
-  edit pages: Pages,
-  order: Order,
-  action: Action,
-  batch: [Fact],
-) -> Tree {
-  claim every disk: Contents {
-    if succeeds and disk.fits_every_page() and is_index(disk, index, order) {
-      is_index(disk, result, order) and every fact: Fact {
-        result.keys_on(disk).has(order.key_for(fact))
-          == if batch.has(fact) {
-            action is :add
-          } else {
-            index.keys_on(disk).has(order.key_for(fact))
-          }
-      }
-    }
-  }
-
-  keys = order.sorted_keys(batch)
-  prove every fact: Fact { keys.has(order.key_for(fact)) == batch.has(fact) } by {
-    prove every given in batch {
-      if order.key_for(given) == order.key_for(fact) { given == fact }
-    } by {
-      facts.keys_differ(order, given, fact)
-    }
-  }
-
-  index.changed(edit pages, action, keys)
-}
-
-// Visits the outline of each subject that has keys with this prefix in an spo index.
-fn each_outline(index: Tree, edit pages: Pages, prefix: [u8], visit: fn(Outline)) {
-  var subject: Text? = none, outline = Outline {}
-  index.scan(edit pages, prefix, key => {
-    fact = fact_of(:spo, key)
-    if subject != fact.subject {
-      if subject is not none { visit(replace(edit outline, Outline {})) }
-      subject = fact.subject
-    }
-
-    outline.add_fact(fact.property)
-  })
-
-  if subject is not none { visit(outline) }
 }
 
 // Rewrites the catalog without its old pages. Returns its size in bytes before and after.
@@ -593,27 +457,17 @@ fn remove_old_pages(folder: Folder, head: Head) {
   if folder.exists(name) { folder.remove(name) }  // Most changes are spared the removal's sync.
 }
 
-fn Head.index(self, order: Order) -> read Tree { @indexes[Int(order)] }
-
 pub fn Store.size(self) -> Size { @head.index(:spo).size() }
 pub fn Store.census(self) -> read Census { @head.census }
 
-fn fact_of(order: Order, key: [u8]) -> Fact {
-  order.fact(key) else fail Damaged { what: "the {order.name} index has a key that isn't a fact" }
-}
-
 // Visits the facts whose keys in this order begin with these terms.
 pub fn Store.scan<E>(edit self, order: Order, leading: [Str], visit: fn(Fact) fails E) {
-  prefix = facts.prefix_of(leading)
-  @head.index(order).scan(edit @pages, prefix, key => visit(fact_of(order, key)))
+  @head.scan(edit @pages, order, leading, visit)
 }
 
 // Visits every fact in this order, with its donors in rising order. It reads no other index.
 pub fn Store.scan_donors<E>(edit self, order: Order, visit: fn(Fact, [Donor]) fails E) {
-  recorded = @head.ledger.read_all(edit @pages)
-  @scan(order, [], fact => {
-    if recorded.get(fact) is some(donors) { visit(fact, donors) } else { visit(fact, [school]) }
-  })
+  @head.scan_donors(edit @pages, order, visit)
 }
 
 // Counts the facts that `scan` would visit, without reading them.
