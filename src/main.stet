@@ -18,6 +18,7 @@ import ./rows
 import ./answers { Answer }
 import ./sources
 import ./store
+import ./updates
 
 // Keeps a catalog of facts in FOLDER. Each fact has a subject, a property and a value.
 data Options { folder: cli.File, command: Command }
@@ -95,7 +96,7 @@ claim before store.save_head(_, saved) {
 // Nor one that has a fact without a donor, or a gift without its fact.
 claim before store.save_head(_, saved) {
   every disk: Contents {
-    if store.reads_are_right(disk)
+    if updates.reads_are_right(disk)
         and every store.read_head(_) returned found { found.is_whole(disk) } {
       saved.is_whole(disk)
     }

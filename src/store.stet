@@ -6,32 +6,21 @@
 // another catalog at any moment.
 import file_details
 import io { Folder }
-import ./census { Census, Outline }
+import ./census { Census }
 import ./changes { Change, Counts }
+import ./checks
 import ./contents { Contents }
 import ./facts { Fact, Order }
-import ./gifts { Donor, Gift, school }
+import ./gifts { Donor }
 import ./heads { Head, decode_head, encode_head }
-import ./indexes { changed_index, each_outline, fact_of }
-import ./ledger
+import ./indexes { fact_of }
 import ./pages { Damaged, Pages }
-import ./tree { Action, Tree }
+import ./updates
 
 // The catalog as it was when it was opened. Later changes by other runs don't show in it.
 pub type Store { head: Head, pages: Pages }
 
 pub data NoCatalog {}
-
-// What the claims about donors assume: pages read back, and searches find just what's in them.
-pub spec fn reads_are_right(disk: Contents) -> Bool {
-  disk.fits_every_page()
-    and ledger.searches_are_right(disk)
-    and every Store.facts_from(store, donor) returned found {
-      every fact: Fact {
-        found.has(fact) == store.head.gives(disk, Gift { fact, donor })
-      }
-    }
-}
 
 // Old pages are tolerated until they outweigh the live ones by this much.
 const spare_bytes = 64 << 10
@@ -169,7 +158,9 @@ pub fn change(folder: Folder, wanted: Change) -> Counts {
   // It also has just the gifts that the change leaves, and just their facts.
   claim before save_head(_, saved) {
     last read_head returned found and every disk: Contents {
-      if reads_are_right(disk) and found.is_whole(disk) { saved.has_made(found, disk, wanted) }
+      if updates.reads_are_right(disk) and found.is_whole(disk) {
+        saved.has_made(found, disk, wanted)
+      }
     }
   }
 
@@ -236,127 +227,7 @@ fn Store.commit_compacted(edit self, folder: Folder) {
 }
 
 fn Store.apply(edit self, wanted: Change) -> Counts {
-  claim every disk: Contents {
-    if succeeds and disk.fits_every_page() and (old @head).indexes_agree(disk) {
-      @head.has_indexed(old @head, disk, wanted)
-    }
-  }
-
-  claim every disk: Contents {
-    if succeeds and reads_are_right(disk) and (old @head).is_whole(disk) {
-      @head.has_made(old @head, disk, wanted)
-    }
-  }
-
-  match wanted {
-    :add(batch) => Counts { gained: @add(batch) }
-    :remove(batch) => Counts { lost: @remove(batch) }
-    :give(batch) => Counts { gained: @give(batch) }
-    :take_back(batch) => Counts { lost: @take_back(batch) }
-    :withdraw(donor) => Counts { lost: @take_back(@gifts_outside(donor, [])) }
-    :replace(donor, edition) => {
-      lost = @take_back(@gifts_outside(donor, edition))
-      Counts { lost, gained: @give(gifts.given_by(donor, edition)) }
-    }
-  }
-}
-
-fn Store.add(edit self, batch: [Fact]) -> Int {
-  claim every disk: Contents {
-    if succeeds and reads_are_right(disk) and (old @head).is_whole(disk) {
-      @head.has_made(old @head, disk, :add(batch))
-    }
-  }
-
-  @head.ledger.add(edit @pages, batch)
-  @change_facts(:add, batch)
-}
-
-fn Store.remove(edit self, batch: [Fact]) -> Int {
-  claim every disk: Contents {
-    if succeeds and reads_are_right(disk) and (old @head).is_whole(disk) {
-      @head.has_made(old @head, disk, :remove(batch))
-    }
-  }
-
-  @head.ledger.remove(edit @pages, batch)
-  @change_facts(:remove, batch)
-}
-
-fn Store.give(edit self, batch: [Gift]) -> Int {
-  claim every disk: Contents {
-    if succeeds and reads_are_right(disk) and (old @head).is_whole(disk) {
-      @head.has_made(old @head, disk, :give(batch))
-    }
-  }
-
-  @head.ledger.give(edit @pages, @head.indexes[Int(Order.spo)], batch)
-  @change_facts(:add, gifts.facts_of(batch))
-}
-
-fn Store.take_back(edit self, batch: [Gift]) -> Int {
-  claim every disk: Contents {
-    if succeeds and reads_are_right(disk) and (old @head).is_whole(disk) {
-      @head.has_made(old @head, disk, :take_back(batch))
-    }
-  }
-
-  unwanted = @head.ledger.take_back(edit @pages, batch)
-  @change_facts(:remove, unwanted)
-}
-
-// Returns the donor's gifts of any facts but these.
-fn Store.gifts_outside(edit self, donor: Donor, edition: [Fact]) -> List<Gift> {
-  claim every disk: Contents {
-    if succeeds and reads_are_right(disk) {
-      every gift: Gift {
-        result.has(gift)
-          == (gift.donor == donor and @head.gives(disk, gift) and not edition.has(gift.fact))
-      }
-    }
-  }
-
-  var given = @facts_from(donor)
-  kept = Set.of(edition)
-  given.retain(fact => not kept.has(fact))
-  gifts.given_by(donor, given)
-}
-
-fn Store.facts_from(edit self, donor: Donor) -> List<Fact> {
-  var found = List<Fact>()
-  @scan_donors(:spo, (fact, donors) => if donors.has(donor) { found.push(fact) })
-  found
-}
-
-// Changes the indexes and the census. Returns by how many facts the catalog changed.
-fn Store.change_facts(edit self, action: Action, batch: [Fact]) -> Int {
-  old_index = copy @head.index(:spo)
-  change_indexes(edit @head, edit @pages, action, batch)
-  new_index = copy @head.index(:spo)
-  var subjects = batch.map(fact => fact.subject[..])
-  subjects.sort_by(subject => subject)
-  subjects.dedup()
-  for subject in subjects {
-    prefix = facts.prefix_of([subject])
-    each_outline(old_index, edit @pages, prefix, outline => @head.census.remove_subject(outline))
-    each_outline(new_index, edit @pages, prefix, outline => @head.census.add_subject(outline))
-  }
-
-  (new_index.size() - old_index.size()).abs()
-}
-
-fn change_indexes(edit head: Head, edit pages: Pages, action: Action, batch: [Fact]) {
-  claim every disk: Contents {
-    if succeeds and disk.fits_every_page() and (old head).indexes_agree(disk) {
-      head.indexes_agree(disk) and head.follows(old head, disk, action, batch)
-    }
-  }
-
-  head.indexes = [
-    changed_index(head.index(:spo), edit pages, :spo, action, batch),
-    changed_index(head.index(:pos), edit pages, :pos, action, batch),
-    changed_index(head.index(:osp), edit pages, :osp, action, batch),
-  ]
+  updates.apply(edit @head, edit @pages, wanted)
 }
 
 // Rewrites the catalog without its old pages. Returns its size in bytes before and after.
@@ -484,28 +355,4 @@ pub fn Store.fact_at(edit self, order: Order, position: Int) -> Fact {
   fact_of(order, @head.index(order).key_at(edit @pages, position))
 }
 
-// Reads the whole catalog, and fails unless the indexes, the ledger and the census all agree.
-pub fn Store.check(edit self) {
-  for index in @head.indexes { index.verify(@pages) }
-  @head.ledger.check(edit @pages, @head.index(:spo))
-
-  var all = List<Fact>()
-  @scan(:spo, [], fact => all.push(fact))
-  for order in [Order.pos, Order.osp] {
-    expected = order.sorted_keys(all)
-    differs = Damaged { what: "the {order.name} and spo indexes hold different facts" }
-    if @head.index(order).size() != expected.size { fail differs }
-
-    var at = 0
-    @head.index(order).scan(edit @pages, [], key => {
-      if key != expected[at] { fail differs }
-      at += 1
-    })
-  }
-
-  var recount = Census {}
-  each_outline(@head.index(:spo), edit @pages, [], outline => recount.add_subject(outline))
-  if recount != @head.census {
-    fail Damaged { what: "the counts of shapes don't match the facts" }
-  }
-}
+pub fn Store.check(edit self) { checks.check(@head, edit @pages) }

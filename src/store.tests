@@ -3,6 +3,8 @@ import random
 import sim
 import system { FakeDisk }
 import ./fixtures { given_facts }
+import ./gifts { Gift }
+import ./tree { Action, Tree }
 
 with Fs, Disk, FileInfo, FileControl = FakeDisk.new()
 
