@@ -8,6 +8,7 @@ import ./columns
 import ./contents { Contents }
 import ./explain
 import ./facts { Fact, Order, Term }
+import ./folders
 import ./gifts { Donor, Gift }
 import ./lines
 import ./naming { Naming }
@@ -84,20 +85,20 @@ QueryOptions is cli.Cli {
 Dump is cli.Cli { index as "--index" }
 
 // No command saves a head whose indexes differ, unless they differed in a head that it read.
-claim before store.save_head(_, saved) {
+claim before folders.save_head(_, saved) {
   every disk: Contents {
     if disk.fits_every_page()
-        and every store.read_head(_) returned found { found.indexes_agree(disk) } {
+        and every folders.read_head(_) returned found { found.indexes_agree(disk) } {
       saved.indexes_agree(disk)
     }
   }
 }
 
 // Nor one that has a fact without a donor, or a gift without its fact.
-claim before store.save_head(_, saved) {
+claim before folders.save_head(_, saved) {
   every disk: Contents {
     if updates.reads_are_right(disk)
-        and every store.read_head(_) returned found { found.is_whole(disk) } {
+        and every folders.read_head(_) returned found { found.is_whole(disk) } {
       saved.is_whole(disk)
     }
   }
@@ -120,18 +121,18 @@ claim never uses io.open_to_write
 claim never uses io.create_new
 
 // Files are only removed to clear away an unfinished compaction, or once the head is durable.
-claim never uses io.Folder.remove except [store.discard_unfinished, store.remove_old_pages]
+claim never uses io.Folder.remove except [folders.discard_unfinished, folders.remove_old_pages]
 
-claim before store.remove_old_pages(_, _) {
-  store.save_head returned _ or io.Folder.sync returned _
+claim before folders.remove_old_pages(_, _) {
+  folders.save_head returned _ or io.Folder.sync returned _
 }
 
 // No file is removed unless the catalog reserves its name, nor the present pages file until a new
 // head is saved.
 claim before io.Folder.remove(_, name, _) {
-  any store.read_head(_) returned found {
-    store.is_leftover(found, name)
-      or (store.is_present_pages(found, name) and store.save_head returned _)
+  any folders.read_head(_) returned found {
+    folders.is_leftover(found, name)
+      or (folders.is_present_pages(found, name) and folders.save_head returned _)
   }
 }
 
@@ -367,7 +368,7 @@ fn main() -> u8 {
     return match failure {
       cli.Error(e) => cli.report(e)
       io.Error(e) => report(1, e.unquoted())
-      store.NoCatalog(_) => report(1, "{options.folder.text()} has no catalog; init makes one")
+      folders.NoCatalog(_) => report(1, "{options.folder.text()} has no catalog; init makes one")
       BadInput(e) => report(2, e.message)
       sources.BadSource(e) => report(2, "{e.name}, line {e.line.number}: {e.line.problem}")
       Damaged(e) => report(3, "{options.folder.text()} is damaged: {e.what}")

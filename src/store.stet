@@ -1,123 +1,46 @@
-// A catalog's folder. The three indexes and the ledger of donors share one pages file, and a small
-// head file names their roots. A change adds pages, syncs them and then replaces the head, so they
-// all change in that one step. Recovery only has to ignore what the head doesn't refer to.
+// Opens a catalog, and saves changes to it. The three indexes and the ledger of donors share one
+// pages file, and a small head file names their roots. A change adds pages, syncs them and then
+// replaces the head, so they all change in that one step. Recovery only has to ignore what the head
+// doesn't refer to.
 //
 // A command opens the folder once, and finds each file through that. Its path may come to name
 // another catalog at any moment.
-import file_details
 import io { Folder }
 import ./census { Census }
 import ./changes { Change, Counts }
 import ./checks
 import ./contents { Contents }
 import ./facts { Fact, Order }
+import ./folders { NoCatalog, read_head, save_head }
 import ./gifts { Donor }
-import ./heads { Head, decode_head, encode_head }
+import ./heads { Head }
 import ./indexes { fact_of }
-import ./pages { Damaged, Pages }
+import ./pages { Pages }
 import ./updates
 
 // The catalog as it was when it was opened. Later changes by other runs don't show in it.
 pub type Store { head: Head, pages: Pages }
 
-pub data NoCatalog {}
-
 // Old pages are tolerated until they outweigh the live ones by this much.
 const spare_bytes = 64 << 10
-const head_name = "catalog.head"
-
-fn pages_name(generation: Int) -> Text { "catalog-{generation}.pages" }
-
-spec fn is_pages_name(name: Str, generation: Int) -> Bool {
-  any pages_name(number) returned made { number == generation and made == name }
-}
-
-// A compaction can leave a pages file on either side of the present one.
-pub spec fn is_leftover(head: Head, name: Str) -> Bool {
-  is_pages_name(name, head.generation - 1) or is_pages_name(name, head.generation + 1)
-}
-
-pub spec fn is_present_pages(head: Head, name: Str) -> Bool { is_pages_name(name, head.generation) }
-
-// Without a head, there's no telling which number the pages file has.
-fn may_hold_pages(entry: io.Entry) -> Bool {
-  entry.name.trim_prefix("catalog-").trim_suffix(".pages").to_int() is some(generation)
-    and entry.name == pages_name(generation)
-    and entry.stat.kind is not :folder
-    and entry.stat.size > 0
-}
-
-fn save_head(folder: Folder, head: Head) {
-  claim before Folder.save(_, _, saved, _, durable) { durable and encode_head(head) returned saved }
-
-  folder.save(head_name, encode_head(head))
-}
-
-fn read_head(folder: Folder) -> Head {
-  saved = folder.read(head_name) catch io.Error { reason: :missing, .. } {
-    // An `init` that was cut off leaves only an empty pages file.
-    if folder.list().any(may_hold_pages) { fail Damaged { what: "the head file is missing" } }
-
-    fail NoCatalog {}
-  }
-
-  decode_head(saved) else fail Damaged { what: "the head file can't be read" }
-}
 
 // Settles which catalog a change is for. It takes no lock, so other runs needn't wait yet.
 pub fn open_folder(path: Path) -> Folder {
   Folder.open_to_edit(path) catch io.Error { reason: :missing, .. } { fail NoCatalog {} }
 }
 
-// Whether the file has another name too, as it does after `cp -al`.
-fn is_hard_linked(file: io.File) -> Bool { file_details.metadata_of(file).links > 1 }
-
-// Returns the name of the head's pages file, which has to be there.
-fn find_pages(folder: Folder, head: Head) -> Text {
-  name = pages_name(head.generation)
-  if not folder.exists(name) { fail Damaged { what: "{name} is missing" } }
-  name
-}
-
-fn open_pages_to_read(folder: Folder, head: Head) -> io.File {
-  folder.open(find_pages(folder, head))
-}
-
-fn open_pages_to_write(folder: Folder, head: Head) -> io.File {
-  folder.open_to_write(find_pages(folder, head), create: false)
-}
-
-// Takes back the space of a compaction or a change that never finished. `file` is the head's pages
-// file.
-fn discard_unfinished(folder: Folder, head: Head, file: io.File) {
-  // The removal comes first, since some disks need room even to shorten a file.
-  folder.remove(pages_name(head.generation + 1), durable: false)
-
-  // A hard-linked file's end may be another catalog's.
-  if file.size() > head.pages_size and not is_hard_linked(file) { file.resize(head.pages_size) }
-}
-
-// Gives back the space that this run took before it failed. If that fails too, the first failure is
-// the one to report, and the next change tries again.
-fn clean_up_after_failure(folder: Folder) {
-  {
-    head = read_head(folder)
-    discard_unfinished(folder, head, open_pages_to_write(folder, head))
-  } catch _ {}
-}
-
 // The caller holds the lock.
 fn open_to_read(folder: Folder) -> Store {
   head = read_head(folder)
-  Store { pages: Pages(open_pages_to_read(folder, head), head.pages_size), head }
+  Store { pages: Pages(folders.open_pages_to_read(folder, head), head.pages_size), head }
 }
 
 // Takes the folder back to its last saved head, and opens that to be changed. The caller holds the
 // lock.
 fn recover(folder: Folder) -> Store {
   head = read_head(folder)
-  file = open_pages_to_write(folder, head)
-  discard_unfinished(folder, head, file)
+  file = folders.open_pages_to_write(folder, head)
+  folders.discard_unfinished(folder, head, file)
   Store { pages: Pages(file, head.pages_size), head }
 }
 
@@ -125,12 +48,7 @@ fn recover(folder: Folder) -> Store {
 pub fn create(path: Path) {
   folder = Folder.open_or_create(path)
   _lock = folder.lock()
-  _ = open_to_read(folder) catch NoCatalog(_) {
-    head = Head {}
-    folder.save(pages_name(head.generation), [])
-    return save_head(folder, head)
-  }
-
+  _ = open_to_read(folder) catch NoCatalog(_) { return folders.create_empty(folder) }
   folder.sync()  // The run that made it may have been killed before it synced.
 }
 
@@ -179,7 +97,7 @@ pub fn change(folder: Folder, wanted: Change) -> Counts {
 
   _lock = folder.lock()
   change_locked(folder, wanted) catch failure {
-    clean_up_after_failure(folder)
+    folders.clean_up_after_failure(folder)
     fail failure
   }
 }
@@ -188,7 +106,7 @@ spec fn ran_out_of_room() -> Bool { Store.commit failed io.Error { reason: :full
 
 fn change_locked(folder: Folder, wanted: Change) -> Counts {
   var store = recover(folder)
-  if is_hard_linked(store.pages.file) { return store.change_own_copy(folder, wanted) }
+  if folders.is_hard_linked(store.pages.file) { return store.change_own_copy(folder, wanted) }
 
   counts = store.apply(wanted)
   if store.is_mostly_old_pages() {
@@ -259,7 +177,7 @@ pub fn compact(folder: Folder) -> (Size, Size) {
   var store = recover(folder)
   size_before = store.pages.size()
   store.commit_compacted(folder) catch failure {
-    clean_up_after_failure(folder)
+    folders.clean_up_after_failure(folder)
     fail failure
   }
 
@@ -287,13 +205,7 @@ fn Store.move_to_new_file(edit self, folder: Folder) {
     }
   }
 
-  old_name = pages_name(@head.generation)
-  var fresh = Pages(folder.create_new(pages_name(@head.generation + 1), replacing: old_name), 0)
-  folder.sync()
-
-  // The last compaction may have been killed before it removed its old file, whose name is about to
-  // stop being reserved. That sync has made its head durable.
-  remove_old_pages(folder, @head)
+  var fresh = Pages(folders.create_next_pages(folder, @head), 0)
   @head.generation += 1
   for done, edit index in @head.indexes {
     invariant every disk: Contents {
@@ -319,13 +231,7 @@ fn Store.commit(edit self, folder: Folder) {
   @pages.sync()
   @head.pages_size = @pages.size()
   save_head(folder, @head)
-  remove_old_pages(folder, @head)
-}
-
-// Removes the pages file that came before this head's. The head has to be durable.
-fn remove_old_pages(folder: Folder, head: Head) {
-  name = pages_name(head.generation - 1)
-  if folder.exists(name) { folder.remove(name) }  // Most changes are spared the removal's sync.
+  folders.remove_old_pages(folder, @head)
 }
 
 pub fn Store.size(self) -> Size { @head.index(:spo).size() }

@@ -3,7 +3,9 @@ import random
 import sim
 import system { FakeDisk }
 import ./fixtures { given_facts }
+import ./folders { pages_name }
 import ./gifts { Gift }
+import ./pages { Damaged }
 import ./tree { Action, Tree }
 
 with Fs, Disk, FileInfo, FileControl = FakeDisk.new()
