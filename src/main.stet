@@ -4,19 +4,17 @@ import io
 import scan
 import system
 import ./changes { Change }
-import ./columns
 import ./contents { Contents }
-import ./explain
 import ./facts { Fact, Order, Term }
 import ./folders
-import ./gifts { Donor, Gift }
+import ./gifts { Donor }
 import ./lines
 import ./naming { Naming }
 import ./pages { Damaged }
 import ./query
 import ./ranges { Range }
-import ./rows
-import ./answers { Answer }
+import ./reports
+import ./answers
 import ./sources
 import ./store
 import ./updates
@@ -158,13 +156,7 @@ fn change<E>(path: Path, read_change: fn() -> Change fails E) {
 
   wanted = read_change()
   counts = store.change(folder, wanted)
-  added = "added {counts.gained.with_noun("fact", "facts")}"
-  removed = "removed {counts.lost.with_noun("fact", "facts")}"
-  Console.print(match wanted {
-    :add(_) | :give(_) => added
-    :remove(_) | :take_back(_) | :withdraw(_) => removed
-    :replace(_, _) => "{added}\n{removed}"
-  })
+  reports.print_counts(wanted, counts)
 }
 
 fn read_fact(subject: Str, property: Str, value: Str) -> Fact {
@@ -252,7 +244,7 @@ fn run_query(folder: Path, text: Str, options: QueryOptions) {
   // What's printed is the answer that was found.
   claim if succeeds {
     last answers.find returned found
-      and last print_matches(shown, _) returned _
+      and last reports.print_matches(shown, _) returned _
       and shown.rows == found.rows
   }
 
@@ -269,73 +261,19 @@ fn run_query(folder: Path, text: Str, options: QueryOptions) {
   asked.ranges = options.range.map(range => read_range(range, asked.variables))
   broader = read_broader(options.broader)
   answer = answers.find(store.open(folder), asked, broader)
-  print_matches(answer, options.tabs)
-  if options.explain { Console.print("\n{explain.explanation(answer).trim_end()}") }
-}
-
-fn print_matches(answer: Answer, uses_tabs: Bool) {
-  // Each row gets a line below the headings, even if all its cells are blank.
-  claim Console.print.calls.size == answer.rows.size + 1
-
-  var cells: List<List<Text>> = [answer.columns.map(name => lines.escaped(name))]
-  for row in answer.rows {
-    cells.push(row.map(cell => lines.escaped(rows.cell_text(cell))))
-  }
-
-  if uses_tabs {
-    for row in cells { Console.print(row.join("\t")) }
-  } else {
-    columns.each_line(cells, line => Console.print(line))
-  }
-}
-
-fn dump(folder: Path, order: Order) {
-  var catalog = store.open(folder)
-  io.with_stdout(print => catalog.scan(order, [], fact => print(lines.line_of(fact))))
-}
-
-fn dump_donors(folder: Path, order: Order) {
-  var catalog = store.open(folder)
-  io.with_stdout(print => catalog.scan_donors(order, (fact, donors) => {
-    for donor in donors { print(lines.line_of_gift(Gift { fact, donor })) }
-  }))
-}
-
-// How many facts a donor gives, and how many of those nobody else gives.
-data Share { given: Int = 0, alone: Int = 0 }
-
-fn print_donors(folder: Path) {
-  var catalog = store.open(folder), shares = Map<Text, Share>()
-  catalog.scan_donors(
-    :spo,
-    (_, donors) => for donor in donors {
-      edit share = shares.get_or_insert(donor, Share {})
-      share.given += 1
-      if donors.size == 1 { share.alone += 1 }
-    },
-  )
-
-  for entry in shares.entry_list().sorted_by(entry => entry.key[..]) {
-    Console.print("{lines.escaped(entry.key)}\t{entry.value.given}\t{entry.value.alone}")
-  }
-}
-
-fn print_shapes(folder: Path) {
-  catalog = store.open(folder)
-  for (subjects, properties) in catalog.census().ranked() {
-    Console.print("{subjects}\t{properties.map(name => lines.escaped(name)).join("\t")}")
-  }
+  reports.print_matches(answer, options.tabs)
+  if options.explain { reports.print_explanation(answer) }
 }
 
 fn check(folder: Path) {
   var catalog = store.open(folder)
   catalog.check()
-  Console.print("all three indexes hold the same {catalog.size().with_noun("fact", "facts")}")
+  reports.print_checked(catalog.size())
 }
 
 fn compact(folder: Path) {
   (before, after) = store.compact(store.open_folder(folder))
-  Console.print("compacted {before.with_commas()} bytes to {after.with_commas()}")
+  reports.print_compacted(before, after)
 }
 
 fn run(folder: Path, command: Command) {
@@ -349,10 +287,10 @@ fn run(folder: Path, command: Command) {
     :unload(files, input) => change(folder, () => unloading(files, input))
     :withdraw(name) => change(folder, () => :withdraw(read_donor(name)))
     :query(text, options) => run_query(folder, text, options)
-    :dump(options) if options.donors => dump_donors(folder, options.index)
-    :dump(options) => dump(folder, options.index)
-    :donors => print_donors(folder)
-    :shapes => print_shapes(folder)
+    :dump(options) if options.donors => reports.print_gifts(store.open(folder), options.index)
+    :dump(options) => reports.print_facts(store.open(folder), options.index)
+    :donors => reports.print_donors(store.open(folder))
+    :shapes => reports.print_shapes(store.open(folder))
     :check => check(folder)
     :compact => compact(folder)
   }
