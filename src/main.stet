@@ -1,20 +1,16 @@
 // catalog FOLDER COMMAND
 import cli
 import io
-import scan
 import system
+import ./answers
+import ./arguments { BadInput, read_donor, read_fact }
 import ./changes { Change }
 import ./contents { Contents }
-import ./facts { Fact, Order, Term }
+import ./facts { Order }
 import ./folders
-import ./gifts { Donor }
-import ./lines
-import ./naming { Naming }
+import ./loading { Edition, Files, Input }
 import ./pages { Damaged }
-import ./query
-import ./ranges { Range }
 import ./reports
-import ./answers
 import ./sources
 import ./store
 import ./updates
@@ -38,22 +34,6 @@ type Command =
   | check       // verify the pages, and that the indexes and the record of donors agree
   | compact     // give back the space of old pages
 
-type Files = List<cli.FileOrDash> where it.size > 0
-
-data Input {
-  // read every file as a fact on each line, as `dump --donors` prints, or as a table with this
-  // separator
-  format: sources.Format?,
-  donor: Text?,         // who gives these facts; their item 17 is stored as NAME/17
-  broader: List<Text>,  // a property of topics, whose facts aren't renamed (default: broader)
-  link: List<Text>,     // a property whose values are renamed too
-  shared_names: Bool,   // rename nothing
-}
-
-data Edition {
-  replace: Bool,  // make these facts all that the donor gives
-}
-
 data QueryOptions {
   explain: Bool,        // also show the expansions and the indexes that were used
   broader: List<Text>,  // a property that leads to a broader topic (default: broader)
@@ -67,13 +47,6 @@ data Dump {
 }
 
 Options is cli.Cli { folder as "FOLDER", command as "COMMAND" }
-
-Input is cli.Cli {
-  format as "--format"
-  donor as "--donor NAME"
-  broader as "--broader PROPERTY"
-  link as "--link PROPERTY"
-}
 
 QueryOptions is cli.Cli {
   broader as "--broader PROPERTY"
@@ -134,16 +107,6 @@ claim before io.Folder.remove(_, name, _) {
   }
 }
 
-// A mistake in what the user gave us.
-data BadInput { message: Text }
-
-// A terminal that's set to another encoding would otherwise save nonsense, or search for it.
-fn check_encoding(argument: Str) {
-  if system.raw_name_bytes(argument).utf8() is none {
-    fail BadInput { message: "an argument isn't UTF-8" }
-  }
-}
-
 fn change<E>(path: Path, read_change: fn() -> Change fails E) {
   // Nobody is told of a change until it's saved.
   claim before Console.print(_) { store.change returned _ }
@@ -159,87 +122,6 @@ fn change<E>(path: Path, read_change: fn() -> Change fails E) {
   reports.print_counts(wanted, counts)
 }
 
-fn read_fact(subject: Str, property: Str, value: Str) -> Fact {
-  for argument in [subject, property, value] { check_encoding(argument) }
-  facts.fact(subject, property, value) else fail BadInput { message: facts.bad_term_message }
-}
-
-fn read_donor(name: Str) -> Donor {
-  check_encoding(name)
-  gifts.donor(name) else fail BadInput { message: gifts.bad_donor_message }
-}
-
-fn read_properties(option: Str, names: [Text]) -> List<Term> {
-  names.map(name => {
-    check_encoding(name)
-    facts.term(name) else fail BadInput { message: "{option} can't be blank" }
-  })
-}
-
-fn read_broader(names: [Text]) -> List<Term> {
-  if names.is_empty() { ["broader"] } else { read_properties("--broader", names) }
-}
-
-// Returns none if no donor is named.
-fn Input.naming(self) -> Naming? {
-  name = @donor else {
-    if @broader.is_empty() and @link.is_empty() and not @shared_names { return none }
-    fail BadInput { message: "--broader, --link and --shared-names need --donor" }
-  }
-
-  // If the last one won, `--donor a a.csv --donor b b.csv` would merge two donors' items.
-  _ = cli.read<Options>("catalog", reject_repeats: true)
-  if @format is some(:donors) {
-    fail BadInput { message: "--donor can't be used with --format donors" }
-  }
-
-  Naming {
-    donor: read_donor(name),
-    broader: read_broader(@broader),
-    links: read_properties("--link", @link),
-    has_shared_names: @shared_names,
-  }
-}
-
-fn read_renamed(files: Files, format: sources.Format?, naming: Naming) -> List<Fact> {
-  var renamed = List<Fact>()
-  for fact in take sources.read_all(files, format) { renamed.push(naming.renamed(fact)) }
-  renamed
-}
-
-fn loading(files: Files, input: Input, edition: Edition) -> Change {
-  naming = input.naming() else {
-    if edition.replace { fail BadInput { message: "--replace needs --donor" } }
-    if input.format is some(:donors) { return :give(sources.read_gifts(files)) }
-    return :add(sources.read_all(files, input.format))
-  }
-
-  batch = read_renamed(files, input.format, naming)
-  if not edition.replace { return :give(gifts.given_by(naming.donor, batch)) }
-  if batch.is_empty() {
-    fail BadInput {
-      message: "the files hold no facts; to take back all of a donor's, use withdraw",
-    }
-  }
-
-  :replace(naming.donor, batch)
-}
-
-fn unloading(files: Files, input: Input) -> Change {
-  naming = input.naming() else {
-    if input.format is some(:donors) { return :take_back(sources.read_gifts(files)) }
-    return :remove(sources.read_all(files, input.format))
-  }
-
-  :take_back(gifts.given_by(naming.donor, read_renamed(files, input.format, naming)))
-}
-
-fn read_range(text: Str, variables: [Text]) -> Range {
-  ranges.parse(text, variables) catch e {
-    fail BadInput { message: "--range {lines.escaped(text)}: {e.message}" }
-  }
-}
-
 fn run_query(folder: Path, text: Str, options: QueryOptions) {
   // What's printed is the answer that was found.
   claim if succeeds {
@@ -248,18 +130,8 @@ fn run_query(folder: Path, text: Str, options: QueryOptions) {
       and shown.rows == found.rows
   }
 
-  check_encoding(text)
-  var asked = query.parse(text) catch failure {
-    fail BadInput {
-      message: match failure {
-        scan.ParseError(e) => "query, line {e.line}, column {e.column}: {e.message}"
-        TooDeep(_) => "the query's optional groups are nested too deeply"
-      },
-    }
-  }
-
-  asked.ranges = options.range.map(range => read_range(range, asked.variables))
-  broader = read_broader(options.broader)
+  asked = arguments.read_query(text, options.range)
+  broader = arguments.read_broader(options.broader)
   answer = answers.find(store.open(folder), asked, broader)
   reports.print_matches(answer, options.tabs)
   if options.explain { reports.print_explanation(answer) }
@@ -283,8 +155,8 @@ fn run(folder: Path, command: Command) {
       change(folder, () => :add([read_fact(subject, property, value)]))
     :remove(subject, property, value) =>
       change(folder, () => :remove([read_fact(subject, property, value)]))
-    :load(files, input, edition) => change(folder, () => loading(files, input, edition))
-    :unload(files, input) => change(folder, () => unloading(files, input))
+    :load(files, input, edition) => change(folder, () => loading.load(files, input, edition))
+    :unload(files, input) => change(folder, () => loading.unload(files, input))
     :withdraw(name) => change(folder, () => :withdraw(read_donor(name)))
     :query(text, options) => run_query(folder, text, options)
     :dump(options) if options.donors => reports.print_gifts(store.open(folder), options.index)
@@ -300,11 +172,21 @@ fn report(exit_code: u8, message: Str) -> u8 {
   io.report(exit_code, "catalog: {system.unquoted_line(message)}")
 }
 
+// A repeated option's last value wins, unless a donor is named. There `--donor a a.csv --donor b
+// b.csv` would merge two donors' items, so the command line is read again, to refuse any repeat.
+fn read_options() -> Options {
+  options = cli.read<Options>("catalog")
+  if options.command is :load(_, input, _) | :unload(_, input) and input.donor is not none {
+    return cli.read<Options>("catalog", reject_repeats: true)
+  }
+
+  options
+}
+
 fn main() -> u8 {
-  options = cli.read<Options>("catalog") catch e { return cli.report(e) }
+  options = read_options() catch e { return cli.report(e) }
   run(options.folder.path(), options.command) catch failure {
     return match failure {
-      cli.Error(e) => cli.report(e)
       io.Error(e) => report(1, e.unquoted())
       folders.NoCatalog(_) => report(1, "{options.folder.text()} has no catalog; init makes one")
       BadInput(e) => report(2, e.message)
