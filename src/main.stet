@@ -172,8 +172,8 @@ fn report(exit_code: u8, message: Str) -> u8 {
   io.report(exit_code, "catalog: {system.unquoted_line(message)}")
 }
 
-// A repeated option's last value wins, unless a donor is named. There `--donor a a.csv --donor b
-// b.csv` would merge two donors' items, so the command line is read again, to refuse any repeat.
+// A repeated option's last value wins. But `--donor a a.csv --donor b b.csv` would then merge two
+// donors' items, so a command line that names a donor is read again, to refuse any repeat.
 fn read_options() -> Options {
   options = cli.read<Options>("catalog")
   if options.command is :load(_, input, _) | :unload(_, input) and input.donor is not none {

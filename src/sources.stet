@@ -9,26 +9,30 @@ import ./spreadsheet
 
 pub data BadSource { name: Text, line: BadLine }
 
-// A fact on each line, a fact and its donor on each line, or a CSV table with this separator.
-pub table Format | separator: csv.Separator? {
-  facts          | none
-  donors         | none
-  commas         | ','
-  semicolons     | ';'
-  tabs           | '\t'
-  bars           | '|'
+// How the facts in a file are laid out. `by_name` is a table if the file's name ends in .csv, and
+// otherwise a fact on each line.
+pub type Layout = by_name | fact_lines | separated_by(csv.Separator)
+
+// What a file holds. Gifts always come one on each line.
+pub type Content = facts(Layout) | gifts
+
+pub table Format | content: Content {
+  facts          | :facts(:fact_lines)
+  donors         | :gifts
+  commas         | :facts(:separated_by(','))
+  semicolons     | :facts(:separated_by(';'))
+  tabs           | :facts(:separated_by('\t'))
+  bars           | :facts(:separated_by('|'))
 }
 
 // Reads every file before anything is changed, so that a mistake in one leaves the catalog alone.
-pub fn read_all(files: [cli.FileOrDash], format: Format?) -> List<Fact> {
-  require format is not some(:donors)
-
+pub fn read_facts(files: [cli.FileOrDash], layout: Layout) -> List<Fact> {
   var found = List<Fact>()
-  each_file(files, file => read_into(edit found, file, format))
+  each_file(files, file => read_into(edit found, file, layout))
   found
 }
 
-// The same, for files in the format `donors`.
+// The same, for files of gifts.
 pub fn read_gifts(files: [cli.FileOrDash]) -> List<Gift> {
   var found = List<Gift>()
   each_file(files, file => each_line(file, (line, number) => {
@@ -52,18 +56,16 @@ fn each_line(file: cli.FileOrDash, visit: fn([u8], Int) fails BadLine) {
   })
 }
 
-fn read_into(edit found: List<Fact>, file: cli.FileOrDash, format: Format?) {
-  is_table = match format {
-    some(named) => named is not :facts
-    none => file.text().lower_ascii().ends_with(".csv")
+fn read_into(edit found: List<Fact>, file: cli.FileOrDash, layout: Layout) {
+  match layout {
+    :separated_by(separator) => found.append(read_table(file, separator))
+    :by_name if file.text().lower_ascii().ends_with(".csv") => found.append(read_table(file, none))
+    :by_name | :fact_lines => each_line(file, (line, number) => {
+      if lines.parse_line(line, number) is some(fact) { found.push(fact) }
+    })
   }
+}
 
-  if is_table {
-    contents = io.reader_or_stdin(file.path()).read_all()
-    return found.append(spreadsheet.parse(contents, format?.separator))
-  }
-
-  each_line(file, (line, number) => {
-    if lines.parse_line(line, number) is some(fact) { found.push(fact) }
-  })
+fn read_table(file: cli.FileOrDash, separator: csv.Separator?) -> List<Fact> {
+  spreadsheet.parse(io.reader_or_stdin(file.path()).read_all(), separator)
 }
