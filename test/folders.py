@@ -43,4 +43,5 @@ for name, replacement in [("moved", "a"), ("switched", "link-to-b")]:
     os.rename(replacement, name)
     assert finish(load) == [f"added {BOOKS:,} facts"]
     assert files_in(name) == before
-    assert run("check", folder=f"old-{name}") == [f"all three indexes hold the same {BOOKS:,} facts"]
+    checked = run("check", folder=f"old-{name}")
+    assert checked == [f"all three indexes hold the same {BOOKS:,} facts"]

@@ -1,0 +1,1 @@
+тэгшитгэл	broader	алгебр
